@@ -1,0 +1,54 @@
+// Meters and their readings.
+import time
+
+pub type Dials = Int where 1 <= it <= 18  // A reading of 19 digits may not fit in an Int.
+
+// The use that takes the dials all the way round, such as 10,000 for four dials.
+pub type Turn = Int where 10 <= it <= 1_000_000_000_000_000_000
+
+// What the dials show, or an amount used that's less than a turn of them.
+pub type Units = Int where 0 <= it < 1_000_000_000_000_000_000
+
+pub type DailyUse = Decimal(3)
+pub type DailyMax = DailyUse where it >= 0
+
+// A replacement's closing and opening readings are read off the dials, as an actual one is.
+pub type Kind = actual | estimated | closing | opening
+
+pub data Reading { day: time.DayNumber, value: Units, kind: Kind }
+
+pub fn Reading.is_estimate(self) -> Bool { @kind == :estimated }
+
+pub table full_turn(dials: Dials) -> Turn {
+  1  => 10
+  2  => 100
+  3  => 1_000
+  4  => 10_000
+  5  => 100_000
+  6  => 1_000_000
+  7  => 10_000_000
+  8  => 100_000_000
+  9  => 1_000_000_000
+  10 => 10_000_000_000
+  11 => 100_000_000_000
+  12 => 1_000_000_000_000
+  13 => 10_000_000_000_000
+  14 => 100_000_000_000_000
+  15 => 1_000_000_000_000_000
+  16 => 10_000_000_000_000_000
+  17 => 100_000_000_000_000_000
+  18 => 1_000_000_000_000_000_000
+}
+
+// Returns the most that can plausibly be used between two readings. Dates have no time of day, so
+// readings on the same date may be up to a day apart.
+pub fn plausible_use(daily_max: DailyMax, start: Reading, end: Reading) -> i128 {
+  i128(daily_max.units) * max(end.day - start.day, 1) / 1000
+}
+
+// Returns the least use that takes the dials from one value to another.
+pub fn advance(turn: Turn, start: Units, end: Units) -> Units {
+  require start < turn, end < turn
+
+  if end >= start { end - start } else { turn - start + end }
+}

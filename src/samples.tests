@@ -1,0 +1,11 @@
+// Short ways to write readings in tests.
+import time
+import ./meters { Reading, Units }
+
+pub fn actual(day: time.DayNumber, value: Units) -> Reading {
+  Reading { day, value, kind: :actual }
+}
+
+pub fn estimate(day: time.DayNumber, value: Units) -> Reading {
+  Reading { day, value, kind: :estimated }
+}
