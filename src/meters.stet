@@ -19,6 +19,10 @@ pub data Reading { day: time.DayNumber, value: Units, kind: Kind }
 
 pub fn Reading.is_estimate(self) -> Bool { @kind == :estimated }
 
+pub fn is_in_date_order(readings: [Reading]) -> Bool {
+  every at in 1..readings.size { readings[at - 1].day <= readings[at].day }
+}
+
 pub table full_turn(dials: Dials) -> Turn {
   1  => 10
   2  => 100
