@@ -23,6 +23,10 @@ pub fn is_in_date_order(readings: [Reading]) -> Bool {
   every at in 1..readings.size { readings[at - 1].day <= readings[at].day }
 }
 
+// One physical meter, from when it was fitted until it was replaced.
+pub data Meter { dials: Dials, readings: List<Reading> }
+  where is_in_date_order(readings), every reading in readings { reading.value < full_turn(dials) }
+
 pub table full_turn(dials: Dials) -> Turn {
   1  => 10
   2  => 100

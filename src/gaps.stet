@@ -1,0 +1,142 @@
+// Works out the use in each gap between neighboring readings of one physical meter.
+import ./estimates
+import ./meters { DailyMax, Dials, Meter, Reading, Units, full_turn }
+import ./verdicts { Doubt, judge }
+
+// The readings from one actual reading to the next, which are settled together. At either end of a
+// meter's history, the outermost estimate stands in for the actual reading that's missing.
+pub data Stretch { dials: Dials, start: Reading, end: Reading }
+
+pub type Outcome =
+  | as_read(Units)  // the advance of the dials between the gap's own readings
+  | by_days(Units)  // a share of the stretch's use, since its estimates didn't fit
+  | flagged(Doubt)
+
+pub data Gap { start: Reading, end: Reading, stretch: Stretch, outcome: Outcome }
+
+pub fn Gap.used(self) -> Units? {
+  match @outcome {
+    :as_read(used) | :by_days(used) => used
+    :flagged(_) => none
+  }
+}
+
+spec fn billed(gaps: [Gap]) -> Int { gaps.sum(gap => gap.used() else 0) }
+
+spec fn is_fair(amount: Int, daily_max: DailyMax, start: Reading, end: Reading) -> Bool {
+  (end.value < start.value or amount <= end.value - start.value)
+    and amount * 1000 <= daily_max.units * max(end.day - start.day, 1)
+}
+
+// Says whether `gaps` have between them just what was judged for their stretch.
+spec fn agree_with(gaps: [Gap], verdict: verdicts.Verdict) -> Bool {
+  match verdict {
+    :used(total) => gaps.all(gap => gap.used() is not none) and billed(gaps) == total
+    :flagged(_) => gaps.all(gap => gap.used() is none)
+  }
+}
+
+// Says whether these are two actual readings with only estimates between them.
+spec fn are_consecutive_actuals(readings: [Reading], first: Int, last: Int) -> Bool {
+  0 <= first < last < readings.size
+    and readings[first].kind != :estimated
+    and readings[last].kind != :estimated
+    and every at in first + 1..last { readings[at].kind == :estimated }
+}
+
+fn settle_stretch(dials: Dials, daily_max: DailyMax, readings: [Reading]) -> List<Gap> {
+  require readings.size >= 2, meters.is_in_date_order(readings)
+  require every reading in readings { reading.value < full_turn(dials) }
+
+  claim result.size == readings.size - 1
+  claim every at, gap in result { gap.start == readings[at] and gap.end == readings[at + 1] }
+  claim agree_with(
+    result,
+    judge(full_turn(dials), daily_max, readings[0], readings[readings.size - 1]),
+  )
+
+  turn = full_turn(dials)
+  stretch = Stretch { dials, start: readings[0], end: readings[readings.size - 1] }
+  outcomes: List<Outcome> = match judge(turn, daily_max, stretch.start, stretch.end) {
+    :flagged(doubt) => List.filled(readings.size - 1, Outcome.flagged(doubt))
+    :used(total) => match estimates.shares_as_read(turn, daily_max, readings, total) {
+      some(shares) => shares.map(share => Outcome.as_read(share))
+      none => estimates.shares_by_days(readings, total).map(share => Outcome.by_days(share))
+    }
+  }
+
+  var gaps = List<Gap>()
+  for at, outcome in outcomes {
+    gaps.push(Gap { start: readings[at], end: readings[at + 1], stretch, outcome })
+  }
+
+  gaps
+}
+
+pub fn settle(meter: Meter, daily_max: DailyMax) -> List<Gap> {
+  // Each pair of neighboring readings gets one gap.
+  claim result.size == max(meter.readings.size - 1, 0)
+  claim every at, gap in result {
+    gap.start == meter.readings[at] and gap.end == meter.readings[at + 1]
+  }
+
+  // Two actual readings alone decide the total between them, and whether it's flagged.
+  claim every first in 0..meter.readings.size {
+    every last in 0..meter.readings.size {
+      if are_consecutive_actuals(meter.readings, first, last) {
+        agree_with(
+          result[first..last],
+          judge(full_turn(meter.dials), daily_max, meter.readings[first], meter.readings[last]),
+        )
+      }
+    }
+  }
+
+  // If the actual readings didn't drop, nobody pays for more than their difference. Whatever they
+  // did, nobody pays for more than the daily maximum allows.
+  claim every first in 0..meter.readings.size {
+    every last in 0..meter.readings.size {
+      if are_consecutive_actuals(meter.readings, first, last) {
+        is_fair(billed(result[first..last]), daily_max, meter.readings[first], meter.readings[last])
+      }
+    }
+  }
+
+  readings = meter.readings
+  var gaps = List<Gap>(), start = 0
+  for at in 1..readings.size {
+    invariant gaps.size == start and start < at
+    invariant start == 0 or start == readings.size - 1 or readings[start].kind != :estimated
+    invariant every between in start + 1..at { readings[between].kind == :estimated }
+    invariant every first in 0..start {
+      every last in first + 1..start + 1 {
+        if are_consecutive_actuals(readings, first, last) {
+          agree_with(
+            gaps[first..last],
+            judge(full_turn(meter.dials), daily_max, readings[first], readings[last]),
+          )
+        }
+      }
+    }
+
+    if readings[at].is_estimate() and at < readings.size - 1 { continue }
+    spec before = gaps
+    settled = settle_stretch(meter.dials, daily_max, readings[start..at + 1])
+    spec added = settled
+    gaps.append(settled)
+    prove gaps[start..at] == added
+    prove every first in 0..start {
+      every last in first + 1..start + 1 { gaps[first..last] == before[first..last] }
+    }
+
+    prove every first in 0..at {
+      every last in start + 1..at + 1 {
+        if are_consecutive_actuals(readings, first, last) { first == start and last == at }
+      }
+    }
+
+    start = at
+  }
+
+  gaps
+}
