@@ -21,7 +21,7 @@ pub fn Gap.used(self) -> Units? {
   }
 }
 
-spec fn billed(gaps: [Gap]) -> Int { gaps.sum(gap => gap.used() else 0) }
+pub spec fn billed(gaps: [Gap]) -> Int { gaps.sum(gap => gap.used() else 0) }
 
 spec fn is_fair(amount: Int, daily_max: DailyMax, start: Reading, end: Reading) -> Bool {
   (end.value < start.value or amount <= end.value - start.value)

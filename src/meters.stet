@@ -27,6 +27,10 @@ pub fn is_in_date_order(readings: [Reading]) -> Bool {
 pub data Meter { dials: Dials, readings: List<Reading> }
   where is_in_date_order(readings), every reading in readings { reading.value < full_turn(dials) }
 
+// The meters that have served one place, oldest first. The file and the report call this a meter,
+// since it keeps its name through a replacement.
+pub data Supply { name: Text, daily_max: DailyMax, meters: List<Meter> }
+
 pub table full_turn(dials: Dials) -> Turn {
   1  => 10
   2  => 100

@@ -9,3 +9,11 @@ pub fn actual(day: time.DayNumber, value: Units) -> Reading {
 pub fn estimate(day: time.DayNumber, value: Units) -> Reading {
   Reading { day, value, kind: :estimated }
 }
+
+pub fn closing(day: time.DayNumber, value: Units) -> Reading {
+  Reading { day, value, kind: :closing }
+}
+
+pub fn opening(day: time.DayNumber, value: Units) -> Reading {
+  Reading { day, value, kind: :opening }
+}
