@@ -17,3 +17,7 @@ pub fn closing(day: time.DayNumber, value: Units) -> Reading {
 pub fn opening(day: time.DayNumber, value: Units) -> Reading {
   Reading { day, value, kind: :opening }
 }
+
+pub fn file_of(lines: [Str]) -> Text {
+  "meter,kind,date,reading,opening,dials,max_daily\n" + lines.join("\n")
+}

@@ -1,0 +1,134 @@
+// Reads the rows of the analyst's CSV file, each on its own.
+import csv
+import time
+import ./meters { DailyMax, DailyUse, Dials, Reading, Units }
+
+// `dials` is none if the new meter has as many as the old one.
+pub data Replacement { closing: Reading, opening: Reading, dials: Dials? }
+
+pub type Event = read(Reading) | replaced(Replacement)
+pub data Setup { dials: Dials, daily_max: DailyMax }
+pub type Content = setup(Setup) | event(Event)
+pub data Row { line: Int, meter: Text, content: Content }
+
+pub data Problem { line: Int, message: Text }
+
+// The file can't be used. There's at least one problem, and they're in the order of their lines.
+pub data BadFile { problems: List<Problem> }
+
+table Column | is_required: Bool | expected: Str {
+  meter      | true              | "a name"
+  kind       | true              | "meter, actual, estimated or replaced"
+  date       | true              | "a date such as 2026-01-31"
+  reading    | true              | "a whole number of up to 18 digits"
+  opening    | false             | "a whole number of up to 18 digits"
+  dials      | true              | "a number from 1 to 18"
+  max_daily  | true              | "a number from 0 up, with at most 3 decimal places"
+}
+
+type RowKind = meter | actual | estimated | replaced
+
+table belongs_in(column: Column, kind: RowKind) -> Bool {
+  :meter or :kind   | _                                  => true
+  :date or :reading | :actual or :estimated or :replaced => true
+  :opening          | :replaced                          => true
+  :dials            | :meter or :replaced                => true
+  :max_daily        | :meter                             => true
+  _                 | _                                  => false
+}
+
+fn cell(reader: csv.Reader, column: Column) -> Str {
+  text = reader.get(column.name) else return ""  // An optional column may be missing.
+  text.trim()
+}
+
+fn bad_cell(reader: csv.Reader, column: Column) -> Problem {
+  text = cell(reader, column)
+  found = if text.is_empty() { "it's empty" } else { "it's \"{text}\"" }
+  Problem { line: reader.line, message: "{column.name} should be {column.expected}, but {found}" }
+}
+
+fn parse_units(text: Str) -> Units? { Units.of(try text.parse_digits(10)) }
+
+fn parse_dials(text: Str) -> Dials? { Dials.of(try text.parse_digits(10)) }
+
+fn parse_daily_max(text: Str) -> DailyMax? { DailyMax.of(try DailyUse.read(text)) }
+
+fn read_cell<T>(reader: csv.Reader, column: Column, parse: fn(Str) -> T?) -> T {
+  parse(cell(reader, column)) else fail bad_cell(reader, column)
+}
+
+fn read_reading(reader: csv.Reader, column: Column, kind: meters.Kind) -> Reading {
+  date = read_cell(reader, :date, text => time.Date.parse(text))
+  Reading { day: date.day_number(), value: read_cell(reader, column, parse_units), kind }
+}
+
+fn read_replacement(reader: csv.Reader) -> Replacement {
+  Replacement {
+    closing: read_reading(reader, :reading, :closing),
+    opening: read_reading(reader, :opening, :opening),
+    dials: if cell(reader, :dials).is_empty() {
+      none
+    } else {
+      read_cell(reader, :dials, parse_dials)
+    },
+  }
+}
+
+fn read_row(reader: csv.Reader) -> Row {
+  meter = cell(reader, :meter)
+  if meter.is_empty() { fail bad_cell(reader, :meter) }
+  kind = read_cell(reader, :kind, text => RowKind.from_name(text.lower_ascii()))
+
+  // A value that would be ignored is more likely a mistake, such as a swap marked as a reading.
+  for column in Column.all {
+    if not belongs_in(column, kind) and not cell(reader, column).is_empty() {
+      fail Problem {
+        line: reader.line,
+        message: "{column.name} should be empty when kind is {kind.name}",
+      }
+    }
+  }
+
+  content: Content = match kind {
+    :meter => :setup(Setup {
+      dials: read_cell(reader, :dials, parse_dials),
+      daily_max: read_cell(reader, :max_daily, parse_daily_max),
+    })
+    :actual => :event(:read(read_reading(reader, :reading, :actual)))
+    :estimated => :event(:read(read_reading(reader, :reading, :estimated)))
+    :replaced => :event(:replaced(read_replacement(reader)))
+  }
+
+  Row { line: reader.line, meter, content }
+}
+
+fn read_header(text: Str) -> csv.Reader {
+  var reader = csv.named_reader(text, ',')
+  reader.rename_columns(name => name.trim().lower_ascii())
+  missing = Column.all.filter(column => column.is_required and not reader.names.has(column.name))
+  if not missing.is_empty() {
+    names = missing.map(column => column.name).join(", ")
+    fail BadFile {
+      problems: [Problem { line: 1, message: "the header lacks these columns: {names}" }],
+    }
+  }
+
+  reader
+}
+
+// Reports every bad row at once, unless the CSV itself is broken, which ends the reading there.
+pub fn read_rows(text: Str) -> List<Row> {
+  var rows = List<Row>(), problems = List<Problem>()
+  {
+    var reader = read_header(text)
+    while reader.next() {
+      rows.push(read_row(reader)) catch Problem(problem) { problems.push(problem) }
+    }
+  } catch csv.ParseError(e) {
+    problems.push(Problem { line: e.line, message: "{e.kind.message()}" })
+  }
+
+  if not problems.is_empty() { fail BadFile { problems } }
+  rows
+}

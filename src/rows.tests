@@ -1,0 +1,74 @@
+import ./samples { actual, closing, estimate, file_of, opening }
+
+fn problems_in(text: Str) -> List<Text> {
+  _ = read_rows(text) catch e {
+    return e.problems.map(problem => "{problem.line}: {problem.message}")
+  }
+
+  []
+}
+
+test "each kind of row" {
+  rows = read_rows(file_of([
+    "A,meter,,,,5,0.25",
+    "A,actual,1970-01-01,00120,,,",
+    "",
+    "A,estimated,1970-01-02,130,,,",
+    "B,replaced,1970-01-03,140,7,,",
+    "B,replaced,1970-01-04,9,0,6,",
+  ]))
+  expect rows.map(row => "{row.line}{row.meter}") == ["2A", "3A", "5A", "6B", "7B"]
+  expect rows.map(row => row.content) == [
+    :setup(Setup { dials: 5, daily_max: 0.25 }),
+    :event(:read(actual(0, 120))),
+    :event(:read(estimate(1, 130))),
+    :event(:replaced(Replacement {
+      closing: closing(2, 140),
+      opening: opening(2, 7),
+      dials: none,
+    })),
+    :event(:replaced(Replacement { closing: closing(3, 9), opening: opening(3, 0), dials: 6 })),
+  ]
+}
+
+test "a spreadsheet's export, with its own columns and no replacements" {
+  text = "\u{feff}Date, Meter,Kind,Reading,Dials,Max_Daily,Note\r\n1970-01-01,\"A, rear\", Actual ,5,,,dog\r\n"
+  expect read_rows(text)
+    == [Row { line: 2, meter: "A, rear", content: :event(:read(actual(0, 5))) }]
+}
+
+test "every bad row is reported" {
+  expect problems_in(file_of([
+    ",actual,2026-01-01,1,,,",
+    "A,guess,2026-01-01,1,,,",
+    "A,actual,2026-02-30,1,,,",
+    "A,actual,2026-01-01,-1,,,",
+    "A,actual,2026-01-01,1000000000000000000,,,",
+    "A,actual,2026-01-01,1,0,,",
+    "A,replaced,2026-01-01,1,,,",
+    "A,meter,,,,19,5",
+    "A,meter,,,,5,-1",
+    "A,meter,,,,5,0.0001",
+  ]))
+    == [
+      "2: meter should be a name, but it's empty",
+      `3: kind should be meter, actual, estimated or replaced, but it's "guess"`,
+      `4: date should be a date such as 2026-01-31, but it's "2026-02-30"`,
+      `5: reading should be a whole number of up to 18 digits, but it's "-1"`,
+      `6: reading should be a whole number of up to 18 digits, but it's "1000000000000000000"`,
+      "7: opening should be empty when kind is actual",
+      "8: opening should be a whole number of up to 18 digits, but it's empty",
+      `9: dials should be a number from 1 to 18, but it's "19"`,
+      `10: max_daily should be a number from 0 up, with at most 3 decimal places, but it's "-1"`,
+      `11: max_daily should be a number from 0 up, with at most 3 decimal places, but it's "0.0001"`,
+    ]
+}
+
+test "a file that isn't the expected CSV" {
+  expect problems_in("")
+    == ["1: the header lacks these columns: meter, kind, date, reading, dials, max_daily"]
+  expect problems_in("meter,kind,date,reading")
+    == ["1: the header lacks these columns: dials, max_daily"]
+  expect problems_in(file_of(["A,actual,2026-01-01,12"]))
+    == ["2: a row has a different number of cells than the header"]
+}
