@@ -1,0 +1,71 @@
+import ./samples { actual, closing, estimate, file_of, opening }
+
+fn values_by_meter(lines: [Str]) -> List<List<Int>> {
+  supplies = read_supplies(file_of(lines))
+  supplies[0].meters.map(meter => meter.readings.map(reading => Int(reading.value)))
+}
+
+test "rows may come in any order, and a replacement may change the dials" {
+  expect read_supplies(file_of([
+    "B,actual,1970-01-31,1200,,,",
+    "A,meter,,,,5,1",
+    "B,replaced,1970-01-21,950,1000,4,",
+    "B,actual,1970-01-01,800,,,",
+    "B,meter,,,,3,20",
+    "B,estimated,1970-01-11,900,,,",
+  ]))
+    == [
+      Supply {
+        name: "B",
+        daily_max: 20,
+        meters: [
+          Meter { dials: 3, readings: [actual(0, 800), estimate(10, 900), closing(20, 950)] },
+          Meter { dials: 4, readings: [opening(20, 1000), actual(30, 1200)] },
+        ],
+      },
+      Supply { name: "A", daily_max: 1, meters: [Meter { dials: 5, readings: [] }] },
+    ]
+}
+
+test "a reading on the day of a replacement goes with the meter that it matches" {
+  expect values_by_meter([
+    "A,meter,,,,3,20",
+    "A,actual,2026-01-01,0,,,",
+    "A,replaced,2026-01-01,990,0,,",
+    "A,actual,2026-01-01,990,,,",
+  ]) == [[990, 990], [0, 0]]
+}
+
+test "otherwise one day's rows keep the file's order" {
+  expect values_by_meter([
+    "A,meter,,,,3,20",
+    "A,actual,2026-01-01,988,,,",
+    "A,replaced,2026-01-01,990,0,,",
+    "A,actual,2026-01-01,2,,,",
+    "A,replaced,2026-01-02,5,100,,",
+    "A,actual,2026-01-02,101,,,",
+    "A,replaced,2026-01-02,101,0,,",
+  ]) == [[988, 990], [0, 2, 5], [100, 101, 101], [0]]
+}
+
+test "each supply's problem is reported, in the order of the lines" {
+  expect read_supplies(file_of([
+    "A,meter,,,,3,20",
+    "B,actual,2026-01-01,5,,,",
+    "A,meter,,,,3,20",
+    "C,meter,,,,3,20",
+    "C,estimated,2026-01-01,1000,,,",
+    "D,meter,,,,3,20",
+    "D,replaced,2026-01-01,1000,0,4,",
+    "E,meter,,,,3,20",
+    "E,replaced,2026-01-01,999,10,1,",
+  ])) fails BadFile {
+    problems: [
+      Problem { line: 3, message: `"B" needs a row of kind meter, with its dials and max_daily` },
+      Problem { line: 4, message: `"A" already has a row of kind meter` },
+      Problem { line: 6, message: "1000 doesn't fit on 3 dials" },
+      Problem { line: 8, message: "1000 doesn't fit on 3 dials" },
+      Problem { line: 10, message: "10 doesn't fit on 1 dial" },
+    ],
+  }
+}
