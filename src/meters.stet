@@ -17,6 +17,8 @@ pub type Kind = actual | estimated | closing | opening
 
 pub data Reading { day: time.DayNumber, value: Units, kind: Kind }
 
+pub fn Reading.date(self) -> time.Date { time.Date.from_day_number(@day) }
+
 pub fn Reading.is_estimate(self) -> Bool { @kind == :estimated }
 
 pub fn is_in_date_order(readings: [Reading]) -> Bool {

@@ -1,0 +1,73 @@
+// Says in words how a period's use was worked out, or why it couldn't be.
+import ./estimates
+import ./gaps { Gap, Stretch }
+import ./meters { DailyMax, Dials, Reading, advance, full_turn, plausible_use }
+import ./periods { Period }
+import ./verdicts { Doubt }
+
+fn arithmetic(dials: Dials, start: Reading, end: Reading) -> Text {
+  turn = full_turn(dials)
+  used = advance(turn, start.value, end.value)
+  (from, to) = (start.value.zero_pad(dials), end.value.zero_pad(dials))
+  if end.value >= start.value { return "{to} - {from} = {used}" }
+  "{turn} - {from} + {to} = {used} (rollover)"
+}
+
+// Returns none unless the reading is an estimate inside the stretch that was off.
+fn estimate_error(stretch: Stretch, reading: Reading) -> Text? {
+  if reading == stretch.start or reading == stretch.end { return none }
+  error = estimates.overshoot(full_turn(stretch.dials), stretch.start, reading, stretch.end)
+  if error == 0 { return none }
+  direction = if error > 0 { "high" } else { "low" }
+  "estimate {reading.value.zero_pad(stretch.dials)} ran {error.abs()} too {direction}"
+}
+
+fn correction(gap: Gap, share: Int) -> Text {
+  stretch = gap.stretch
+  var parts = [gap.start, gap.end].filter_map(reading => estimate_error(stretch, reading))
+  days = "{gap.end.day - gap.start.day} of {stretch.end.day - stretch.start.day} days"
+  parts.push(
+    "{share} is the share for {days} of {arithmetic(stretch.dials, stretch.start, stretch.end)}"
+  )
+  parts.join("; ")
+}
+
+fn reason_for_review(doubt: Doubt, stretch: Stretch, daily_max: DailyMax) -> Text {
+  Stretch { dials, start, end } = stretch
+  least = arithmetic(dials, start, end)
+  days = (end.day - start.day).with_noun("day", "days")
+  limit = "at most {plausible_use(daily_max, start, end)} is plausible in {days}"
+  match doubt {
+    :nothing_fits =>
+      "nothing fits: {least}, but {limit}; look for a misread or an unrecorded replacement"
+    :several_fit => {
+      next = advance(full_turn(dials), start.value, end.value) + full_turn(dials)
+      "several fit: {least}, or {next} with one more rollover; {limit}"
+    }
+    :overestimate => "estimate {start.value.zero_pad(dials)} ran too high, by an unknown amount"
+    :rollover_or_error => "several fit: {least}, or an estimate is wrong"
+  }
+}
+
+fn describe_gap(gap: Gap, daily_max: DailyMax) -> Text {
+  var text = match gap.outcome {
+    :as_read(_) => arithmetic(gap.stretch.dials, gap.start, gap.end)
+    :by_days(share) => correction(gap, share)
+    :flagged(doubt) => reason_for_review(doubt, gap.stretch, daily_max)
+  }
+
+  if gap.stretch.start.is_estimate() { text.add("; no earlier actual reading") }
+  if gap.stretch.end.is_estimate() { text.add("; no later actual reading") }
+  text
+}
+
+pub fn describe(period: Period, daily_max: DailyMax) -> Text {
+  var parts = List<Text>()
+  if period.start().kind == :opening { parts.push("meter replaced on {period.start().date()}") }
+  for gap in period.gaps {
+    parts.push(describe_gap(gap, daily_max))
+    if gap.end.kind == :closing { parts.push("meter replaced on {gap.end.date()}") }
+  }
+
+  parts.join("; ")
+}

@@ -1,0 +1,50 @@
+import ./meters { Meter, Supply }
+import ./samples { actual, closing, estimate, opening }
+
+// Each meter has three dials, and at most 10 is used in a day.
+fn workings_of(histories: List<List<Reading>>) -> List<Text> {
+  fitted = histories.map(readings => Meter { dials: 3, readings })
+  supply = Supply { name: "A", daily_max: 10, meters: fitted }
+  periods.periods_of(supply).map(period => describe(period, 10))
+}
+
+test "a rise and a rollover" {
+  expect workings_of([[actual(0, 800), estimate(30, 950), actual(60, 50)]])
+    == ["950 - 800 = 150", "1000 - 950 + 050 = 100 (rollover)"]
+}
+
+test "estimates that were too high, just right and too low" {
+  expect workings_of([
+    [actual(0, 10), estimate(10, 950), estimate(20, 30), estimate(30, 5), actual(40, 50)],
+  ])
+    == [
+      "estimate 950 ran 930 too high; 10 is the share for 10 of 40 days of 050 - 010 = 40",
+      "estimate 950 ran 930 too high; 10 is the share for 10 of 40 days of 050 - 010 = 40",
+      "estimate 005 ran 35 too low; 10 is the share for 10 of 40 days of 050 - 010 = 40",
+      "estimate 005 ran 35 too low; 10 is the share for 10 of 40 days of 050 - 010 = 40",
+    ]
+}
+
+test "replacements" {
+  expect workings_of([
+    [closing(0, 5)],
+    [opening(0, 0), actual(10, 70), closing(20, 90)],
+    [opening(20, 500), actual(30, 530)],
+  ])
+    == [
+      "meter replaced on 1970-01-01; 070 - 000 = 70",
+      "090 - 070 = 20; meter replaced on 1970-01-21; 530 - 500 = 30",
+    ]
+}
+
+test "each reason for review" {
+  expect workings_of([
+    [estimate(0, 600), actual(10, 500), actual(20, 400), actual(130, 450), estimate(230, 440)],
+  ])
+    == [
+      "estimate 600 ran too high, by an unknown amount; no earlier actual reading",
+      "nothing fits: 1000 - 500 + 400 = 900 (rollover), but at most 100 is plausible in 10 days; look for a misread or an unrecorded replacement",
+      "several fit: 450 - 400 = 50, or 1050 with one more rollover; at most 1100 is plausible in 110 days",
+      "several fit: 1000 - 450 + 440 = 990 (rollover), or an estimate is wrong; no later actual reading",
+    ]
+}
