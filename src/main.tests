@@ -1,0 +1,53 @@
+// These tests run the real main on a simulated machine.
+import server/scenarios { CommandResult, run_command, write_file }
+import ./samples { file_of }
+
+const example: [u8] = embed "../examples/readings.csv"
+const example_report: [u8] = embed "../examples/report.txt"
+
+fn with_tool(scene: fn()) { scenarios.run(main, autostart: false, scene) }
+
+test "the example has a rollover, an overestimate, a replacement and a flag" with scenarios {
+  with_tool(() => {
+    write_file("readings.csv", example)
+    expect run_command("readings.csv")
+      == CommandResult { exit_code: 1, stdout: example_report.utf8_lossy() }
+  })
+}
+
+test "it reads standard input, and exits with 0 if nothing is flagged" with scenarios {
+  input = file_of([
+    "A,meter,,,,3,5", "A,actual,2028-02-28,7,,,", "A,actual,2028-03-01,17,,,", "B,meter,,,,3,5",
+  ])
+  stdout = """
+    meter  from        to          start  end  used  status  how
+    A      2028-02-28  2028-03-01  007    017    10  actual  017 - 007 = 10
+    B                                                        too few readings for a period
+
+    1 period, 0 flagged for review
+
+    """
+  with_tool(() => {
+    expect run_command("-", input: input) == CommandResult { stdout }
+  })
+}
+
+test "a file that can't be used prints its problems and no amounts" with scenarios {
+  with_tool(() => {
+    stderr = """
+      meter-reads: line 2: dials should be a number from 1 to 18, but it's "0"
+      meter-reads: line 3: date should be a date such as 2026-01-31, but it's "1/2/26"
+
+      """
+    expect run_command("-", input: file_of(["A,meter,,,,0,5", "A,actual,1/2/26,7,,,"]))
+      == CommandResult { exit_code: 2, stderr }
+
+    write_file("latin1.csv", [0xe9])
+    expect run_command("latin1.csv")
+      == CommandResult { exit_code: 2, stderr: "meter-reads: the file isn't UTF-8 text\n" }
+    expect run_command("missing.csv") == CommandResult {
+      exit_code: 2,
+      stderr: "meter-reads: \"missing.csv\": no such file or folder\n",
+    }
+  })
+}

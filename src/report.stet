@@ -1,0 +1,46 @@
+// Lays out the results.
+import unicode
+import ./meters { Dials, Reading, Supply }
+import ./periods { Period }
+import ./workings
+
+pub data Statement { supply: Supply, periods: List<Period> }
+
+pub fn statement_of(take supply: Supply) -> Statement {
+  Statement { periods: periods.periods_of(supply), supply }
+}
+
+pub fn flagged_count(statements: [Statement]) -> Int {
+  statements.sum(statement => statement.periods.count(period => period.status() == :review))
+}
+
+fn dial_face(reading: Reading, dials: Dials) -> Text {
+  reading.value.zero_pad(dials) + if reading.is_estimate() { "e" } else { "" }
+}
+
+fn table_row(supply: Supply, period: Period) -> List<Text> {
+  [
+    supply.name,
+    "{period.start().date()}",
+    "{period.end().date()}",
+    dial_face(period.start(), period.gaps[0].stretch.dials),
+    dial_face(period.end(), period.gaps[period.gaps.size - 1].stretch.dials),
+    period.used().map(used => "{used}") else "?",
+    period.status().name,
+    workings.describe(period, supply.daily_max),
+  ]
+}
+
+pub fn as_table(statements: [Statement]) -> Text {
+  var rows: List<List<Text>> = [["meter", "from", "to", "start", "end", "used", "status", "how"]]
+  for statement in statements {
+    for period in statement.periods { rows.push(table_row(statement.supply, period)) }
+    if statement.periods.is_empty() {
+      rows.push([statement.supply.name, "", "", "", "", "", "", "too few readings for a period"])
+    }
+  }
+
+  count = statements.sum(statement => statement.periods.size).with_noun("period", "periods")
+  lines = unicode.format_table(rows, [:left, :left, :left, :left, :left, :right])
+  "{lines}\n{count}, {flagged_count(statements)} flagged for review\n"
+}
