@@ -12,7 +12,10 @@ const exit_output_lost: u8 = 3
 // Turns cumulative meter readings into the consumption of each period. FILE is a CSV file with the
 // columns meter, kind, date, reading, opening, dials and max_daily, or - for standard input. Exits
 // with 1 if a period is flagged for review, and with 2 if the file can't be used.
-data Options { file: cli.FileOrDash }
+data Options {
+  file: cli.FileOrDash,
+  csv: Bool,  // print CSV in place of a table
+}
 
 Options is cli.Cli { file as "FILE" }
 
@@ -36,7 +39,8 @@ fn main() -> u8 {
   }
 
   statements = supplies.map(supply => report.statement_of(supply))
-  io.with_stdout(add => add(report.as_table(statements))) catch e {
+  output = if options.csv { report.as_csv(statements) } else { report.as_table(statements) }
+  io.with_stdout(add => add(output)) catch e {
     return complain(exit_output_lost, "the output is incomplete: {e}")
   }
 

@@ -51,3 +51,21 @@ test "a file that can't be used prints its problems and no amounts" with scenari
     }
   })
 }
+
+test "in CSV, a flagged period has no amount, and a name is kept exactly" with scenarios {
+  input = file_of([
+    "-A,meter,,,,3,5",
+    "-A,estimated,2026-01-01,30,,,",
+    "-A,actual,2026-01-11,20,,,",
+    "-A,replaced,2026-01-21,45,0,,",
+  ])
+  stdout = """
+    meter,from,to,start,start_kind,end,end_kind,used,status,how
+    -A,2026-01-01,2026-01-11,30,estimated,20,actual,,review,"estimate 030 ran too high, by an unknown amount; no earlier actual reading"
+    -A,2026-01-11,2026-01-21,20,actual,45,closing,25,actual,045 - 020 = 25; meter replaced on 2026-01-21
+
+    """
+  with_tool(() => {
+    expect run_command("--csv -", input: input) == CommandResult { exit_code: 1, stdout }
+  })
+}

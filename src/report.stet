@@ -1,4 +1,5 @@
-// Lays out the results.
+// Lays out the results, as a table to read or as CSV for billing.
+import csv
 import unicode
 import ./meters { Dials, Reading, Supply }
 import ./periods { Period }
@@ -43,4 +44,32 @@ pub fn as_table(statements: [Statement]) -> Text {
   count = statements.sum(statement => statement.periods.size).with_noun("period", "periods")
   lines = unicode.format_table(rows, [:left, :left, :left, :left, :left, :right])
   "{lines}\n{count}, {flagged_count(statements)} flagged for review\n"
+}
+
+fn csv_row(supply: Supply, period: Period) -> List<Text> {
+  [
+    supply.name,
+    "{period.start().date()}",
+    "{period.end().date()}",
+    "{period.start().value}",
+    period.start().kind.name,
+    "{period.end().value}",
+    period.end().kind.name,
+    period.used().map(used => "{used}") else "",
+    period.status().name,
+    workings.describe(period, supply.daily_max),
+  ]
+}
+
+pub fn as_csv(statements: [Statement]) -> Text {
+  // Billing matches meters by name, so names are written exactly, with no marks for a spreadsheet.
+  var writer = csv.Writer.for_programs(',', line_ending: :lf)
+  writer.write_row([
+    "meter", "from", "to", "start", "start_kind", "end", "end_kind", "used", "status", "how",
+  ])
+  for statement in statements {
+    for period in statement.periods { writer.write_row(csv_row(statement.supply, period)) }
+  }
+
+  writer.take_text()
 }
