@@ -1,0 +1,43 @@
+#!/bin/sh
+# Runs the built program, $PROGRAM, on large files, and checks its totals and exit codes.
+set -eu
+
+# Writes the history of $1 meters, each with $2 readings and one actual reading in every $3. Each
+# period uses 70 on 5 dials, so they roll over now and then, and every estimate is 500 too high.
+history() {
+  awk -v meters="$1" -v count="$2" -v every="$3" 'BEGIN {
+    print "meter,kind,date,reading,opening,dials,max_daily"
+    for (m = 0; m < meters; m++) print "M" m ",meter,,,,5,100"
+    for (i = 0; i < count; i++) {
+      date = sprintf("%04d-%02d-15", 1000 + int(i / 12), i % 12 + 1)
+      is_actual = i % every == 0
+      for (m = 0; m < meters; m++) {
+        value = (m * 37 + i * 70 + (is_actual ? 0 : 500)) % 100000
+        print "M" m "," (is_actual ? "actual" : "estimated") "," date "," value ",,,"
+      }
+    }
+  }' > in.csv
+}
+
+expect_total() {
+  "$PROGRAM" --csv in.csv > out.csv
+  total=$(awk -F, 'NR > 1 { total += $8 } END { printf "%d", total }' out.csv)
+  [ "$total" = "$1" ] || { echo "expected a total of $1, but got $total"; exit 1; }
+}
+
+# Many meters.
+history 20000 13 3
+expect_total $((20000 * 12 * 70))
+"$PROGRAM" - < in.csv > out.txt
+[ "$(tail -n 1 out.txt)" = "240000 periods, 0 flagged for review" ]
+
+# One long history.
+history 1 100001 4
+expect_total $((100000 * 70))
+
+# So long a run of estimates that the dials could have gone round unseen.
+history 1 100001 100000
+code=0
+"$PROGRAM" in.csv > out.txt || code=$?
+[ "$code" = 1 ]
+[ "$(tail -n 1 out.txt)" = "100000 periods, 100000 flagged for review" ]
