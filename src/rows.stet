@@ -123,6 +123,7 @@ pub fn read_rows(text: Str) -> List<Row> {
   {
     var reader = read_header(text)
     while reader.next() {
+      if reader.row.all(value => value.is_blank()) { continue }  // A spreadsheet's empty row.
       rows.push(read_row(reader)) catch Problem(problem) { problems.push(problem) }
     }
   } catch csv.ParseError(e) {

@@ -72,3 +72,5 @@ test "a file that isn't the expected CSV" {
   expect problems_in(file_of(["A,actual,2026-01-01,12"]))
     == ["2: a row has a different number of cells than the header"]
 }
+
+test "a row of empty cells is skipped" { expect read_rows(file_of([",,,, ,,"])).is_empty() }
