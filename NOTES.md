@@ -10,4 +10,18 @@
 3. An amount is given only when exactly one explanation fits. If none does, or several do, the period is flagged and has no amount.
 4. No period's use is negative, and the total between two readings is never more than the daily maximum allows.
 5. When a meter is replaced, the customer pays for what the old and the new meter counted, and never for the jump between them.
-6. No reading is dropped silently. Each is the end of a period or the start of the first, or else the file is refused with the line at fault.
+6. No reading is dropped silently. Each period starts where the one before it ended, and a row that can't be understood refuses the file, with its line.
+
+## Other rules
+- A rise is flagged too if it's over the maximum, or if there was time for a whole extra turn of the dials.
+- A flag covers every period between the two readings that are in doubt. A period with a replacement has no amount if either meter's part is flagged.
+- If a history starts with an estimate that's above the first actual reading, that's flagged, since nothing shows where the meter really started.
+- An amount that rests on an estimate is flagged if it's more than half a turn of the dials, since a wrong estimate would look the same.
+- If the latest estimate doesn't fit the last actual reading, all the periods since that reading are flagged.
+- Shares by days are whole units. The running total is rounded down, so they always add up.
+- Readings on the same date may differ by one day's maximum, and make a period of no days.
+- Rows of one date count in the file's order. But on a day with one replacement, a reading that equals just the closing or just the opening reading goes with that meter.
+- A history that begins or ends with a replacement has a period that begins or ends on that date.
+- A meter with too few readings for a period gets a line in the table, and none in the CSV.
+- One bad row refuses the whole file, so that a partial result is never billed. That includes a reading too long for its dials, and a filled cell that the row's kind doesn't use. Empty rows are skipped.
+- Meter names are compared exactly, apart from spaces around them. Headings and kinds may be in any case.
