@@ -22,7 +22,7 @@ The first prints this, where `e` marks an estimate:
 It exits with 0 if nothing is flagged, 1 if something is, 2 if the file can't be used and 3 if the output couldn't be written. Give `-` as the file to read standard input.
 
 ## The file
-It's CSV with a header. Rows and columns may come in any order, and other columns are ignored.
+It's CSV with a header. Rows are sorted by date for you, and those of one date should be in the order that they happened. Columns may come in any order, and others are ignored.
 
     meter,kind,date,reading,opening,dials,max_daily
     swapped,meter,,,,4,20

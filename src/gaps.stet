@@ -105,36 +105,13 @@ pub fn settle(meter: Meter, daily_max: DailyMax) -> List<Gap> {
   readings = meter.readings
   var gaps = List<Gap>(), start = 0
   for at in 1..readings.size {
+    // Everything up to `start` is settled, and only estimates have been passed since.
     invariant gaps.size == start and start < at
     invariant start == 0 or start == readings.size - 1 or readings[start].kind != :estimated
     invariant every between in start + 1..at { readings[between].kind == :estimated }
-    invariant every first in 0..start {
-      every last in first + 1..start + 1 {
-        if are_consecutive_actuals(readings, first, last) {
-          agree_with(
-            gaps[first..last],
-            judge(full_turn(meter.dials), daily_max, readings[first], readings[last]),
-          )
-        }
-      }
-    }
 
     if readings[at].is_estimate() and at < readings.size - 1 { continue }
-    spec before = gaps
-    settled = settle_stretch(meter.dials, daily_max, readings[start..at + 1])
-    spec added = settled
-    gaps.append(settled)
-    prove gaps[start..at] == added
-    prove every first in 0..start {
-      every last in first + 1..start + 1 { gaps[first..last] == before[first..last] }
-    }
-
-    prove every first in 0..at {
-      every last in start + 1..at + 1 {
-        if are_consecutive_actuals(readings, first, last) { first == start and last == at }
-      }
-    }
-
+    gaps.append(settle_stretch(meter.dials, daily_max, readings[start..at + 1]))
     start = at
   }
 

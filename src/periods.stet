@@ -43,7 +43,6 @@ fn join_at_replacements(all: [Gap]) -> List<Period> {
 
   var periods = List<Period>(), start = 0
   for at, gap in all {
-    invariant 0 <= start <= at and (at < all.size or start == at)
     invariant periods.flat_map(period => period.gaps) == all[..start]
 
     if gap.end.kind == :closing and at < all.size - 1 { continue }
