@@ -43,7 +43,7 @@ pub fn as_table(statements: [Statement]) -> Text {
 
   count = statements.sum(statement => statement.periods.size).with_noun("period", "periods")
   lines = unicode.format_table(rows, [:left, :left, :left, :left, :left, :right])
-  "{lines}\n{count}, {flagged_count(statements)} flagged for review\n"
+  "{lines}\n{count}, {flagged_count(statements).with_commas()} flagged for review\n"
 }
 
 fn csv_row(supply: Supply, period: Period) -> List<Text> {

@@ -19,17 +19,21 @@ history() {
   }' > in.csv
 }
 
+expect_equal() {
+  [ "$1" = "$2" ] || { echo "expected '$2', but got '$1'"; exit 1; }
+}
+
 expect_total() {
   "$PROGRAM" --csv in.csv > out.csv
   total=$(awk -F, 'NR > 1 { total += $8 } END { printf "%d", total }' out.csv)
-  [ "$total" = "$1" ] || { echo "expected a total of $1, but got $total"; exit 1; }
+  expect_equal "$total" "$1"
 }
 
 # Many meters.
 history 20000 13 3
 expect_total $((20000 * 12 * 70))
 "$PROGRAM" - < in.csv > out.txt
-[ "$(tail -n 1 out.txt)" = "240000 periods, 0 flagged for review" ]
+expect_equal "$(tail -n 1 out.txt)" "240,000 periods, 0 flagged for review"
 
 # One long history.
 history 1 100001 4
@@ -39,5 +43,5 @@ expect_total $((100000 * 70))
 history 1 100001 100000
 code=0
 "$PROGRAM" in.csv > out.txt || code=$?
-[ "$code" = 1 ]
-[ "$(tail -n 1 out.txt)" = "100000 periods, 100000 flagged for review" ]
+expect_equal "$code" 1
+expect_equal "$(tail -n 1 out.txt)" "100,000 periods, 100,000 flagged for review"
