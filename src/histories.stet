@@ -1,6 +1,6 @@
 // Gathers a file's rows into each supply's history of meters and readings.
 import time
-import ./meters { Dials, Meter, Reading, Supply, full_turn }
+import ./meters { Dials, Meter, Reading, Supply, Units, full_turn }
 import ./rows { BadFile, Event, Problem, Replacement, Row, Setup }
 
 data Entry { line: Int, event: Event }
@@ -12,33 +12,34 @@ fn Entry.day(self) -> time.DayNumber {
   }
 }
 
-// A reading on the day of a replacement could be of either meter. It goes before the replacement
-// (-1) if it matches only the closing reading, and after it (1) if it matches only the opening one.
-fn side_of(replacement: Replacement, event: Event) -> Int {
-  :read(reading) = event else return 0
-  match (reading.value == replacement.closing.value, reading.value == replacement.opening.value) {
-    (true, false) => -1
-    (false, true) => 1
-    else => 0
-  }
+fn Entry.is_replacement(self) -> Bool { @event is :replaced(_) }
+
+// Says whether this is a reading that equals `value`, and not `other`.
+fn Entry.shows_only(self, value: Units, other: Units) -> Bool {
+  @event is :read(reading) and reading.value == value and value != other
 }
 
-// The sorts are stable, so the file's order decides what the dates and the values don't.
+// A reading on the day of a replacement could be of either meter. It moves to the old meter if it
+// matches only the closing reading, and to the new one if it matches only the opening reading. Each
+// meter's readings keep the file's order, since swapping two of them would look like a rollover.
+fn in_order_on_one_day(entries: [Entry]) -> List<Entry> {
+  at = entries.find_where(entry => entry.is_replacement()) else return entries
+  :replaced(replacement) = entries[at].event else panic("it was found as a replacement")
+  (before, after) = (entries[..at], entries[at + 1..])
+  if after.any(entry => entry.is_replacement()) { return entries }
+
+  (closing, opening) = (replacement.closing.value, replacement.opening.value)
+  before.filter(entry => not entry.shows_only(opening, closing))
+    + after.filter(entry => entry.shows_only(closing, opening))
+    + [entries[at]]
+    + before.filter(entry => entry.shows_only(opening, closing))
+    + after.filter(entry => not entry.shows_only(closing, opening))
+}
+
+// The sort is stable, so the file's order decides what the dates and the values don't.
 fn in_order(entries: [Entry]) -> List<Entry> {
   by_day = entries.sorted_by(entry => entry.day())
-  var ordered = List<Entry>()
-  for day in by_day.chunks_by(entry => entry.day()) {
-    match day.filter_map(entry => if entry.event is :replaced(found) {
-      some(found)
-    } else {
-      none
-    }) {
-      [replacement] => ordered.append(day.sorted_by(entry => side_of(replacement, entry.event)))
-      else => ordered.extend(day)
-    }
-  }
-
-  ordered
+  by_day.chunks_by(entry => entry.day()).flat_map(day => in_order_on_one_day(day))
 }
 
 fn fitted(reading: Reading, dials: Dials, line: Int) -> Reading {

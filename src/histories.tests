@@ -36,6 +36,26 @@ test "a reading on the day of a replacement goes with the meter that it matches"
   ]) == [[990, 990], [0, 0]]
 }
 
+test "a reading that matches a replacement doesn't jump over its own meter's other readings" {
+  expect values_by_meter([
+    "A,meter,,,,3,20",
+    "A,actual,2026-01-01,988,,,",
+    "A,actual,2026-01-01,990,,,",
+    "A,replaced,2026-01-01,990,0,,",
+    "A,actual,2026-01-01,0,,,",
+    "A,actual,2026-01-01,2,,,",
+  ]) == [[988, 990, 990], [0, 0, 2]]
+
+  expect values_by_meter([
+    "A,meter,,,,3,20",
+    "A,actual,2026-01-01,0,,,",
+    "A,actual,2026-01-01,988,,,",
+    "A,replaced,2026-01-01,990,0,,",
+    "A,actual,2026-01-01,2,,,",
+    "A,actual,2026-01-01,990,,,",
+  ]) == [[988, 990, 990], [0, 0, 2]]
+}
+
 test "otherwise one day's rows keep the file's order" {
   expect values_by_meter([
     "A,meter,,,,3,20",
