@@ -12,6 +12,26 @@ fn Entry.day(self) -> time.DayNumber {
   }
 }
 
+spec fn readings_in(event: Event) -> [Reading] {
+  match event {
+    :read(reading) => [reading]
+    :replaced(replacement) => [replacement.closing, replacement.opening]
+  }
+}
+
+// Returns how many times the rows give this reading for the supply called `name`.
+spec fn times_given(file: [Row], name: Text, reading: Reading) -> Int {
+  file.filter(row => row.meter == name).sum(row => times_in(row, reading))
+}
+
+spec fn times_in(row: Row, reading: Reading) -> Int {
+  if row.content is :event(event) { readings_in(event).count_of(reading) } else { 0 }
+}
+
+spec fn times_kept(history: [Meter], reading: Reading) -> Int {
+  history.sum(meter => meter.readings.count_of(reading))
+}
+
 fn Entry.is_replacement(self) -> Bool { @event is :replaced(_) }
 
 // Says whether this is a reading that equals `value`, and not `other`.
@@ -23,6 +43,8 @@ fn Entry.shows_only(self, value: Units, other: Units) -> Bool {
 // matches only the closing reading, and to the new one if it matches only the opening reading. Each
 // meter's readings keep the file's order, since swapping two of them would look like a rollover.
 fn in_order_on_one_day(entries: [Entry]) -> List<Entry> {
+  claim is_permutation(result, entries)
+
   at = entries.find_where(entry => entry.is_replacement()) else return entries
   :replaced(replacement) = entries[at].event else panic("it was found as a replacement")
   (before, after) = (entries[..at], entries[at + 1..])
@@ -38,8 +60,19 @@ fn in_order_on_one_day(entries: [Entry]) -> List<Entry> {
 
 // The sort is stable, so the file's order decides what the dates and the values don't.
 fn in_order(entries: [Entry]) -> List<Entry> {
+  claim is_permutation(result, entries)
+
   by_day = entries.sorted_by(entry => entry.day())
-  by_day.chunks_by(entry => entry.day()).flat_map(day => in_order_on_one_day(day))
+  days = by_day.chunks_by(entry => entry.day())
+  var ordered = List<Entry>()
+  for at, day in days {
+    invariant is_permutation(ordered, days[..at].flat_map(each => each))
+
+    ordered.append(in_order_on_one_day(day))
+  }
+
+  prove days.flat_map(each => each) == by_day
+  ordered
 }
 
 fn fitted(reading: Reading, dials: Dials, line: Int) -> Reading {
@@ -54,8 +87,21 @@ fn fitted(reading: Reading, dials: Dials, line: Int) -> Reading {
 }
 
 fn meters_in(entries: [Entry], first_dials: Dials) -> List<Meter> {
+  claim if succeeds {
+    every reading: Reading {
+      times_kept(result, reading)
+        == entries.sum(entry => readings_in(entry.event).count_of(reading))
+    }
+  }
+
   var history = List<Meter>(), dials = first_dials, readings = List<Reading>()
-  for entry in in_order(entries) {
+  ordered = in_order(entries)
+  for at, entry in ordered {
+    invariant every reading: Reading {
+      times_kept(history, reading) + readings.count_of(reading)
+        == ordered[..at].sum(done => readings_in(done.event).count_of(reading))
+    }
+
     match entry.event {
       :read(reading) => readings.push(fitted(reading, dials, entry.line))
       :replaced(replacement) => {
@@ -73,6 +119,13 @@ fn meters_in(entries: [Entry], first_dials: Dials) -> List<Meter> {
 
 // `own_rows` are all the rows that have one name, so there's at least one.
 fn supply_from(own_rows: [Row]) -> Supply {
+  claim if succeeds { result.name == own_rows[0].meter }
+  claim if succeeds {
+    every reading: Reading {
+      times_kept(result.meters, reading) == own_rows.sum(row => times_in(row, reading))
+    }
+  }
+
   name = own_rows[0].meter
   var found: Setup? = none, entries = List<Entry>()
   for row in own_rows {
@@ -93,11 +146,33 @@ fn supply_from(own_rows: [Row]) -> Supply {
   Supply { name, daily_max: setup.daily_max, meters: meters_in(entries, setup.dials) }
 }
 
-// Returns the supplies in the order that the file first names them. Once every row is readable, it
-// reports the first problem of each supply that has one.
-pub fn read_supplies(text: Str) -> List<Supply> {
+// Returns the supplies in the order that the file first names them. It reports the first problem of
+// each supply that has one.
+fn supplies_from(file: [Row]) -> List<Supply> {
+  // Each name in the file has one supply.
+  claim if succeeds {
+    every row in file { result.count(supply => supply.name == row.meter) == 1 }
+  }
+
+  // No reading is dropped, repeated, altered or given to another supply.
+  claim if succeeds {
+    every supply in result {
+      every reading: Reading {
+        times_kept(supply.meters, reading) == times_given(file, supply.name, reading)
+      }
+    }
+  }
+
   var supplies = List<Supply>(), problems = List<Problem>()
-  for _, own_rows in rows.read_rows(text).group_by(row => row.meter) {
+  groups = file.group_by(row => row.meter)
+  for _, own_rows in groups {
+    invariant every name: Text {
+      if problems.is_empty() {
+        supplies.count(supply => supply.name == name)
+          == if groups.has(name) and not _rest.has(name) { 1 } else { 0 }
+      }
+    }
+
     supplies.push(supply_from(own_rows)) catch problem { problems.push(problem) }
   }
 
@@ -107,3 +182,5 @@ pub fn read_supplies(text: Str) -> List<Supply> {
 
   supplies
 }
+
+pub fn read_supplies(text: Str) -> List<Supply> { supplies_from(rows.read_rows(text)) }

@@ -68,6 +68,16 @@ test "otherwise one day's rows keep the file's order" {
   ]) == [[988, 990], [0, 2, 5], [100, 101, 101], [0]]
 }
 
+test "a reading that repeats an earlier one is kept" {
+  expect values_by_meter([
+    "A,meter,,,,3,20",
+    "A,actual,2026-01-01,5,,,",
+    "A,estimated,2026-01-02,9,,,",
+    "A,actual,2026-01-01,5,,,",
+    "A,estimated,2026-01-02,9,,,",
+  ]) == [[5, 5, 9, 9]]
+}
+
 test "each supply's problem is reported, in the order of the lines" {
   expect read_supplies(file_of([
     "A,meter,,,,3,20",
