@@ -88,6 +88,10 @@ fn fitted(reading: Reading, dials: Dials, line: Int) -> Reading {
 
 fn meters_in(entries: [Entry], first_dials: Dials) -> List<Meter> {
   claim if succeeds {
+    every at in 1..result.size { meters.is_replaced_by(result[at - 1], result[at]) }
+  }
+
+  claim if succeeds {
     every reading: Reading {
       times_kept(result, reading)
         == entries.sum(entry => readings_in(entry.event).count_of(reading))

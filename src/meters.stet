@@ -29,9 +29,20 @@ pub fn is_in_date_order(readings: [Reading]) -> Bool {
 pub data Meter { dials: Dials, readings: List<Reading> }
   where is_in_date_order(readings), every reading in readings { reading.value < full_turn(dials) }
 
+// Says whether the old meter ends with a closing reading, and the new one begins with an opening
+// reading of the same date.
+pub fn is_replaced_by(old_meter: Meter, new_meter: Meter) -> Bool {
+  old_meter.readings.last() is some(last)
+    and new_meter.readings.first() is some(first)
+    and last.kind == :closing
+    and first.kind == :opening
+    and last.day == first.day
+}
+
 // The meters that have served one place, oldest first. The file and the report call this a meter,
 // since it keeps its name through a replacement.
 pub data Supply { name: Text, daily_max: DailyMax, meters: List<Meter> }
+  where every at in 1..meters.size { is_replaced_by(meters[at - 1], meters[at]) }
 
 pub table full_turn(dials: Dials) -> Turn {
   1  => 10

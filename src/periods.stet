@@ -37,9 +37,27 @@ pub fn Period.status(self) -> Status {
   if @start().is_estimate() or @end().is_estimate() { :estimated } else { :actual }
 }
 
+// Says whether periods go on past closing readings, and no others. The last may end at one.
+spec fn end_at_readings(periods: [Period]) -> Bool {
+  (every period in periods {
+    every at in 0..period.gaps.size - 1 { period.gaps[at].end.kind == :closing }
+  }) and every at in 0..periods.size - 1 { periods[at].end().kind != :closing }
+}
+
+// Says whether each gap starts where the one before it ended, unless the meter was replaced there.
+spec fn follow_on(all: [Gap]) -> Bool {
+  every at in 1..all.size {
+    all[at - 1].end.kind == :closing or all[at - 1].end == all[at].start
+  }
+}
+
 // A gap that ends at a closing reading shares its period with the gap after it.
 fn join_at_replacements(all: [Gap]) -> List<Period> {
   claim result.flat_map(period => period.gaps) == all
+  claim end_at_readings(result)
+  claim if follow_on(all) {
+    every at in 1..result.size { result[at].start() == result[at - 1].end() }
+  }
 
   var periods = List<Period>(), start = 0
   for at, gap in all {
@@ -58,5 +76,18 @@ pub fn periods_of(supply: Supply) -> List<Period> {
   claim result.flat_map(period => period.gaps)
     == supply.meters.flat_map(meter => gaps.settle(meter, supply.daily_max))
 
-  join_at_replacements(supply.meters.flat_map(meter => gaps.settle(meter, supply.daily_max)))
+  // A period runs to the next reading, across replacements, and the next period starts from there.
+  claim end_at_readings(result)
+  claim every at in 1..result.size { result[at].start() == result[at - 1].end() }
+
+  var all = List<Gap>()
+  for at, meter in supply.meters {
+    invariant all == supply.meters[..at].flat_map(done => gaps.settle(done, supply.daily_max))
+    invariant follow_on(all)
+    invariant at == supply.meters.size or all.is_empty() or all[all.size - 1].end.kind == :closing
+
+    all.append(gaps.settle(meter, supply.daily_max))
+  }
+
+  join_at_replacements(all)
 }

@@ -5,6 +5,7 @@ import ./meters { DailyMax, DailyUse, Dials, Reading, Units }
 
 // `dials` is none if the new meter has as many as the old one.
 pub data Replacement { closing: Reading, opening: Reading, dials: Dials? }
+  where closing.kind == :closing, opening.kind == :opening, closing.day == opening.day
 
 pub type Event = read(Reading) | replaced(Replacement)
 pub data Setup { dials: Dials, daily_max: DailyMax }
