@@ -7,6 +7,10 @@ import ./verdicts { Doubt, judge }
 // meter's history, the outermost estimate stands in for the actual reading that's missing.
 pub data Stretch { dials: Dials, start: Reading, end: Reading }
 
+pub spec fn Stretch.is_between_actuals(self) -> Bool {
+  @start.kind != :estimated and @end.kind != :estimated
+}
+
 pub type Outcome =
   | as_read(Units)  // the advance of the dials between the gap's own readings
   | by_days(Units)  // a share of the stretch's use, since its estimates didn't fit

@@ -28,6 +28,23 @@ pub fn Period.used(self) -> i128? {
 pub fn Period.status(self) -> Status {
   claim (result == :review) == (@used() is none)
 
+  // An amount is provisional just when some meter's part lacks an actual reading on one side.
+  claim (result is :actual | :estimated | :corrected)
+    == every gap in @gaps { gap.used() is not none and gap.stretch.is_between_actuals() }
+
+  // A share by days is never passed off as what the dials showed.
+  claim if result is :actual | :estimated {
+    every gap in @gaps { gap.outcome is :as_read(_) }
+  }
+
+  claim if result == :corrected {
+    any gap in @gaps { gap.outcome is :by_days(_) }
+  }
+
+  claim if result is :actual | :estimated {
+    (result == :actual) == (@start().kind != :estimated and @end().kind != :estimated)
+  }
+
   if @gaps.any(gap => gap.outcome is :flagged(_)) { return :review }
   if @gaps.any(gap => gap.stretch.start.is_estimate() or gap.stretch.end.is_estimate()) {
     return :provisional

@@ -50,6 +50,13 @@ test "a period has no amount if either meter's part is in doubt" {
     == [(none, :review)]
 }
 
+test "a period is provisional if either meter's part rests on an estimate alone" {
+  expect results([[estimate(0, 100), closing(10, 150)], [opening(10, 0), actual(30, 70)]])
+    == [(120, :provisional)]
+  expect results([[actual(0, 100), closing(10, 150)], [opening(10, 0), estimate(30, 70)]])
+    == [(120, :provisional)]
+}
+
 test "a history may begin or end with a replacement" {
   expect results([
     [closing(0, 700)],
