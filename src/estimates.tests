@@ -18,6 +18,10 @@ test "an estimate that makes a gap's use implausible doesn't fit" {
   expect shares_as_read(1000, 10, with_estimate(each(999, 201)), 400) is none
 }
 
+test "estimates don't fit a total that the dials fall short of" {
+  expect shares_as_read(1000, 100, with_estimate(0), 401) is none
+}
+
 test "sharing by days loses no unit" {
   readings = [actual(0, 0), estimate(10, 0), estimate(20, 0), actual(30, 100)]
   expect shares_by_days(readings, 100) == [33, 33, 34]

@@ -1,6 +1,6 @@
 // Works out the use in each gap between neighboring readings of one physical meter.
-import ./estimates
-import ./meters { DailyMax, Dials, Meter, Reading, Units, full_turn }
+import ./estimates { running_total }
+import ./meters { DailyMax, Dials, Meter, Reading, Turn, Units, counted, full_turn }
 import ./verdicts { Doubt, judge }
 
 // The readings from one actual reading to the next, which are settled together. At either end of a
@@ -18,12 +18,14 @@ pub type Outcome =
 
 pub data Gap { start: Reading, end: Reading, stretch: Stretch, outcome: Outcome }
 
-pub fn Gap.used(self) -> Units? {
-  match @outcome {
+fn Outcome.used(self) -> Units? {
+  match self {
     :as_read(used) | :by_days(used) => used
     :flagged(_) => none
   }
 }
+
+pub fn Gap.used(self) -> Units? { @outcome.used() }
 
 pub spec fn billed(gaps: [Gap]) -> Int { gaps.sum(gap => gap.used() else 0) }
 
@@ -40,12 +42,52 @@ spec fn agree_with(gaps: [Gap], verdict: verdicts.Verdict) -> Bool {
   }
 }
 
+// Says whether the gap after the reading at `at` has its own part of `total`: what the dials
+// counted if the estimates fit, or else its share by days.
+spec fn is_own_share(
+  outcome: Outcome,
+  at: Int,
+  turn: Turn,
+  daily_max: DailyMax,
+  readings: [Reading],
+  total: Int,
+) -> Bool {
+  require 0 <= at < readings.size - 1
+
+  if estimates.fit(turn, daily_max, readings, total) {
+    outcome is :as_read(used) and used == counted(turn, readings[at], readings[at + 1])
+  } else {
+    outcome is :by_days(share)
+      and share == running_total(readings, at + 1, total) - running_total(readings, at, total)
+  }
+}
+
+spec fn are_divided(gaps: [Gap], turn: Turn, daily_max: DailyMax, readings: [Reading]) -> Bool {
+  gaps.size == readings.size - 1 and every at, gap in gaps {
+    gap.used() is none or is_own_share(gap.outcome, at, turn, daily_max, readings, billed(gaps))
+  }
+}
+
 // Says whether these are two actual readings with only estimates between them.
 spec fn are_consecutive_actuals(readings: [Reading], first: Int, last: Int) -> Bool {
   0 <= first < last < readings.size
     and readings[first].kind != :estimated
     and readings[last].kind != :estimated
     and every at in first + 1..last { readings[at].kind == :estimated }
+}
+
+fn share_out(turn: Turn, daily_max: DailyMax, readings: [Reading], total: Units) -> List<Outcome> {
+  require readings.size >= 2, meters.is_in_date_order(readings)
+  require every reading in readings { reading.value < turn }
+
+  claim result.size == readings.size - 1
+  claim result.sum(outcome => outcome.used() else 0) == total
+  claim every at, outcome in result { is_own_share(outcome, at, turn, daily_max, readings, total) }
+
+  match estimates.shares_as_read(turn, daily_max, readings, total) {
+    some(shares) => shares.map(share => Outcome.as_read(share))
+    none => estimates.shares_by_days(readings, total).map(share => Outcome.by_days(share))
+  }
 }
 
 fn settle_stretch(dials: Dials, daily_max: DailyMax, readings: [Reading]) -> List<Gap> {
@@ -58,15 +100,13 @@ fn settle_stretch(dials: Dials, daily_max: DailyMax, readings: [Reading]) -> Lis
     result,
     judge(full_turn(dials), daily_max, readings[0], readings[readings.size - 1]),
   )
+  claim are_divided(result, full_turn(dials), daily_max, readings)
 
   turn = full_turn(dials)
   stretch = Stretch { dials, start: readings[0], end: readings[readings.size - 1] }
   outcomes: List<Outcome> = match judge(turn, daily_max, stretch.start, stretch.end) {
     :flagged(doubt) => List.filled(readings.size - 1, Outcome.flagged(doubt))
-    :used(total) => match estimates.shares_as_read(turn, daily_max, readings, total) {
-      some(shares) => shares.map(share => Outcome.as_read(share))
-      none => estimates.shares_by_days(readings, total).map(share => Outcome.by_days(share))
-    }
+    :used(total) => share_out(turn, daily_max, readings, total)
   }
 
   var gaps = List<Gap>()
@@ -74,6 +114,8 @@ fn settle_stretch(dials: Dials, daily_max: DailyMax, readings: [Reading]) -> Lis
     gaps.push(Gap { start: readings[at], end: readings[at + 1], stretch, outcome })
   }
 
+  // This spares the prover a long search.
+  prove gaps.map(gap => gap.outcome) == outcomes
   gaps
 }
 
@@ -102,6 +144,19 @@ pub fn settle(meter: Meter, daily_max: DailyMax) -> List<Gap> {
     every last in 0..meter.readings.size {
       if are_consecutive_actuals(meter.readings, first, last) {
         is_fair(billed(result[first..last]), daily_max, meter.readings[first], meter.readings[last])
+      }
+    }
+  }
+
+  claim every first in 0..meter.readings.size {
+    every last in 0..meter.readings.size {
+      if are_consecutive_actuals(meter.readings, first, last) {
+        are_divided(
+          result[first..last],
+          full_turn(meter.dials),
+          daily_max,
+          meter.readings[first..last + 1],
+        )
       }
     }
   }

@@ -65,6 +65,15 @@ pub table full_turn(dials: Dials) -> Turn {
   18 => 1_000_000_000_000_000_000
 }
 
+pub spec fn is_plausible(used: Int, daily_max: DailyMax, start: Reading, end: Reading) -> Bool {
+  used * 1000 <= daily_max.units * max(end.day - start.day, 1)
+}
+
+// Returns how far the dials go forward from one reading to another, short of a whole turn.
+pub spec fn counted(turn: Turn, start: Reading, end: Reading) -> Int {
+  (end.value - start.value).floor_mod(turn)
+}
+
 // Returns the most that can plausibly be used between two readings. Dates have no time of day, so
 // readings on the same date may be up to a day apart.
 pub fn plausible_use(daily_max: DailyMax, start: Reading, end: Reading) -> i128 {
@@ -74,6 +83,8 @@ pub fn plausible_use(daily_max: DailyMax, start: Reading, end: Reading) -> i128 
 // Returns the least use that takes the dials from one value to another.
 pub fn advance(turn: Turn, start: Units, end: Units) -> Units {
   require start < turn, end < turn
+
+  claim result == (end - start).floor_mod(turn)
 
   if end >= start { end - start } else { turn - start + end }
 }
