@@ -1,6 +1,6 @@
 // Works out the use in each gap between neighboring readings of one physical meter.
 import ./estimates { running_total }
-import ./meters { DailyMax, Dials, Meter, Reading, Turn, Units, counted, full_turn }
+import ./meters { DailyMax, Dials, Meter, Reading, Turn, Units, counted, full_turn, is_plausible }
 import ./verdicts { Doubt, judge }
 
 // The readings from one actual reading to the next, which are settled together. At either end of a
@@ -32,6 +32,19 @@ pub spec fn billed(gaps: [Gap]) -> Int { gaps.sum(gap => gap.used() else 0) }
 spec fn is_fair(amount: Int, daily_max: DailyMax, start: Reading, end: Reading) -> Bool {
   (end.value < start.value or amount <= end.value - start.value)
     and amount * 1000 <= daily_max.units * max(end.day - start.day, 1)
+}
+
+spec fn is_within_limit(
+  outcome: Outcome,
+  daily_max: DailyMax,
+  start: Reading,
+  end: Reading,
+) -> Bool {
+  match outcome {
+    :as_read(used) => is_plausible(used, daily_max, start, end)
+    :by_days(share) => is_plausible(share - 1, daily_max, start, end)
+    :flagged(_) => true
+  }
 }
 
 // Says whether `gaps` have between them just what was judged for their stretch.
@@ -68,11 +81,12 @@ spec fn are_divided(gaps: [Gap], turn: Turn, daily_max: DailyMax, readings: [Rea
   }
 }
 
-// Says whether these are two actual readings with only estimates between them.
-spec fn are_consecutive_actuals(readings: [Reading], first: Int, last: Int) -> Bool {
+// Says whether these readings have only estimates between them, and each is actual or else the
+// meter's outermost reading. Any two consecutive actual readings do.
+spec fn bound_a_stretch(readings: [Reading], first: Int, last: Int) -> Bool {
   0 <= first < last < readings.size
-    and readings[first].kind != :estimated
-    and readings[last].kind != :estimated
+    and (first == 0 or readings[first].kind != :estimated)
+    and (last == readings.size - 1 or readings[last].kind != :estimated)
     and every at in first + 1..last { readings[at].kind == :estimated }
 }
 
@@ -83,6 +97,11 @@ fn share_out(turn: Turn, daily_max: DailyMax, readings: [Reading], total: Units)
   claim result.size == readings.size - 1
   claim result.sum(outcome => outcome.used() else 0) == total
   claim every at, outcome in result { is_own_share(outcome, at, turn, daily_max, readings, total) }
+  claim if is_plausible(total, daily_max, readings[0], readings[readings.size - 1]) {
+    every at, outcome in result {
+      is_within_limit(outcome, daily_max, readings[at], readings[at + 1])
+    }
+  }
 
   match estimates.shares_as_read(turn, daily_max, readings, total) {
     some(shares) => shares.map(share => Outcome.as_read(share))
@@ -96,11 +115,16 @@ fn settle_stretch(dials: Dials, daily_max: DailyMax, readings: [Reading]) -> Lis
 
   claim result.size == readings.size - 1
   claim every at, gap in result { gap.start == readings[at] and gap.end == readings[at + 1] }
+  claim every gap in result {
+    gap.stretch == Stretch { dials, start: readings[0], end: readings[readings.size - 1] }
+  }
+
   claim agree_with(
     result,
     judge(full_turn(dials), daily_max, readings[0], readings[readings.size - 1]),
   )
   claim are_divided(result, full_turn(dials), daily_max, readings)
+  claim every gap in result { is_within_limit(gap.outcome, daily_max, gap.start, gap.end) }
 
   turn = full_turn(dials)
   stretch = Stretch { dials, start: readings[0], end: readings[readings.size - 1] }
@@ -126,10 +150,10 @@ pub fn settle(meter: Meter, daily_max: DailyMax) -> List<Gap> {
     gap.start == meter.readings[at] and gap.end == meter.readings[at + 1]
   }
 
-  // Two actual readings alone decide the total between them, and whether it's flagged.
+  // A stretch's two ends alone decide its total, and whether it's flagged.
   claim every first in 0..meter.readings.size {
     every last in 0..meter.readings.size {
-      if are_consecutive_actuals(meter.readings, first, last) {
+      if bound_a_stretch(meter.readings, first, last) {
         agree_with(
           result[first..last],
           judge(full_turn(meter.dials), daily_max, meter.readings[first], meter.readings[last]),
@@ -138,11 +162,11 @@ pub fn settle(meter: Meter, daily_max: DailyMax) -> List<Gap> {
     }
   }
 
-  // If the actual readings didn't drop, nobody pays for more than their difference. Whatever they
-  // did, nobody pays for more than the daily maximum allows.
+  // If the two ends show no drop, nobody pays for more than their difference. Whatever they
+  // show, nobody pays for more than the daily maximum allows.
   claim every first in 0..meter.readings.size {
     every last in 0..meter.readings.size {
-      if are_consecutive_actuals(meter.readings, first, last) {
+      if bound_a_stretch(meter.readings, first, last) {
         is_fair(billed(result[first..last]), daily_max, meter.readings[first], meter.readings[last])
       }
     }
@@ -150,7 +174,7 @@ pub fn settle(meter: Meter, daily_max: DailyMax) -> List<Gap> {
 
   claim every first in 0..meter.readings.size {
     every last in 0..meter.readings.size {
-      if are_consecutive_actuals(meter.readings, first, last) {
+      if bound_a_stretch(meter.readings, first, last) {
         are_divided(
           result[first..last],
           full_turn(meter.dials),
@@ -160,6 +184,24 @@ pub fn settle(meter: Meter, daily_max: DailyMax) -> List<Gap> {
       }
     }
   }
+
+  // Each gap names the readings that it rests on, which its status and its working are taken from.
+  claim every first in 0..meter.readings.size {
+    every last in 0..meter.readings.size {
+      if bound_a_stretch(meter.readings, first, last) {
+        every at in first..last {
+          result[at].stretch == Stretch {
+            dials: meter.dials,
+            start: meter.readings[first],
+            end: meter.readings[last],
+          }
+        }
+      }
+    }
+  }
+
+  // No gap is billed more than its own days allow, apart from one unit when a share is rounded.
+  claim every gap in result { is_within_limit(gap.outcome, daily_max, gap.start, gap.end) }
 
   readings = meter.readings
   var gaps = List<Gap>(), start = 0
@@ -175,4 +217,51 @@ pub fn settle(meter: Meter, daily_max: DailyMax) -> List<Gap> {
   }
 
   gaps
+}
+
+// Rule 1 where a history begins or ends with an estimate: a drop from the first estimate is never
+// billed, and nor is more than half a turn.
+pub proof fn an_outermost_estimate_is_doubted(
+  meter: Meter,
+  daily_max: DailyMax,
+  first: Int,
+  last: Int,
+) {
+  require bound_a_stretch(meter.readings, first, last)
+
+  spec start = meter.readings[first]
+  spec end = meter.readings[last]
+  spec gaps = settle(meter, daily_max)[first..last]
+  claim if start.kind == :estimated and end.value < start.value {
+    gaps.all(gap => gap.used() is none)
+  }
+
+  claim if start.kind == :estimated or end.kind == :estimated {
+    2 * billed(gaps) <= full_turn(meter.dials)
+  }
+}
+
+// Rule 1 from the customer's side. Suppose that they really used `really_used` in a stretch, and
+// that the readings at its ends were too high by these amounts. An overestimate at the start, of
+// less than half a turn, never adds to their bill, and one at the end adds no more than itself.
+pub proof fn an_overestimate_costs_no_turn(
+  meter: Meter,
+  daily_max: DailyMax,
+  first: Int,
+  last: Int,
+  really_used: Int,
+  start_excess: Units,
+  end_excess: Units,
+) {
+  require bound_a_stretch(meter.readings, first, last)
+
+  spec start = meter.readings[first]
+  spec end = meter.readings[last]
+  spec turn = full_turn(meter.dials)
+
+  require really_used >= 0
+  require start.kind == :estimated or start_excess == 0, 2 * start_excess < turn
+  require (start.value - start_excess + really_used + end_excess).floor_mod(turn) == end.value
+
+  claim billed(settle(meter, daily_max)[first..last]) <= really_used + end_excess
 }
