@@ -1,9 +1,6 @@
 // Checks the whole way from a file's text to the CSV report against a model, which counts out on
 // the dials every amount that could have been used. It calls none of the code's arithmetic.
-import csv
-import time
-import ./histories
-import ./report
+import ./diaries { date_of, report_for }
 import ./rows
 import ./samples { file_of }
 
@@ -13,16 +10,6 @@ type Wait = Int where 1 <= it <= 20
 type TenthsPerDay = Int where 0 <= it <= 80
 
 type Visit = read(Face) | estimate(Face) | replace(closing: Face, opening: Face, has_one_dial: Bool)
-
-fn date_of(day: Int) -> Text {
-  date = time.Date.of(2026, 1, 1)?.plus_days(day) else panic("the dates are near 2026")
-  "{date}"
-}
-
-fn report_for(text: Str) -> List<List<Text>> {
-  statements = histories.read_supplies(text).map(supply => report.statement_of(supply))
-  csv.rows(report.as_csv(statements), ',')[1..]
-}
 
 // Returns the only amount that takes the dials from one face to another in the time, if there is
 // one.

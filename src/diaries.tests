@@ -1,0 +1,89 @@
+// Generates what really happened at a supply, and the rows that an analyst would have of it.
+import csv
+import time
+import ./histories
+import ./meters { Kind }
+import ./report
+import ./samples { file_of }
+
+// Small dials make rollovers and ambiguity common.
+pub type Face = Int where 0 <= it <= 99
+pub type TenthsPerDay = Int where 0 <= it <= 999
+
+// Half of all visits are on the same date as the one before.
+pub type Wait = none_at_all | days(Days)
+pub type Days = Int where 1 <= it <= 12
+pub type Use = Int where 0 <= it <= 30
+
+pub type Visit =
+  | read
+  | estimate(too_high_by: Face)  // Near a whole turn, that's the same as too low.
+  | replace(opening: Face, has_one_dial: Bool)
+
+pub data Step { wait: Wait, used: Use, visit: Visit }
+pub type Steps = List<Step> where it.size <= 12
+pub data Diary { tenths: TenthsPerDay, first_face: Face, steps: Steps }
+
+// `faces` is how many values the dials can show, and `excess` is how far ahead of them `face` is.
+pub data Sighting { day: Int, face: Int, faces: Int, kind: Kind, excess: Int = 0 }
+
+// A reading is one sighting, and a replacement is two.
+pub type Row = List<Sighting>
+
+pub fn Diary.rows(self) -> List<Row> {
+  var rows = List<Row>(), day = 0, face: Int = @first_face, faces = 100
+  for step in @steps {
+    if step.wait is :days(days) { day += days }
+    face = (face + step.used) % faces
+    match step.visit {
+      :read => rows.push([Sighting { day, face, faces, kind: :actual }])
+      :estimate(too_high_by) => {
+        excess = too_high_by % faces
+        rows.push([
+          Sighting { day, face: (face + excess) % faces, faces, kind: :estimated, excess },
+        ])
+      }
+      :replace(opening, has_one_dial) => {
+        closing = Sighting { day, face, faces, kind: :closing }
+        faces = if has_one_dial { 10 } else { 100 }
+        face = opening % faces
+        rows.push([closing, Sighting { day, face, faces, kind: :opening }])
+      }
+    }
+  }
+
+  rows
+}
+
+pub fn date_of(day: Int) -> Text {
+  date = time.Date.of(2026, 1, 1)?.plus_days(day) else panic("the dates are near 2026")
+  "{date}"
+}
+
+fn line_of(name: Str, row: Row) -> Text {
+  first = row[0]
+  [closing, opening] =
+    row else return "{name},{first.kind.name},{date_of(first.day)},{first.face},,,"
+
+  dials = if opening.faces == closing.faces { "" } else if opening.faces == 10 { "1" } else { "2" }
+  "{name},replaced,{date_of(first.day)},{closing.face},{opening.face},{dials},"
+}
+
+// The supplies are called 0, 1 and so on. Their rows are mixed together, with the latest date
+// first.
+pub fn file_for(diaries: [Diary]) -> Text {
+  var dated = List<(Int, Text)>()
+  for name, diary in diaries {
+    dated.push((Int.min_value(), "{name},meter,,,,2,{diary.tenths / 10}.{diary.tenths % 10}"))
+    for row in diary.rows() { dated.push((-row[0].day, line_of("{name}", row))) }
+  }
+
+  dated.sort_by(((order, _)) => order)
+  file_of(dated.map(each => each.1[..]))
+}
+
+// Returns the rows of the CSV report, without its header.
+pub fn report_for(text: Str) -> List<List<Text>> {
+  statements = histories.read_supplies(text).map(supply => report.statement_of(supply))
+  csv.rows(report.as_csv(statements), ',')[1..]
+}

@@ -1,0 +1,165 @@
+// Checks every period's dates, readings, amount and status against a model that's written from
+// README.md and NOTES.md. It counts a unit at a time, and calls none of the code's arithmetic.
+import ./diaries { Diary, Row, Sighting, Step, date_of, file_for, report_for }
+
+// Of its parts' statuses, a period has the one that comes last here.
+type Status = actual | estimated | corrected | provisional | review
+
+// One meter's part of a period.
+data Part { start: Sighting, end: Sighting, used: Int, status: Status }
+
+// Says whether the row at `at` belongs before its date's only replacement, which is at `swap`.
+fn is_of_old_meter(day: [Row], at: Int, swap: Int) -> Bool {
+  is_closing = day[at][0].face == day[swap][0].face
+  is_opening = day[at][0].face == day[swap][1].face
+  if is_closing != is_opening { is_closing } else { at < swap }
+}
+
+fn sightings_in_order(rows: [Row]) -> List<Sighting> {
+  var sightings = List<Sighting>()
+  for day in rows.chunks_by(row => row[0].day) {
+    [swap] = List.filled_by(day.size, at => at).filter(at => day[at].size == 2) else {
+      for row in day { sightings.extend(row) }
+      continue
+    }
+
+    var later = copy day[swap]
+    for at, row in day {
+      if at == swap { continue }
+      if is_of_old_meter(day, at, swap) {
+        sightings.push(Sighting { ..row[0], faces: day[swap][0].faces })
+      } else {
+        later.push(Sighting { ..row[0], faces: day[swap][1].faces })
+      }
+    }
+
+    sightings.append(later)
+  }
+
+  sightings
+}
+
+// Returns every plausible amount that takes the dials from one sighting to another, least first.
+fn explanations(tenths: Int, start: Sighting, end: Sighting) -> List<Int> {
+  var face = start.face, fitting = List<Int>()
+  for used in 0..=tenths * max(end.day - start.day, 1) / 10 {
+    if face == end.face { fitting.push(used) }
+    face = if face == start.faces - 1 { 0 } else { face + 1 }
+  }
+
+  fitting
+}
+
+fn total_between(tenths: Int, start: Sighting, end: Sighting) -> Int? {
+  [total] = explanations(tenths, start, end) else return none
+  if start.kind == :estimated and end.face < start.face { return none }
+  if (start.kind == :estimated or end.kind == :estimated) and total > start.faces / 2 {
+    return none
+  }
+
+  total
+}
+
+// Says whether the gap that ends at `at` is the first by whose end an even rate has used `unit`.
+fn gets_unit(stretch: [Sighting], at: Int, unit: Int, total: Int) -> Bool {
+  (from, days) = (stretch[0].day, stretch[stretch.size - 1].day - stretch[0].day)
+  stretch[1..].find_where(end => (end.day - from) * total >= unit * days) == at - 1
+}
+
+// Returns the part that ends at `at`, in a run of sightings with only estimates inside it.
+fn part_of(tenths: Int, stretch: [Sighting], at: Int) -> Part {
+  (first, last) = (stretch[0], stretch[stretch.size - 1])
+  (start, end) = (stretch[at - 1], stretch[at])
+  total = total_between(tenths, first, last)
+    else return Part { start, end, used: 0, status: :review }
+
+  as_read = List
+    .filled_by(stretch.size - 1, gap => gap)
+    .filter_map(gap => explanations(tenths, stretch[gap], stretch[gap + 1]).first())
+  do_fit = as_read.size == stretch.size - 1 and as_read.sum() == total
+  used = if do_fit {
+    as_read[at - 1]
+  } else {
+    List.filled_by(total, unit => unit + 1).count(unit => gets_unit(stretch, at, unit, total))
+  }
+
+  status: Status = if first.kind == :estimated or last.kind == :estimated {
+    :provisional
+  } else if not do_fit {
+    :corrected
+  } else if stretch.size > 2 {
+    :estimated
+  } else {
+    :actual
+  }
+
+  Part { start, end, used, status }
+}
+
+fn parts_of(diary: Diary) -> List<Part> {
+  all = sightings_in_order(diary.rows())
+  var parts = List<Part>()
+  for at in 1..all.size {
+    if all[at].kind == :opening { continue }  // The jump to a new meter isn't use.
+    first = all[..at].find_last_where(each => each.kind != :estimated) else 0
+    last = at + (all[at..].find_where(each => each.kind != :estimated) else (all.size - 1 - at))
+    parts.push(part_of(diary.tenths, all[first..last + 1], at - first))
+  }
+
+  parts
+}
+
+// Returns each period's cells, apart from its working.
+fn expected_periods(name: Int, diary: Diary) -> List<List<Text>> {
+  parts = parts_of(diary)
+  var periods = List<List<Text>>(), first = 0
+  for at, part in parts {
+    if part.end.kind == :closing and at + 1 < parts.size { continue }
+    (own, start) = (parts[first..at + 1], parts[first].start)
+    status = own.map(each => each.status).max_by(each => Int(each)) else panic("it has a part")
+    periods.push([
+      "{name}",
+      date_of(start.day),
+      date_of(part.end.day),
+      "{start.face}",
+      start.kind.name,
+      "{part.end.face}",
+      part.end.kind.name,
+      if status == :review { "" } else { "{own.sum(each => each.used)}" },
+      status.name,
+    ])
+    first = at + 1
+  }
+
+  periods
+}
+
+test "every period matches the model, for two supplies in one file" (first: Diary, second: Diary) {
+  expect report_for(file_for([first, second])).map(period => copy period[..9])
+    == expected_periods(0, first) + expected_periods(1, second)
+}
+
+// This knows nothing of the rules, only what went through the meters. A provisional amount can be
+// too high by what the first estimate fell short and what the last one overshot, each the shorter
+// way round the dials.
+test "nobody is billed for more than they used, plus two estimates' errors" (diary: Diary) {
+  var overshoot = 0, shortfall = 0
+  for row in diary.rows() {
+    Sighting { excess, faces, .. } = row[0]
+    if 2 * excess <= faces { overshoot = max(overshoot, excess) }
+    if 2 * excess >= faces { shortfall = max(shortfall, faces - excess) }
+  }
+
+  billed = report_for(file_for([diary])).sum(period => period[7].to_int() else 0)
+  expect billed <= diary.steps.sum(step => step.used) + shortfall + overshoot
+}
+
+test "a first estimate that fell short and a last one that overshot are both provisional" {
+  steps: List<Step> = [
+    Step { wait: :none_at_all, used: 3, visit: :estimate(62) },
+    Step { wait: :days(3), used: 0, visit: :read },
+    Step { wait: :days(3), used: 0, visit: :estimate(28) },
+  ]
+  periods = report_for(file_for([Diary { tenths: 127, first_face: 35, steps }]))
+  expect periods.map(period => "{period[7]} {period[8]}") == ["38 provisional", "28 provisional"]
+}
