@@ -1,0 +1,126 @@
+// Checks the printed working as an analyst would, by doing its sums again and comparing them with
+// the rest of the row.
+import ./diaries { Days, Diary, Face, date_of, file_for, report_for }
+import ./samples { file_of }
+
+fn number(word: Str) -> Int {
+  word.trim_suffix(",").to_int() else panic("expected a number")
+}
+
+data Sum { start: Int, end: Int, used: Int, turn: Int }
+
+// Reads the subtraction that the words begin with, and expects it to be right.
+fn checked_sum(words: [Str]) -> Sum {
+  if words is [turn, "-", start, "+", end, "=", used, "(rollover)" | "(rollover),", ..] {
+    expect turn == "1" + "0".repeat(start.size) and number(end) < number(start)
+    expect number(turn) - number(start) + number(end) == number(used)
+    return Sum { start: number(start), end: number(end), used: number(used), turn: number(turn) }
+  }
+
+  [end, "-", start, "=", used, ..] = words else panic("expected a subtraction")
+  expect number(end) - number(start) == number(used) and number(used) >= 0
+  Sum { start: number(start), end: number(end), used: number(used), turn: 10.pow(start.size) }
+}
+
+// What the clauses of one period's working come to.
+data Audit { amounts: List<Int> = [], is_doubted: Bool = false, rests_on_estimate: Bool = false }
+
+fn audit(how: Str, tenths: Int) -> Audit {
+  var found = Audit {}, next: Int? = none
+  for clause in how.split_text("; ") {
+    words = clause.words().list()
+    match words[..] {
+      [_, "-", ..] => found.amounts.push(checked_sum(words).used)
+      [share, "is", "the", "share", "for", days, "of", all_days, "days", "of", ..] => {
+        total = checked_sum(words[10..]).used
+        error = number(share) * number(all_days) - total * number(days)
+        expect if number(all_days) == 0 {
+          number(share) == 0 or number(share) == total
+        } else {
+          error.abs() < number(all_days)
+        }
+
+        found.amounts.push(number(share))
+      }
+      ["nothing", "fits:", .., "but", "at", "most", most, "is", "plausible", "in", days, _] => {
+        expect number(most) == tenths * max(number(days), 1) / 10
+        expect checked_sum(words[2..]).used > number(most)
+        found.is_doubted = true
+      }
+      ["several", "fit:", .., "or", more, "with", "one", "more", "rollover"] => {
+        sum = checked_sum(words[2..])
+        expect number(more) == sum.used + sum.turn
+        next = number(more)
+        found.is_doubted = true
+      }
+      ["at", "most", most, "is", "plausible", "in", days, _] => {
+        expect number(most) == tenths * max(number(days), 1) / 10
+        expect next is some(more) and more <= number(most)
+      }
+      ["several", "fit:", .., "or", "an", "estimate", "is", "wrong"] => {
+        _ = checked_sum(words[2..])
+        found.is_doubted = true
+      }
+      ["estimate", _, "ran", "too", "high,", "by", "an", "unknown", "amount"] =>
+        found.is_doubted = true
+      ["no", "earlier" | "later", "actual", "reading"] => found.rests_on_estimate = true
+      ["estimate", _, "ran", _, "too", "high" | "low"]
+        | ["meter", "replaced", "on", _]
+        | ["look", "for", ..] => {}
+      else => panic("the working has a clause that this test can't read")
+    }
+  }
+
+  found
+}
+
+test "the working's sums are right, and come to the amount that's billed" (diary: Diary) {
+  for period in report_for(file_for([diary])) {
+    [_, _, _, _, _, _, _, used, status, how] = period else panic("a row has ten cells")
+    found = audit(how, diary.tenths)
+    expect used == if found.is_doubted { "" } else { "{found.amounts.sum()}" }
+    expect found.is_doubted or found.rests_on_estimate == (status == "provisional")
+  }
+}
+
+test "a plain subtraction is of the period's own readings" (diary: Diary) {
+  for period in report_for(file_for([diary])) {
+    [_, _, _, start, _, end, _, _, status, how] = period else panic("a row has ten cells")
+    if status != "actual" and status != "estimated" { continue }
+    clauses = how.split_text("; ").filter(clause => clause.contains(" = "))
+    expect checked_sum(clauses[0].words().list()).start == number(start)
+    expect checked_sum(clauses[clauses.size - 1].words().list()).end == number(end)
+  }
+}
+
+// Returns how far the working says that an estimate ran over. It says nothing of one that's right.
+fn printed_error(how: Str, estimate: Int) -> Int {
+  for clause in how.split_text("; ") {
+    if clause.words().list() is ["estimate", value, "ran", error, "too", way]
+        and number(value) == estimate {
+      return if way == "high" { number(error) } else { -number(error) }
+    }
+  }
+
+  0
+}
+
+test "an estimate, less its printed error, is where its share leaves the dials" (
+  first: Face,
+  estimate: Face,
+  last: Face,
+  days_before: Days,
+  days_after: Days,
+) {
+  [before, after] = report_for(file_of([
+    "A,meter,,,,2,4",
+    "A,actual,{date_of(0)},{first},,,",
+    "A,estimated,{date_of(days_before)},{estimate},,,",
+    "A,actual,{date_of(days_before + days_after)},{last},,,",
+  ])) else panic("three readings make two periods")
+  if before[8] != "corrected" { return }
+
+  error = printed_error(before[9], estimate)
+  expect (estimate - error).floor_mod(100) == (first + number(before[7])) % 100
+  expect printed_error(after[9], estimate) == error
+}
