@@ -83,7 +83,7 @@ spec fn are_divided(gaps: [Gap], turn: Turn, daily_max: DailyMax, readings: [Rea
 
 // Says whether these readings have only estimates between them, and each is actual or else the
 // meter's outermost reading. Any two consecutive actual readings do.
-spec fn bound_a_stretch(readings: [Reading], first: Int, last: Int) -> Bool {
+pub spec fn bound_a_stretch(readings: [Reading], first: Int, last: Int) -> Bool {
   0 <= first < last < readings.size
     and (first == 0 or readings[first].kind != :estimated)
     and (last == readings.size - 1 or readings[last].kind != :estimated)

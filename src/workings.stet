@@ -1,16 +1,26 @@
 // Says in words how a period's use was worked out, or why it couldn't be.
 import ./estimates
 import ./gaps { Gap, Stretch }
-import ./meters { DailyMax, Dials, Reading, advance, full_turn, plausible_use }
+import ./meters {
+  DailyMax, Dials, Meter, Reading, Units, advance, counted, full_turn, plausible_use,
+}
 import ./periods { Period }
 import ./verdicts { Doubt }
 
-fn arithmetic(dials: Dials, start: Reading, end: Reading) -> Text {
-  turn = full_turn(dials)
-  used = advance(turn, start.value, end.value)
+fn arithmetic(dials: Dials, start: Reading, end: Reading, used: Units) -> Text {
   (from, to) = (start.value.zero_pad(dials), end.value.zero_pad(dials))
   if end.value >= start.value { return "{to} - {from} = {used}" }
-  "{turn} - {from} + {to} = {used} (rollover)"
+  "{full_turn(dials)} - {from} + {to} = {used} (rollover)"
+}
+
+fn least_use(stretch: Stretch) -> Units {
+  claim result == counted(full_turn(stretch.dials), stretch.start, stretch.end)
+
+  advance(full_turn(stretch.dials), stretch.start.value, stretch.end.value)
+}
+
+fn stretch_arithmetic(stretch: Stretch) -> Text {
+  arithmetic(stretch.dials, stretch.start, stretch.end, least_use(stretch))
 }
 
 // Returns none unless the reading is an estimate inside the stretch that was off.
@@ -26,22 +36,20 @@ fn correction(gap: Gap, share: Int) -> Text {
   stretch = gap.stretch
   var parts = [gap.start, gap.end].filter_map(reading => estimate_error(stretch, reading))
   days = "{gap.end.day - gap.start.day} of {stretch.end.day - stretch.start.day} days"
-  parts.push(
-    "{share} is the share for {days} of {arithmetic(stretch.dials, stretch.start, stretch.end)}"
-  )
+  parts.push("{share} is the share for {days} of {stretch_arithmetic(stretch)}")
   parts.join("; ")
 }
 
 fn reason_for_review(doubt: Doubt, stretch: Stretch, daily_max: DailyMax) -> Text {
   Stretch { dials, start, end } = stretch
-  least = arithmetic(dials, start, end)
+  least = stretch_arithmetic(stretch)
   days = (end.day - start.day).with_noun("day", "days")
   limit = "at most {plausible_use(daily_max, start, end)} is plausible in {days}"
   match doubt {
     :nothing_fits =>
       "nothing fits: {least}, but {limit}; look for a misread or an unrecorded replacement"
     :several_fit => {
-      next = advance(full_turn(dials), start.value, end.value) + full_turn(dials)
+      next = least_use(stretch) + full_turn(dials)
       "several fit: {least}, or {next} with one more rollover; {limit}"
     }
     :overestimate => "estimate {start.value.zero_pad(dials)} ran too high, by an unknown amount"
@@ -51,7 +59,7 @@ fn reason_for_review(doubt: Doubt, stretch: Stretch, daily_max: DailyMax) -> Tex
 
 fn describe_gap(gap: Gap, daily_max: DailyMax) -> Text {
   var text = match gap.outcome {
-    :as_read(_) => arithmetic(gap.stretch.dials, gap.start, gap.end)
+    :as_read(used) => arithmetic(gap.stretch.dials, gap.start, gap.end, used)
     :by_days(share) => correction(gap, share)
     :flagged(doubt) => reason_for_review(doubt, gap.stretch, daily_max)
   }
@@ -70,4 +78,27 @@ pub fn describe(period: Period, daily_max: DailyMax) -> Text {
   }
 
   parts.join("; ")
+}
+
+// The numbers that a working is written from agree with what's billed: a subtraction comes to its
+// gap's amount, and the total that a share is of is what its stretch is billed.
+pub proof fn the_working_agrees_with_the_bill(
+  meter: Meter,
+  daily_max: DailyMax,
+  first: Int,
+  last: Int,
+  at: Int,
+) {
+  require gaps.bound_a_stretch(meter.readings, first, last), first <= at < last
+
+  spec settled = gaps.settle(meter, daily_max)
+  spec gap = settled[at]
+  claim if gap.outcome is :as_read(used) {
+    used == counted(full_turn(gap.stretch.dials), gap.start, gap.end)
+  }
+
+  claim if gap.outcome is :by_days(_) {
+    counted(full_turn(gap.stretch.dials), gap.stretch.start, gap.stretch.end)
+      == gaps.billed(settled[first..last])
+  }
 }
