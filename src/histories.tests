@@ -68,6 +68,25 @@ test "otherwise one day's rows keep the file's order" {
   ]) == [[988, 990], [0, 2, 5], [100, 101, 101], [0]]
 }
 
+test "a replacement without dials has those of the meter that it replaces" {
+  supplies = read_supplies(file_of([
+    "A,meter,,,,3,20", "A,replaced,2026-01-01,1,0,5,", "A,replaced,2026-01-02,1,0,,",
+  ]))
+  expect supplies[0].meters.map(meter => Int(meter.dials)) == [3, 5, 5]
+}
+
+test "names are compared exactly, apart from spaces around them" {
+  supplies =
+    read_supplies(file_of(["a,meter,,,,3,20", "A,meter,,,,3,20", " A ,actual,2026-01-01,5,,,"]))
+  expect supplies.map(supply => "{supply.name}{supply.meters[0].readings.size}") == ["a0", "A1"]
+}
+
+test "a second row of kind meter is refused, even if it differs" {
+  expect read_supplies(file_of(["A,meter,,,,3,20", "A,meter,,,,4,30"])) fails BadFile {
+    problems: [Problem { line: 3, message: `"A" already has a row of kind meter` }],
+  }
+}
+
 test "a reading that repeats an earlier one is kept" {
   expect values_by_meter([
     "A,meter,,,,3,20",

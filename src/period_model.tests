@@ -1,6 +1,6 @@
 // Checks every period's dates, readings, amount and status against a model that's written from
 // README.md and NOTES.md. It counts a unit at a time, and calls none of the code's arithmetic.
-import ./diaries { Diary, Row, Sighting, Step, date_of, file_for, report_for }
+import ./diaries { Diary, Row, Sighting, Step, Visit, date_of, file_for, report_for }
 
 // Of its parts' statuses, a period has the one that comes last here.
 type Status = actual | estimated | corrected | provisional | review
@@ -137,6 +137,22 @@ fn expected_periods(name: Int, diary: Diary) -> List<List<Text>> {
 test "every period matches the model, for two supplies in one file" (first: Diary, second: Diary) {
   expect report_for(file_for([first, second])).map(period => copy period[..9])
     == expected_periods(0, first) + expected_periods(1, second)
+}
+
+// Generated readings seldom equal a closing or an opening reading of their own date.
+test "every order of four rows on one date matches the model" {
+  visits: List<Visit> = [:read, :estimate(1), :replace(0, false), :replace(2, false)]
+  var choices = List<Step>()
+  for visit in visits {
+    for used in 0..=1 { choices.push(Step { wait: :none_at_all, used, visit }) }
+  }
+
+  for code in 0..choices.size.pow(4) {
+    steps = List.filled_by(4, at => choices[code / choices.size.pow(at) % choices.size])
+    diary = Diary { tenths: 990, first_face: 0, steps }
+    expect report_for(file_for([diary])).map(period => copy period[..9])
+      == expected_periods(0, diary)
+  }
 }
 
 // This knows nothing of the rules, only what went through the meters. A provisional amount can be

@@ -74,3 +74,35 @@ test "a file that isn't the expected CSV" {
 }
 
 test "a row of empty cells is skipped" { expect read_rows(file_of([",,,, ,,"])).is_empty() }
+
+test "a row with any one cell filled isn't skipped" {
+  var cells = List.filled(7, "")
+  cells[each(0..7)] = "1"
+  expect problems_in(file_of([cells.join(",")])).size == 1
+}
+
+test "each cell that a row's kind doesn't use has to be empty" {
+  (row, unused) = each(
+    ("A,meter,,,,3,20", "date reading opening"),
+    ("A,actual,2026-01-01,5,,,", "opening dials max_daily"),
+    ("A,estimated,2026-01-01,5,,,", "opening dials max_daily"),
+    ("A,replaced,2026-01-01,5,0,3,", "max_daily"),
+  )
+  names = file_of([]).trim().split(',').map(name => copy name)
+  for name in unused.words() {
+    var cells = row.split(',').map(text => copy text)
+    cells[names.find(name) else panic("it's a column")] = "1"
+    expect problems_in(file_of([cells.join(",")]))
+      == ["2: {name} should be empty when kind is {cells[1]}"]
+  }
+}
+
+test "broken CSV refuses the file, along with the bad rows before it" {
+  expect problems_in(file_of([
+    ",actual,2026-01-01,1,,,",
+    `"A,actual,2026-01-02,2,,,`,
+    "A,actual,2026-01-03,3,,,",
+  ])) == ["2: meter should be a name, but it's empty", "3: a quote isn't closed"]
+  expect problems_in("meter,kind,date,reading,dials,max_daily,Reading")
+    == ["1: two columns have the same name"]
+}
