@@ -1,5 +1,7 @@
 // These tests run the real main on a simulated machine.
+import csv
 import server/scenarios { CommandResult, run_command, write_file }
+import ./diaries { Diary, file_for, report_for }
 import ./samples { file_of }
 
 const example: [u8] = embed "../examples/readings.csv"
@@ -67,5 +69,24 @@ test "in CSV, a flagged period has no amount, and a name is kept exactly" with s
     """
   with_tool(() => {
     expect run_command("--csv -", input: input) == CommandResult { exit_code: 1, stdout }
+  })
+}
+
+test "it prints every period, and exits with 1 just when one has no amount" (
+  first: Diary,
+  second: Diary,
+) with scenarios {
+  input = file_for([first, second])
+  periods = report_for(input)
+  with_tool(() => {
+    run = run_command("--csv -", input: input)
+    expect csv.rows(run.stdout, ',')[1..] == periods
+    expect run.exit_code == if periods.any(period => period[7].is_empty()) { 1 } else { 0 }
+  })
+}
+
+test "a wrong command line isn't mistaken for a flag" with scenarios {
+  with_tool(() => {
+    expect run_command(each("", "--tsv -")) is CommandResult { exit_code: 2, stdout: "", .. }
   })
 }

@@ -12,6 +12,9 @@ pub fn statement_of(take supply: Supply) -> Statement {
 }
 
 pub fn flagged_count(statements: [Statement]) -> Int {
+  claim result
+    == statements.sum(statement => statement.periods.count(period => period.used() is none))
+
   statements.sum(statement => statement.periods.count(period => period.status() == :review))
 }
 

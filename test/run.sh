@@ -45,3 +45,10 @@ code=0
 "$PROGRAM" in.csv > out.txt || code=$?
 expect_equal "$code" 1
 expect_equal "$(tail -n 1 out.txt)" "100,000 periods, 100,000 flagged for review"
+
+# Output that couldn't be written is never reported as done, or as merely flagged.
+if [ -w /dev/full ]; then
+  code=0
+  "$PROGRAM" --csv in.csv > /dev/full 2> err.txt || code=$?
+  expect_equal "$code" 3
+fi
