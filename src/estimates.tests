@@ -38,3 +38,8 @@ test "an estimate's error is measured from an even rate" {
   expect overshoot(1000, actual(0, 900), estimate(30, 20), actual(60, 950)) == 95
   expect overshoot(1000, actual(0, 900), estimate(30, 950), actual(60, 300)) == -150
 }
+
+test "an estimate below the start is measured from the nearer actual reading" {
+  expect overshoot(1000, actual(0, 600), estimate(30, 200), actual(60, 800)) == 500
+  expect overshoot(1000, actual(0, 600), estimate(30, 201), actual(60, 800)) == -499
+}

@@ -1,5 +1,5 @@
 // Decides how much was used between two readings of one meter, or why that can't be known.
-import ./meters { DailyMax, Reading, Turn, Units, advance, plausible_use }
+import ./meters { DailyMax, Reading, Turn, Units, advance, counted, plausible_use }
 
 // Why there's no amount.
 pub type Doubt =
@@ -50,6 +50,26 @@ pub fn judge(turn: Turn, daily_max: DailyMax, start: Reading, end: Reading) -> V
   // Nobody is billed for most of a turn on the word of an estimate.
   claim if result is :used(used) and (start.kind == :estimated or end.kind == :estimated) {
     2 * used <= turn
+  }
+
+  // Otherwise a sole explanation is given, even if it rests on an estimate.
+  claim every used: Int {
+    if explains(used, turn, daily_max, start, end)
+        and 2 * used <= turn
+        and not explains(used + turn, turn, daily_max, start, end)
+        and (start.kind != :estimated or start.value <= end.value) {
+      result is :used(_)
+    }
+  }
+
+  // The reason that's given is true.
+  claim if result is :flagged(:nothing_fits | :overestimate) {
+    every used: Int { not explains(used, turn, daily_max, start, end) }
+  }
+
+  claim if result is :flagged(:several_fit) {
+    explains(counted(turn, start, end), turn, daily_max, start, end)
+      and explains(counted(turn, start, end) + turn, turn, daily_max, start, end)
   }
 
   least = advance(turn, start.value, end.value)

@@ -21,6 +21,11 @@ test "a drop from an estimate is flagged" {
   expect judge(1000, 10, estimate(0, 900), actual(30, 50)) == :flagged(:rollover_or_error)
 }
 
+test "a drop from an estimate is called an overestimate only if a rollover isn't plausible" {
+  expect judge(1000, 10, estimate(0, 900), actual(30, 200)) == :flagged(:rollover_or_error)
+  expect judge(1000, 10, estimate(0, 900), actual(30, 201)) == :flagged(:overestimate)
+}
+
 test "an estimate may roll over, but not by most of a turn" {
   expect judge(1000, 10, actual(0, 900), estimate(100, 400)) == :used(500)
   expect judge(1000, 10, actual(0, 900), estimate(100, 401)) == :flagged(:rollover_or_error)

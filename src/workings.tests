@@ -25,6 +25,13 @@ test "estimates that were too high, just right and too low" {
     ]
 }
 
+test "an estimate on an actual reading's own date" {
+  expect workings_of([[actual(0, 10), estimate(0, 950), actual(40, 50)]]) == [
+    "estimate 950 ran 940 too high; 0 is the share for 0 of 40 days of 050 - 010 = 40",
+    "estimate 950 ran 940 too high; 40 is the share for 40 of 40 days of 050 - 010 = 40",
+  ]
+}
+
 test "replacements" {
   expect workings_of([
     [closing(0, 5)],
