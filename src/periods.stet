@@ -97,6 +97,9 @@ pub fn periods_of(supply: Supply) -> List<Period> {
   claim end_at_readings(result)
   claim every at in 1..result.size { result[at].start() == result[at - 1].end() }
 
+  // So no share is ever negative, which would break its type.
+  claim never panics
+
   var all = List<Gap>()
   for at, meter in supply.meters {
     invariant all == supply.meters[..at].flat_map(done => gaps.settle(done, supply.daily_max))
