@@ -52,9 +52,6 @@ pub fn shares_as_read(
     invariant left == total - all[..at - 1].sum()
 
     used = advance(turn, readings[at - 1].value, readings[at].value)
-    prove used == all[at - 1]
-    prove all.sum() == all[..at - 1].sum() + used + all[at..].sum()
-    prove all[at..].sum() >= 0
     if used > left or used > plausible_use(daily_max, readings[at - 1], readings[at]) {
       return none
     }

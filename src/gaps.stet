@@ -172,6 +172,7 @@ pub fn settle(meter: Meter, daily_max: DailyMax) -> List<Gap> {
     }
   }
 
+  // Each gap has its own part of that total, and not just one that adds up.
   claim every first in 0..meter.readings.size {
     every last in 0..meter.readings.size {
       if bound_a_stretch(meter.readings, first, last) {

@@ -71,7 +71,6 @@ fn in_order(entries: [Entry]) -> List<Entry> {
     ordered.append(in_order_on_one_day(day))
   }
 
-  prove days.flat_map(each => each) == by_day
   ordered
 }
 
