@@ -151,23 +151,24 @@ fn supply_from(own_rows: [Row]) -> Supply {
 
 // Returns the supplies in the order that the file first names them. It reports the first problem of
 // each supply that has one.
-fn supplies_from(file: [Row]) -> List<Supply> {
+fn supplies_from(take file: List<Row>) -> List<Supply> {
   // Each name in the file has one supply.
   claim if succeeds {
-    every row in file { result.count(supply => supply.name == row.meter) == 1 }
+    every row in old file { result.count(supply => supply.name == row.meter) == 1 }
   }
 
   // No reading is dropped, repeated, altered or given to another supply.
   claim if succeeds {
     every supply in result {
       every reading: Reading {
-        times_kept(supply.meters, reading) == times_given(file, supply.name, reading)
+        times_kept(supply.meters, reading) == times_given(old file, supply.name, reading)
       }
     }
   }
 
   var supplies = List<Supply>(), problems = List<Problem>()
   groups = file.group_by(row => row.meter)
+  drop(file)  // The groups are copies, and the rows take a lot of memory.
   for _, own_rows in groups {
     invariant every name: Text {
       if problems.is_empty() {
