@@ -19,7 +19,7 @@ The first prints this, where `e` marks an estimate:
 
     7 periods, 1 flagged for review
 
-It exits with 0 if nothing is flagged, 1 if something is, 2 if the file can't be used and 3 if the output couldn't be written. Give `-` as the file to read standard input.
+It exits with 0 if nothing is flagged, 1 if something is, 2 if the file can't be used and 3 if the output couldn't be written, or 141 if that's because a pipe was closed. Give `-` as the file to read standard input.
 
 ## The file
 It's CSV with a header. Rows are sorted by date for you, and those of one date should be in the order that they happened. Columns may come in any order, and others are ignored.
@@ -51,13 +51,30 @@ Only actual readings decide a total, and closing and opening readings count as a
 | `review` | No explanation fits, or several do. There's no amount. |
 
 ## What's proved, and what's tested
-Proved, for any readings of one physical meter, and any two actual readings with only estimates between them:
+The proofs begin with the rows once they've been read, and end with the periods before they're printed.
+
+**Totals.** Proved, for any readings of one physical meter, and any two actual readings with only estimates between them:
 - The use between them adds up to a total that those two readings alone decide, whatever the estimates.
 - That total is the only amount that's within the daily maximum and brings the dials to the later reading. They're flagged just when there's no such amount, or more than one.
 - If the later reading isn't the lower, no more than their difference is billed, so an overestimate between them can't become a rollover.
 
-It's also proved that each meter's use between neighboring readings goes into exactly one period, that a period's amount is the sum of those parts and nothing else, and that a period has no amount just when one of its parts is flagged.
+**A history that begins or ends with an estimate.** The same is proved with the outermost estimate in place of the missing actual reading, except that two more cases are always flagged: a drop from the first estimate, and more than half a turn. So a first estimate that ran too high by less than half a turn never adds to the bill, and a last one adds no more than its own excess. A first estimate that ran too low does add to it, as does one that's half a turn too high or more, which looks the same.
 
-Only tested: reading the file, putting rows in order and splitting them among meters, the size of a full turn, where periods begin and end, how a total is divided, provisional amounts, the other statuses, and all that's printed. Generated histories are compared, from the file to the CSV, with a model that counts on the dials. That no use is negative is part of its type, which is checked at run time wherever it isn't proved.
+**Each period's own amount.** Proved:
+- Estimates stand just when the dials could have shown them all, at a plausible rate, while counting the total. Each amount is then what the dials counted.
+- Otherwise each amount is its share by days, less than one unit from the exact proportion. If both ends of the total are on one date, the first period gets it all.
+- No amount is negative. A meter's part of a period is within the daily maximum for its own days, or for a share, at most one unit over.
+- The numbers that the working is written from come to the amounts that are billed. Putting them into words is only tested.
+
+**Rows and periods.** Proved:
+- If the rows are accepted, each name has one history, which holds just the readings that its rows give, each as many times as they give it. That a good file is accepted is only tested.
+- Each meter's use between neighboring readings goes into exactly one period, and a period's amount is the sum of those parts and nothing else.
+- A period runs to the next reading, across any replacements, and the next one starts from that reading.
+- A period is `review`, has no amount and is counted as flagged just when one of its parts is flagged. Otherwise it's `provisional` just when some part lacks an actual reading on one side. The other statuses follow the table above.
+- Working out the periods of a history never crashes.
+
+**Checked at run time:** that each meter's readings are in date order and fit its dials, and that a replacement's two readings have one date.
+
+**Only tested:** reading the file and refusing bad rows, the order of one date's rows, which meter a reading goes with, which dials and daily maximum a meter gets, the size of a full turn, the exit code and all that's printed. Generated histories are compared, from the file to the CSV, with a model that counts on the dials and gives each period's dates, readings, amount and status. They may begin or end with an estimate or a replacement, and have several rows on one date. Other tests do the printed working's sums again, compare the table with the CSV, and compare the bill with what was really used.
 
 The whole file is held in memory. A million readings take about 2 seconds and 700 MB.
