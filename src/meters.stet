@@ -65,6 +65,9 @@ pub table full_turn(dials: Dials) -> Turn {
   18 => 1_000_000_000_000_000_000
 }
 
+// The other claims take this table as given.
+claim every dials: Dials { full_turn(dials) == 10.power(dials) }
+
 pub spec fn is_plausible(used: Int, daily_max: DailyMax, start: Reading, end: Reading) -> Bool {
   used * 1000 <= daily_max.units * max(end.day - start.day, 1)
 }
