@@ -69,17 +69,28 @@ fn line_of(name: Str, row: Row) -> Text {
   "{name},replaced,{date_of(first.day)},{closing.face},{opening.face},{dials},"
 }
 
+fn setup_line(name: Str, diary: Diary) -> Text {
+  "{name},meter,,,,2,{diary.tenths / 10}.{diary.tenths % 10}"
+}
+
 // The supplies are called 0, 1 and so on. Their rows are mixed together, with the latest date
 // first.
 pub fn file_for(diaries: [Diary]) -> Text {
   var dated = List<(Int, Text)>()
   for name, diary in diaries {
-    dated.push((Int.min_value(), "{name},meter,,,,2,{diary.tenths / 10}.{diary.tenths % 10}"))
+    dated.push((Int.min_value(), setup_line("{name}", diary)))
     for row in diary.rows() { dated.push((-row[0].day, line_of("{name}", row))) }
   }
 
   dated.sort_by(((order, _)) => order)
   file_of(dated.map(each => each.1[..]))
+}
+
+// Joins two exports of one supply, which both have the rows in `from..to`.
+pub fn overlapping_file(diary: Diary, from: Int, to: Int) -> Text {
+  lines = diary.rows().map(row => line_of("0", row))
+  joined = [setup_line("0", diary)] + lines[..to] + lines[from..]
+  file_of(joined.map(line => line[..]))
 }
 
 // Returns the rows of the CSV report, without its header.

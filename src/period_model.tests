@@ -1,6 +1,9 @@
 // Checks every period's dates, readings, amount and status against a model that's written from
 // README.md and NOTES.md. It counts a unit at a time, and calls none of the code's arithmetic.
-import ./diaries { Diary, Row, Sighting, Step, Visit, date_of, file_for, report_for }
+import ./diaries {
+  Diary, Row, Sighting, Step, Visit, date_of, file_for, overlapping_file, report_for,
+}
+import ./rows { BadFile }
 
 // Of its parts' statuses, a period has the one that comes last here.
 type Status = actual | estimated | corrected | provisional | review
@@ -158,7 +161,7 @@ test "every order of four rows on one date matches the model" {
 // This knows nothing of the rules, only what went through the meters. A provisional amount can be
 // too high by what the first estimate fell short and what the last one overshot, each the shorter
 // way round the dials.
-test "nobody is billed for more than they used, plus two estimates' errors" (diary: Diary) {
+fn most_billable(diary: Diary) -> Int {
   var overshoot = 0, shortfall = 0
   for row in diary.rows() {
     Sighting { excess, faces, .. } = row[0]
@@ -166,8 +169,27 @@ test "nobody is billed for more than they used, plus two estimates' errors" (dia
     if 2 * excess >= faces { shortfall = max(shortfall, faces - excess) }
   }
 
-  billed = report_for(file_for([diary])).sum(period => period[7].to_int() else 0)
-  expect billed <= diary.steps.sum(step => step.used) + shortfall + overshoot
+  diary.steps.sum(step => step.used) + shortfall + overshoot
+}
+
+fn billed_for(text: Str) -> Int { report_for(text).sum(period => period[7].to_int() else 0) }
+
+test "nobody is billed for more than they used, plus two estimates' errors" (diary: Diary) {
+  expect billed_for(file_for([diary])) <= most_billable(diary)
+}
+
+test "nobody is billed for more than that when any run of rows is given twice" (diary: Diary) {
+  for to in 1..=diary.steps.size {
+    for from in 0..to {
+      billed = billed_for(overlapping_file(diary, from, to)) catch BadFile(file) {
+        // A row that comes again after a replacement may be too long for the new meter.
+        expect file.problems.all(problem => problem.message.ends_with("doesn't fit on 1 dial"))
+        continue
+      }
+
+      expect billed <= most_billable(diary)
+    }
+  }
 }
 
 test "a first estimate that fell short and a last one that overshot are both provisional" {
