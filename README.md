@@ -42,6 +42,8 @@ Each row names its `meter`, which keeps that name through a replacement.
 ## How use is worked out
 Only actual readings decide a total, and closing and opening readings count as actual. Between two of them, the use could be their difference plus any number of full turns of the dials. If exactly one such amount is between 0 and `max_daily` times the days, that's the total. Estimates only decide how it's divided.
 
+The actual readings of one date are also judged together. All the use between them is flagged if the date's rows seem to have been given twice.
+
 | Status | Meaning |
 |-|-|
 | `actual` | Both readings are actual. |
@@ -55,8 +57,10 @@ The proofs begin with the rows once they've been read, and end with the periods 
 
 **Totals.** Proved, for any readings of one physical meter, and any two actual readings with only estimates between them:
 - The use between them adds up to a total that those two readings alone decide, whatever the estimates.
-- That total is the only amount that's within the daily maximum and brings the dials to the later reading. They're flagged just when there's no such amount, or more than one.
+- That total is the only amount that's within the daily maximum and brings the dials to the later reading. They're flagged just when there's no such amount, or more than one, or when both are of a date whose readings are flagged together.
 - If the later reading isn't the lower, no more than their difference is billed, so an overestimate between them can't become a rollover.
+
+**One date's readings.** Proved: if a date's rows are found to repeat, none of the use between its actual readings is billed, and no other amount changes. Finding the repeat is only tested.
 
 **A history that begins or ends with an estimate.** The same is proved with the outermost estimate in place of the missing actual reading, except that two more cases are always flagged: a drop from the first estimate, and more than half a turn. So a first estimate that ran too high by less than half a turn never adds to the bill, and a last one adds no more than its own excess. A first estimate that ran too low does add to it, as does one that's half a turn too high or more, which looks the same.
 
@@ -75,6 +79,6 @@ The proofs begin with the rows once they've been read, and end with the periods 
 
 **Checked at run time:** that each meter's readings are in date order and fit its dials, and that a replacement's two readings have one date.
 
-**Only tested:** reading the file and refusing bad rows, the order of one date's rows, which meter a reading goes with, which dials and daily maximum a meter gets, the exit code and all that's printed. Generated histories are compared, from the file to the CSV, with a model that counts on the dials and gives each period's dates, readings, amount and status. They may begin or end with an estimate or a replacement, and have several rows on one date. Other tests do the printed working's sums again, compare the table with the CSV, and compare the bill with what was really used.
+**Only tested:** reading the file and refusing bad rows, the order of one date's rows, which meter a reading goes with, which dials and daily maximum a meter gets, the exit code and all that's printed. Generated histories are compared, from the file to the CSV, with a model that counts on the dials and gives each period's dates, readings, amount and status. They may begin or end with an estimate or a replacement, and have several rows on one date. Other tests do the printed working's sums again, compare the table with the CSV, and compare the bill with what was really used, also when any run of rows is given twice.
 
 The whole file is held in memory. A million readings take about 2 seconds and 700 MB.

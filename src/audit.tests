@@ -57,7 +57,8 @@ fn audit(how: Str, tenths: Int) -> Audit {
         expect number(most) == tenths * max(number(days), 1) / 10
         expect next is some(more) and more <= number(most)
       }
-      ["several", "fit:", .., "or", "an", "estimate", "is", "wrong"] => {
+      ["several", "fit:", .., "or", "an", "estimate", "is", "wrong"]
+          | ["several", "fit:", .., "or", "rows", "of", _, "were", "given", "twice"] => {
         _ = checked_sum(words[2..])
         found.is_doubted = true
       }

@@ -24,3 +24,32 @@ test "two readings of one date that are given twice don't bill their use twice" 
     "A,actual,2026-02-01,300,,,",
   ]) == ["review", "review", "review", "185 actual"]
 }
+
+test "the working says which date's rows were given twice" {
+  replacement = "A,replaced,2026-01-20,4390,5,,"
+  [period] = report_for(file_of(["A,meter,,,,4,20", replacement, replacement]))
+    else panic("only the meter between the two has a gap")
+  expect period[9].split_text("; ")
+    .has("several fit: 4390 - 0005 = 4385, or rows of 2026-01-20 were given twice")
+}
+
+test "a repeat that can't add to the bill isn't flagged" {
+  expect results([
+    "A,actual,2026-01-01,100,,,",
+    "A,actual,2026-01-01,100,,,",
+    "A,actual,2026-01-01,100,,,",
+    "A,replaced,2026-01-20,300,300,,",
+    "A,replaced,2026-01-20,300,300,,",
+    "A,actual,2026-02-01,400,,,",
+  ]) == ["0 actual", "0 actual", "300 actual"]
+}
+
+test "replacements that differ in a reading or in their date aren't a repeat" {
+  expect results([
+    "A,actual,2026-01-01,9700,,,",
+    "A,replaced,2026-01-20,15,0,,",
+    "A,replaced,2026-01-20,3,0,,",
+    "A,replaced,2026-01-21,15,0,,",
+    "A,actual,2026-02-01,120,,,",
+  ]) == ["453 actual"]
+}

@@ -1,4 +1,5 @@
 // Works out the use in each gap between neighboring readings of one physical meter.
+import time
 import ./estimates { running_total }
 import ./meters { DailyMax, Dials, Meter, Reading, Turn, Units, counted, full_turn, is_plausible }
 import ./verdicts { Doubt, judge }
@@ -9,6 +10,15 @@ pub data Stretch { dials: Dials, start: Reading, end: Reading }
 
 pub spec fn Stretch.is_between_actuals(self) -> Bool {
   @start.kind != :estimated and @end.kind != :estimated
+}
+
+// Returns the date of a stretch that runs between two actual readings of one date.
+pub fn Stretch.only_day(self) -> time.DayNumber? {
+  claim (result is not none) == (@is_between_actuals() and @start.day == @end.day)
+  claim if result is some(day) { day == @start.day }
+
+  if @start.is_estimate() or @end.is_estimate() or @start.day != @end.day { return none }
+  @start.day
 }
 
 pub type Outcome =

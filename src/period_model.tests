@@ -99,6 +99,19 @@ fn part_of(tenths: Int, stretch: [Sighting], at: Int) -> Part {
   Part { start, end, used, status }
 }
 
+// Returns the sightings of a date that were read off the dials.
+fn actuals_on(all: [Sighting], day: Int) -> List<Sighting> {
+  all.filter(each => each.day == day and each.kind != :estimated)
+}
+
+fn has_repeat(actuals: [Sighting]) -> Bool {
+  changes = List
+    .filled_by(actuals.size - 1, at => (actuals[at], actuals[at + 1]))
+    .filter(((from, to)) => from.face != to.face)
+    .map(((from, to)) => "{from.kind.name} {from.face} to {to.kind.name} {to.face}")
+  changes.any(change => changes.count(other => other == change) > 1)
+}
+
 fn parts_of(diary: Diary) -> List<Part> {
   all = sightings_in_order(diary.rows())
   var parts = List<Part>()
@@ -106,7 +119,13 @@ fn parts_of(diary: Diary) -> List<Part> {
     if all[at].kind == :opening { continue }  // The jump to a new meter isn't use.
     first = all[..at].find_last_where(each => each.kind != :estimated) else 0
     last = at + (all[at..].find_where(each => each.kind != :estimated) else (all.size - 1 - at))
-    parts.push(part_of(diary.tenths, all[first..last + 1], at - first))
+    var part = part_of(diary.tenths, all[first..last + 1], at - first)
+    actuals = actuals_on(all, all[at].day)
+    if actuals.has(all[first]) and actuals.has(all[last]) and has_repeat(actuals) {
+      part.status = :review
+    }
+
+    parts.push(part)
   }
 
   parts

@@ -1,4 +1,5 @@
 // Billing periods, which run from one reading of a supply to the next, across any replacements.
+import ./dates
 import ./gaps { Gap }
 import ./meters { Reading, Supply }
 
@@ -90,8 +91,11 @@ fn join_at_replacements(all: [Gap]) -> List<Period> {
 
 pub fn periods_of(supply: Supply) -> List<Period> {
   // Each meter's gaps are billed once, and nothing else is, such as the jump to a new meter.
-  claim result.flat_map(period => period.gaps)
-    == supply.meters.flat_map(meter => gaps.settle(meter, supply.daily_max))
+  claim dates.are_checked(
+    result.flat_map(period => period.gaps),
+    supply.meters.flat_map(meter => gaps.settle(meter, supply.daily_max)),
+    supply,
+  )
 
   // A period runs to the next reading, across replacements, and the next period starts from there.
   claim end_at_readings(result)
@@ -109,5 +113,5 @@ pub fn periods_of(supply: Supply) -> List<Period> {
     all.append(gaps.settle(meter, supply.daily_max))
   }
 
-  join_at_replacements(all)
+  join_at_replacements(dates.check(all, supply))
 }

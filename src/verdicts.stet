@@ -7,6 +7,7 @@ pub type Doubt =
   | several_fit        // The least advance is plausible, and so is a whole turn more.
   | overestimate       // The start is an estimate that ran too high, by an unknown amount.
   | rollover_or_error  // The dials went forward, or else an estimate at one end is wrong.
+  | given_twice        // The date's rows repeat, so they may count the same use twice.
 
 pub type Verdict = used(Units) | flagged(Doubt)
 
@@ -71,6 +72,9 @@ pub fn judge(turn: Turn, daily_max: DailyMax, start: Reading, end: Reading) -> V
     explains(counted(turn, start, end), turn, daily_max, start, end)
       and explains(counted(turn, start, end) + turn, turn, daily_max, start, end)
   }
+
+  // It takes more than two readings to show this.
+  claim result is not :flagged(:given_twice)
 
   least = advance(turn, start.value, end.value)
   most = plausible_use(daily_max, start, end)

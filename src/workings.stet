@@ -54,6 +54,7 @@ fn reason_for_review(doubt: Doubt, stretch: Stretch, daily_max: DailyMax) -> Tex
     }
     :overestimate => "estimate {start.value.zero_pad(dials)} ran too high, by an unknown amount"
     :rollover_or_error => "several fit: {least}, or an estimate is wrong"
+    :given_twice => "several fit: {least}, or rows of {start.date()} were given twice"
   }
 }
 
