@@ -53,3 +53,19 @@ test "replacements that differ in a reading or in their date aren't a repeat" {
     "A,actual,2026-02-01,120,,,",
   ]) == ["453 actual"]
 }
+
+test "readings in between don't let one date use more than a day's maximum" {
+  expect results([
+    "A,actual,2026-01-01,100,,,",
+    "A,actual,2026-01-01,120,,,",
+    "A,actual,2026-01-01,140,,,",
+    "A,actual,2026-01-01,160,,,",
+    "A,actual,2026-02-01,300,,,",
+  ]) == ["review", "review", "review", "140 actual"]
+}
+
+test "a replacement doesn't let one date use more than a day's maximum" {
+  expect results([
+    "A,actual,2026-01-01,100,,,", "A,replaced,2026-01-01,120,0,,", "A,actual,2026-01-01,20,,,",
+  ]) == ["review"]
+}
