@@ -19,6 +19,11 @@ fn repeated_days(supply: Supply) -> Set<DayNumber> {
   days
 }
 
+// Returns all that's billed between the actual readings of one date, on any of the meters.
+pub spec fn billed_within(all: [Gap], day: DayNumber) -> Int {
+  all.sum(gap => if gap.stretch.only_day() == day { gap.used() else 0 } else { 0 })
+}
+
 // Says whether the gaps within a doubtful date have lost their amounts, and nothing else changed.
 pub spec fn are_checked(checked: [Gap], settled: [Gap], supply: Supply) -> Bool {
   checked.size == settled.size and every at, gap in settled {

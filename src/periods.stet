@@ -1,4 +1,5 @@
 // Billing periods, which run from one reading of a supply to the next, across any replacements.
+import time
 import ./dates
 import ./gaps { Gap }
 import ./meters { Reading, Supply }
@@ -100,6 +101,12 @@ pub fn periods_of(supply: Supply) -> List<Period> {
   // A period runs to the next reading, across replacements, and the next period starts from there.
   claim end_at_readings(result)
   claim every at in 1..result.size { result[at].start() == result[at - 1].end() }
+
+  // However many readings and meters a date has, it's billed no more than one day's maximum.
+  claim every day: time.DayNumber {
+    dates.billed_within(result.flat_map(period => period.gaps), day) * 1000
+      <= supply.daily_max.units
+  }
 
   // So no share is ever negative, which would break its type.
   claim never panics
