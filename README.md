@@ -42,7 +42,7 @@ Each row names its `meter`, which keeps that name through a replacement.
 ## How use is worked out
 Only actual readings decide a total, and closing and opening readings count as actual. Between two of them, the use could be their difference plus any number of full turns of the dials. If exactly one such amount is between 0 and `max_daily` times the days, that's the total. Estimates only decide how it's divided.
 
-The actual readings of one date are also judged together. All the use between them is flagged if the date's rows seem to have been given twice.
+The actual readings of one date are also judged together. All the use between them is flagged if it comes to more than one day's maximum, or if the date's rows seem to have been given twice.
 
 | Status | Meaning |
 |-|-|
@@ -60,7 +60,9 @@ The proofs begin with the rows once they've been read, and end with the periods 
 - That total is the only amount that's within the daily maximum and brings the dials to the later reading. They're flagged just when there's no such amount, or more than one, or when both are of a date whose readings are flagged together.
 - If the later reading isn't the lower, no more than their difference is billed, so an overestimate between them can't become a rollover.
 
-**One date's readings.** Proved: if a date's rows are found to repeat, none of the use between its actual readings is billed, and no other amount changes. Finding the repeat is only tested.
+**One date's readings.** Proved:
+- No more than one day's maximum is billed between the actual readings of one date, however many readings and meters it has.
+- If they come to more, or the date's rows are found to repeat, all the use between them is flagged, and no other amount changes. Finding a repeat is only tested.
 
 **A history that begins or ends with an estimate.** The same is proved with the outermost estimate in place of the missing actual reading, except that two more cases are always flagged: a drop from the first estimate, and more than half a turn. So a first estimate that ran too high by less than half a turn never adds to the bill, and a last one adds no more than its own excess. A first estimate that ran too low does add to it, as does one that's half a turn too high or more, which looks the same.
 

@@ -47,6 +47,11 @@ fn audit(how: Str, tenths: Int) -> Audit {
         expect checked_sum(words[2..]).used > number(most)
         found.is_doubted = true
       }
+      ["nothing", "fits:", .., "has", "more", "than", "the", most, "that's", "plausible"] => {
+        expect number(most) == tenths / 10
+        _ = checked_sum(words[2..])
+        found.is_doubted = true
+      }
       ["several", "fit:", .., "or", more, "with", "one", "more", "rollover"] => {
         sum = checked_sum(words[2..])
         expect number(more) == sum.used + sum.turn

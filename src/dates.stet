@@ -2,7 +2,7 @@
 // even though the date as a whole doesn't.
 import time { DayNumber }
 import ./gaps { Gap }
-import ./meters { Reading, Supply }
+import ./meters { Reading, Supply, plausible_use }
 
 // Returns the dates on which one actual reading gives way to a different one, and then does so
 // again. That's what a replacement or a run of rows looks like when it's given twice.
@@ -24,10 +24,28 @@ pub spec fn billed_within(all: [Gap], day: DayNumber) -> Int {
   all.sum(gap => if gap.stretch.only_day() == day { gap.used() else 0 } else { 0 })
 }
 
+fn totals_by_day(all: [Gap]) -> Map<DayNumber, i128> {
+  claim every day: DayNumber { (result.get(day) else 0) == billed_within(all, day) }
+
+  var totals = Map<DayNumber, i128>()
+  for at, gap in all {
+    invariant every _, total in totals { 0 <= total <= at * 1_000_000_000_000_000_000 }
+
+    day = gap.stretch.only_day() else continue
+    totals.get_or_insert(day, 0) += gap.used() else 0
+  }
+
+  totals
+}
+
+spec fn is_doubtful(day: DayNumber, settled: [Gap], supply: Supply) -> Bool {
+  repeated_days(supply).has(day) or billed_within(settled, day) * 1000 > supply.daily_max.units
+}
+
 // Says whether the gaps within a doubtful date have lost their amounts, and nothing else changed.
 pub spec fn are_checked(checked: [Gap], settled: [Gap], supply: Supply) -> Bool {
   checked.size == settled.size and every at, gap in settled {
-    if gap.stretch.only_day() is some(day) and repeated_days(supply).has(day) {
+    if gap.stretch.only_day() is some(day) and is_doubtful(day, settled, supply) {
       checked[at].used() is none and checked[at] == Gap { ..gap, outcome: checked[at].outcome }
     } else {
       checked[at] == gap
@@ -40,8 +58,12 @@ pub fn check(settled: [Gap], supply: Supply) -> List<Gap> {
   claim are_checked(result, settled, supply)
 
   repeated = repeated_days(supply)
+  totals = totals_by_day(settled)
   settled.map(gap => {
     day = gap.stretch.only_day() else return gap
-    if repeated.has(day) { Gap { ..gap, outcome: :flagged(:given_twice) } } else { gap }
+    if repeated.has(day) { return Gap { ..gap, outcome: :flagged(:given_twice) } }
+    total = totals.get(day) else 0
+    most = plausible_use(supply.daily_max, gap.stretch.start, gap.stretch.end)
+    if total > most { Gap { ..gap, outcome: :flagged(:too_much_in_a_day) } } else { gap }
   })
 }

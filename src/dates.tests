@@ -69,3 +69,24 @@ test "a replacement doesn't let one date use more than a day's maximum" {
     "A,actual,2026-01-01,100,,,", "A,replaced,2026-01-01,120,0,,", "A,actual,2026-01-01,20,,,",
   ]) == ["review"]
 }
+
+test "a date may use all of a day's maximum, and its estimates don't count toward that" {
+  expect results([
+    "A,actual,2026-01-01,100,,,",
+    "A,estimated,2026-01-01,900,,,",
+    "A,actual,2026-01-01,110,,,",
+    "A,actual,2026-01-01,120,,,",
+    "A,estimated,2026-01-01,125,,,",
+  ]) == ["10 corrected", "0 corrected", "10 actual", "5 provisional"]
+}
+
+test "the working says which date used too much" {
+  periods = report_for(file_of([
+    "A,meter,,,,4,20",
+    "A,actual,2026-01-01,100,,,",
+    "A,actual,2026-01-01,110,,,",
+    "A,actual,2026-01-01,121,,,",
+  ]))
+  expect periods[0][9]
+    == "nothing fits: 0110 - 0100 = 10, but in all, 2026-01-01 has more than the 20 that's plausible"
+}

@@ -112,6 +112,16 @@ fn has_repeat(actuals: [Sighting]) -> Bool {
   changes.any(change => changes.count(other => other == change) > 1)
 }
 
+fn use_among(tenths: Int, actuals: [Sighting]) -> Int {
+  var used = 0
+  for at in 1..actuals.size {
+    if actuals[at].kind == :opening { continue }
+    used += total_between(tenths, actuals[at - 1], actuals[at]) else 0
+  }
+
+  used
+}
+
 fn parts_of(diary: Diary) -> List<Part> {
   all = sightings_in_order(diary.rows())
   var parts = List<Part>()
@@ -121,7 +131,9 @@ fn parts_of(diary: Diary) -> List<Part> {
     last = at + (all[at..].find_where(each => each.kind != :estimated) else (all.size - 1 - at))
     var part = part_of(diary.tenths, all[first..last + 1], at - first)
     actuals = actuals_on(all, all[at].day)
-    if actuals.has(all[first]) and actuals.has(all[last]) and has_repeat(actuals) {
+    if actuals.has(all[first])
+        and actuals.has(all[last])
+        and (has_repeat(actuals) or use_among(diary.tenths, actuals) > diary.tenths / 10) {
       part.status = :review
     }
 

@@ -8,6 +8,7 @@ pub type Doubt =
   | overestimate       // The start is an estimate that ran too high, by an unknown amount.
   | rollover_or_error  // The dials went forward, or else an estimate at one end is wrong.
   | given_twice        // The date's rows repeat, so they may count the same use twice.
+  | too_much_in_a_day  // The date's readings together show more use than is plausible.
 
 pub type Verdict = used(Units) | flagged(Doubt)
 
@@ -73,8 +74,8 @@ pub fn judge(turn: Turn, daily_max: DailyMax, start: Reading, end: Reading) -> V
       and explains(counted(turn, start, end) + turn, turn, daily_max, start, end)
   }
 
-  // It takes more than two readings to show this.
-  claim result is not :flagged(:given_twice)
+  // It takes more than two readings to show these.
+  claim result is not :flagged(:given_twice | :too_much_in_a_day)
 
   least = advance(turn, start.value, end.value)
   most = plausible_use(daily_max, start, end)

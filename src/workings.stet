@@ -44,7 +44,8 @@ fn reason_for_review(doubt: Doubt, stretch: Stretch, daily_max: DailyMax) -> Tex
   Stretch { dials, start, end } = stretch
   least = stretch_arithmetic(stretch)
   days = (end.day - start.day).with_noun("day", "days")
-  limit = "at most {plausible_use(daily_max, start, end)} is plausible in {days}"
+  most = plausible_use(daily_max, start, end)
+  limit = "at most {most} is plausible in {days}"
   match doubt {
     :nothing_fits =>
       "nothing fits: {least}, but {limit}; look for a misread or an unrecorded replacement"
@@ -55,6 +56,8 @@ fn reason_for_review(doubt: Doubt, stretch: Stretch, daily_max: DailyMax) -> Tex
     :overestimate => "estimate {start.value.zero_pad(dials)} ran too high, by an unknown amount"
     :rollover_or_error => "several fit: {least}, or an estimate is wrong"
     :given_twice => "several fit: {least}, or rows of {start.date()} were given twice"
+    :too_much_in_a_day =>
+      "nothing fits: {least}, but in all, {start.date()} has more than the {most} that's plausible"
   }
 }
 
