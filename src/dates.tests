@@ -25,6 +25,15 @@ test "two readings of one date that are given twice don't bill their use twice" 
   ]) == ["review", "review", "review", "185 actual"]
 }
 
+test "one reading that's given again later on its date doesn't bill any use twice" {
+  expect results([
+    "A,actual,2026-01-01,100,,,",
+    "A,actual,2026-01-01,115,,,",
+    "A,actual,2026-02-01,300,,,",
+    "A,actual,2026-01-01,100,,,",
+  ]) == ["review", "review", "200 actual"]
+}
+
 test "the working says which date's rows were given twice" {
   replacement = "A,replaced,2026-01-20,4390,5,,"
   [period] = report_for(file_of(["A,meter,,,,4,20", replacement, replacement]))
