@@ -86,11 +86,10 @@ pub fn file_for(diaries: [Diary]) -> Text {
   file_of(dated.map(each => each.1[..]))
 }
 
-// Joins two exports of one supply, which both have the rows in `from..to`.
-pub fn overlapping_file(diary: Diary, from: Int, to: Int) -> Text {
-  lines = diary.rows().map(row => line_of("0", row))
-  joined = [setup_line("0", diary)] + lines[..to] + lines[from..]
-  file_of(joined.map(line => line[..]))
+// Writes these rows of one supply, in the order that they're given.
+pub fn file_with_rows(diary: Diary, rows: [Row]) -> Text {
+  lines = [setup_line("0", diary)] + rows.map(row => line_of("0", row))
+  file_of(lines.map(line => line[..]))
 }
 
 // Returns the rows of the CSV report, without its header.

@@ -1,7 +1,7 @@
 // Checks every period's dates, readings, amount and status against a model that's written from
 // README.md and NOTES.md. It counts a unit at a time, and calls none of the code's arithmetic.
 import ./diaries {
-  Diary, Row, Sighting, Step, Visit, date_of, file_for, overlapping_file, report_for,
+  Diary, Row, Sighting, Step, Visit, date_of, file_for, file_with_rows, report_for,
 }
 import ./rows { BadFile }
 
@@ -210,15 +210,31 @@ test "nobody is billed for more than they used, plus two estimates' errors" (dia
 }
 
 test "nobody is billed for more than that when any run of rows is given twice" (diary: Diary) {
-  for to in 1..=diary.steps.size {
+  all = diary.rows()
+  for to in 1..=all.size {
     for from in 0..to {
-      billed = billed_for(overlapping_file(diary, from, to)) catch BadFile(file) {
+      billed = billed_for(file_with_rows(diary, all[..to] + all[from..])) catch BadFile(file) {
         // A row that comes again after a replacement may be too long for the new meter.
         expect file.problems.all(problem => problem.message.ends_with("doesn't fit on 1 dial"))
         continue
       }
 
       expect billed <= most_billable(diary)
+    }
+  }
+}
+
+// On a replacement's date, the copy could be a true reading of the other meter.
+test "nobody is billed for more than that when an actual reading is given again anywhere" (
+  diary: Diary,
+) {
+  all = diary.rows()
+  for row in all {
+    is_replaced_that_day = all.any(other => other.size == 2 and other[0].day == row[0].day)
+    if row[0].kind != :actual or is_replaced_that_day { continue }
+    for at in 0..=all.size {
+      expect billed_for(file_with_rows(diary, all[..at] + [row] + all[at..]))
+        <= most_billable(diary)
     }
   }
 }
