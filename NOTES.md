@@ -5,7 +5,7 @@
 - **Should use that rests on an estimate alone be billed?** Before a meter's first actual reading and after its last, the command gives an amount and calls it provisional. Whether to bill it is left to billing.
 - **May rounding take one period over the daily maximum?** Rule 4 is read as being about the total between two actual readings. Shares are whole units, so at 0.5 a day, a total of 1 over two one-day periods is shared as 0 and 1. A share is never more than one unit over.
 - **Should readings on the first or last date of a period add to its maximum?** Dates have no time of day, so each date's own readings may show up to one day's maximum, on top of the days between the dates. At 20 a day, a meter that counts 620 from 1 January until it's replaced on 1 February, and a new one that counts 20 that day, are billed 640. With two readings every day, twice the maximum could go unflagged. The alternative would flag some honest use.
-- **Is a row that's given twice a mistake?** It's kept twice. A reading that repeats the one before it adds a period that uses nothing, and a repeat that could add to the bill is flagged (rule 7). The alternatives are to drop the copy, or to refuse the file.
+- **Is a row that's given twice a mistake?** It's kept twice. A reading that repeats the one before it adds a period that uses nothing, and a repeat that could add to the bill is flagged (rule 7). On a replacement's date, a stray copy can pass for a reading of the other meter, and is flagged only if that makes the use implausible. The alternatives are to drop the copy, or to refuse the file.
 
 ## Rules that must always hold
 1. Nobody is billed for a turn of the dials because an estimate ran too high.
@@ -14,7 +14,7 @@
 4. No period's use is negative, and the total between one actual reading and the next is never more than the daily maximum allows. Nor is the total among the actual readings of one date.
 5. When a meter is replaced, the customer pays for what the old and the new meter counted, and never for the jump between them.
 6. No reading is dropped silently. Each period starts where the one before it ended, and a row that can't be understood refuses the file, with its line.
-7. Nobody is billed twice because a replacement, or a run of rows, is in the file twice.
+7. Nobody is billed twice because a run of rows is repeated straight after itself, as when two exports overlap. Nor because an actual reading is given again elsewhere, unless it's of a replacement's date.
 
 ## Other rules
 - A rise is flagged too if it's over the maximum, or if there was time for a whole extra turn of the dials.
@@ -24,7 +24,7 @@
 - If the latest estimate doesn't fit the last actual reading, all the periods since that reading are flagged.
 - Shares by days are whole units. The running total is rounded down, so they always add up.
 - Readings on the same date make a period of no days. An outermost estimate may differ from an actual reading of its own date by one day's maximum, whatever else was used that day.
-- A date's rows count as given twice if one actual reading gives way to a different one, and then does so again. A replacement's closing and opening readings are such a pair.
+- A date's rows count as given twice if an actual reading comes back after a different one, or if the same two different readings follow each other twice. A replacement's closing and opening readings are such a pair.
 - Rows of one date count in the file's order. But on a day with one replacement, a reading that equals just the closing or just the opening reading goes with that meter. Each meter's readings of that day still count in the file's order.
 - A history that begins or ends with a replacement has a period that begins or ends on that date.
 - A meter with too few readings for a period gets a line in the table, and none in the CSV.

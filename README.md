@@ -81,6 +81,6 @@ The proofs begin with the rows once they've been read, and end with the periods 
 
 **Checked at run time:** that each meter's readings are in date order and fit its dials, and that a replacement's two readings have one date.
 
-**Only tested:** reading the file and refusing bad rows, the order of one date's rows, which meter a reading goes with, which dials and daily maximum a meter gets, the exit code and all that's printed. Generated histories are compared, from the file to the CSV, with a model that counts on the dials and gives each period's dates, readings, amount and status. They may begin or end with an estimate or a replacement, and have several rows on one date. Other tests do the printed working's sums again, compare the table with the CSV, and compare the bill with what was really used, also when any run of rows is given twice.
+**Only tested:** reading the file and refusing bad rows, the order of one date's rows, which meter a reading goes with, which dials and daily maximum a meter gets, the exit code and all that's printed. Generated histories are compared, from the file to the CSV, with a model that counts on the dials and gives each period's dates, readings, amount and status. They may begin or end with an estimate or a replacement, and have several rows on one date. Other tests do the printed working's sums again, compare the table with the CSV, and compare the bill with what was really used, also when rows are given twice.
 
 The whole file is held in memory. A million readings take about 2 seconds and 700 MB.

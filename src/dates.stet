@@ -4,16 +4,37 @@ import time { DayNumber }
 import ./gaps { Gap }
 import ./meters { Reading, Supply, plausible_use }
 
-// Returns the dates on which one actual reading gives way to a different one, and then does so
-// again. That's what a replacement or a run of rows looks like when it's given twice.
+// Says whether the dials go from one reading to a different one twice, as they do from a closing to
+// an opening reading when a replacement is given twice.
+fn repeats_a_step(readings: [Reading]) -> Bool {
+  var steps = Set<(Reading, Reading)>()
+  for at in 1..readings.size {
+    (from, to) = (readings[at - 1], readings[at])
+    if from.value != to.value and not steps.add((from, to)) { return true }
+  }
+
+  false
+}
+
+// Says whether a reading comes back after a different one. That leaves out closing and opening
+// readings, since most new meters open at 0.
+fn repeats_a_reading(readings: [Reading]) -> Bool {
+  var earlier = Set<Reading>()
+  for run in readings.chunks_by(reading => reading.value) {
+    if run.any(reading => reading.kind == :actual and earlier.has(reading)) { return true }
+    earlier.extend(run)
+  }
+
+  false
+}
+
+// Returns the dates whose rows seem to be given twice.
 fn repeated_days(supply: Supply) -> Set<DayNumber> {
   actuals =
     supply.meters.flat_map(meter => meter.readings.filter(reading => not reading.is_estimate()))
-  var steps = Set<(Reading, Reading)>(), days = Set<DayNumber>()
-  for at in 1..actuals.size {
-    (from, to) = (actuals[at - 1], actuals[at])
-    if from.day != to.day or from.value == to.value { continue }
-    if not steps.add((from, to)) { days.add(from.day) }
+  var days = Set<DayNumber>()
+  for readings in actuals.chunks_by(reading => reading.day) {
+    if repeats_a_step(readings) or repeats_a_reading(readings) { days.add(readings[0].day) }
   }
 
   days

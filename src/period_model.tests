@@ -105,6 +105,13 @@ fn actuals_on(all: [Sighting], day: Int) -> List<Sighting> {
 }
 
 fn has_repeat(actuals: [Sighting]) -> Bool {
+  for at, each in actuals {
+    if each.kind != :actual { continue }
+    first = actuals.find_where(other => other.kind == :actual and other.face == each.face)
+      else panic("it's among them")
+    if actuals[first..at].any(other => other.face != each.face) { return true }
+  }
+
   changes = List
     .filled_by(actuals.size - 1, at => (actuals[at], actuals[at + 1]))
     .filter(((from, to)) => from.face != to.face)
