@@ -62,9 +62,12 @@ fn audit(how: Str, tenths: Int) -> Audit {
         expect number(most) == tenths * max(number(days), 1) / 10
         expect next is some(more) and more <= number(most)
       }
-      ["several", "fit:", .., "or", "an", "estimate", "is", "wrong"]
-          | ["several", "fit:", .., "or", "rows", "of", _, "were", "given", "twice"] => {
+      ["several", "fit:", .., "or", "an", "estimate", "is", "wrong"] => {
         _ = checked_sum(words[2..])
+        found.is_doubted = true
+      }
+      ["rows", "of", _, "seem", "to", "be", "given", "twice,", "and", "show", ..] => {
+        _ = checked_sum(words[10..])
         found.is_doubted = true
       }
       ["estimate", _, "ran", "too", "high,", "by", "an", "unknown", "amount"] =>

@@ -39,7 +39,7 @@ test "the working says which date's rows were given twice" {
   [period] = report_for(file_of(["A,meter,,,,4,20", replacement, replacement]))
     else panic("only the meter between the two has a gap")
   expect period[9].split_text("; ")
-    .has("several fit: 4390 - 0005 = 4385, or rows of 2026-01-20 were given twice")
+    .has("rows of 2026-01-20 seem to be given twice, and show 4390 - 0005 = 4385")
 }
 
 test "a repeat that can't add to the bill isn't flagged" {
