@@ -5,7 +5,7 @@
 - **Should use that rests on an estimate alone be billed?** Before a meter's first actual reading and after its last, the command gives an amount and calls it provisional. It's too high if the first estimate fell short or the last one overshot, even if that estimate follows an actual reading of its own date. Whether to bill it is left to billing.
 - **May rounding take one period over the daily maximum?** Rule 4 is read as being about the total between two actual readings. Shares are whole units, so at 0.5 a day, a total of 1 over two one-day periods is shared as 0 and 1. A share is never more than one unit over.
 - **Should readings on the first or last date of a period add to its maximum?** Dates have no time of day, so each date's own readings may show up to one day's maximum, on top of the days between the dates. At 20 a day, a meter that counts 620 from 1 January until it's replaced on 1 February, and a new one that counts 20 that day, are billed 640. With two readings every day, twice the maximum could go unflagged. The alternative would flag some honest use.
-- **Is a row that's given twice a mistake?** It's kept twice. A reading that repeats the one before it adds a period that uses nothing, and a repeat that could add to the bill is flagged (rule 7). On a replacement's date, a stray copy can pass for a reading of the other meter, and is flagged only if that makes the use implausible. The alternatives are to drop the copy, or to refuse the file.
+- **Is a row that's given twice a mistake?** It's kept twice. A reading that repeats the one before it adds a period that uses nothing, and the repeats that rule 7 names are flagged if they could add to the bill. On a replacement's date, a stray copy can pass for a reading of the other meter, and is flagged only if that makes the use implausible. The alternatives are to drop the copy, or to refuse the file.
 
 ## Rules that must always hold
 1. Nobody is billed for a turn of the dials because an estimate ran too high.
