@@ -1,0 +1,133 @@
+import ./histories
+import ./report
+import ./samples { file_of }
+
+// Returns the lines of the CSV report, without its header.
+fn printed(lines: [Str]) -> List<Text> {
+  statements = histories.read_supplies(file_of(lines)).map(supply => report.statement_of(supply))
+  report.as_csv(statements).lines()[1..].map(line => copy line)
+}
+
+test "the use before a reading that's too high is flagged" {
+  expect printed([
+    "high,meter,,,,5,60",
+    "high,actual,2026-01-01,12000,,,",
+    "high,actual,2026-02-01,12300,,,",
+    "high,actual,2026-03-01,13600,,,",
+    "high,actual,2026-04-01,12900,,,",
+    "high,actual,2026-05-01,13200,,,",
+  ])
+    == [
+      "high,2026-01-01,2026-02-01,12000,actual,12300,actual,300,actual,12300 - 12000 = 300",
+      `high,2026-02-01,2026-03-01,12300,actual,13600,actual,,review,"several fit: 13600 - 12300 = 1300, or 13600 on 2026-03-01 is a misread"`,
+      `high,2026-03-01,2026-04-01,13600,actual,12900,actual,,review,"nothing fits: 100000 - 13600 + 12900 = 99300 (rollover), but at most 1860 is plausible in 31 days; look for a misread or an unrecorded replacement"`,
+      "high,2026-04-01,2026-05-01,12900,actual,13200,actual,300,actual,13200 - 12900 = 300",
+    ]
+}
+
+test "the use after a reading that's too low is flagged, across its estimates" {
+  expect printed([
+    "low,meter,,,,5,60",
+    "low,actual,2026-01-01,12000,,,",
+    "low,actual,2026-02-01,12300,,,",
+    "low,actual,2026-03-01,11600,,,",
+    "low,estimated,2026-04-01,12200,,,",
+    "low,actual,2026-05-01,13200,,,",
+    "low,actual,2026-06-01,13500,,,",
+  ])
+    == [
+      "low,2026-01-01,2026-02-01,12000,actual,12300,actual,300,actual,12300 - 12000 = 300",
+      `low,2026-02-01,2026-03-01,12300,actual,11600,actual,,review,"nothing fits: 100000 - 12300 + 11600 = 99300 (rollover), but at most 1680 is plausible in 28 days; look for a misread or an unrecorded replacement"`,
+      `low,2026-03-01,2026-04-01,11600,actual,12200,estimated,,review,"several fit: 13200 - 11600 = 1600, or 11600 on 2026-03-01 is a misread"`,
+      `low,2026-04-01,2026-05-01,12200,estimated,13200,actual,,review,"several fit: 13200 - 11600 = 1600, or 11600 on 2026-03-01 is a misread"`,
+      "low,2026-05-01,2026-06-01,13200,actual,13500,actual,300,actual,13500 - 13200 = 300",
+    ]
+}
+
+test "a new meter's reading that's listed before the replacement isn't billed as a rollover" {
+  expect printed([
+    "early,meter,,,,4,20",
+    "early,actual,2026-01-01,9700,,,",
+    "early,actual,2026-01-31,3,,,",
+    "early,replaced,2026-01-31,9820,0,,",
+    "early,actual,2026-03-01,150,,,",
+    "early,actual,2026-04-01,300,,,",
+  ])
+    == [
+      `early,2026-01-01,2026-01-31,9700,actual,3,actual,,review,"several fit: 10000 - 9700 + 0003 = 303 (rollover), or 0003 on 2026-01-31 is a misread"`,
+      `early,2026-01-31,2026-03-01,3,actual,150,actual,,review,"nothing fits: 9820 - 0003 = 9817, but at most 20 is plausible in 0 days; look for a misread or an unrecorded replacement; meter replaced on 2026-01-31; 0150 - 0000 = 150"`,
+      "early,2026-03-01,2026-04-01,150,actual,300,actual,150,actual,0300 - 0150 = 150",
+    ]
+}
+
+test "the use beside a leak or an unrecorded swap stands, as does provisional use" {
+  expect printed([
+    "leak,meter,,,,4,20",
+    "leak,actual,2026-01-01,1000,,,",
+    "leak,actual,2026-02-01,1200,,,",
+    "leak,actual,2026-03-01,1900,,,",
+    "leak,actual,2026-04-01,2100,,,",
+    "swap,meter,,,,4,20",
+    "swap,actual,2026-01-01,4000,,,",
+    "swap,actual,2026-02-01,4200,,,",
+    "swap,actual,2026-03-01,125,,,",
+    "swap,actual,2026-04-01,325,,,",
+    "open,meter,,,,4,20",
+    "open,estimated,2026-01-01,1000,,,",
+    "open,actual,2026-02-01,1400,,,",
+    "open,actual,2026-03-01,1300,,,",
+    "open,estimated,2026-04-01,1500,,,",
+  ])
+    == [
+      "leak,2026-01-01,2026-02-01,1000,actual,1200,actual,200,actual,1200 - 1000 = 200",
+      `leak,2026-02-01,2026-03-01,1200,actual,1900,actual,,review,"nothing fits: 1900 - 1200 = 700, but at most 560 is plausible in 28 days; look for a misread or an unrecorded replacement"`,
+      "leak,2026-03-01,2026-04-01,1900,actual,2100,actual,200,actual,2100 - 1900 = 200",
+      "swap,2026-01-01,2026-02-01,4000,actual,4200,actual,200,actual,4200 - 4000 = 200",
+      `swap,2026-02-01,2026-03-01,4200,actual,125,actual,,review,"nothing fits: 10000 - 4200 + 0125 = 5925 (rollover), but at most 560 is plausible in 28 days; look for a misread or an unrecorded replacement"`,
+      "swap,2026-03-01,2026-04-01,125,actual,325,actual,200,actual,0325 - 0125 = 200",
+      "open,2026-01-01,2026-02-01,1000,estimated,1400,actual,400,provisional,1400 - 1000 = 400; no earlier actual reading",
+      `open,2026-02-01,2026-03-01,1400,actual,1300,actual,,review,"nothing fits: 10000 - 1400 + 1300 = 9900 (rollover), but at most 560 is plausible in 28 days; look for a misread or an unrecorded replacement"`,
+      "open,2026-03-01,2026-04-01,1300,actual,1500,estimated,200,provisional,1500 - 1300 = 200; no later actual reading",
+    ]
+}
+
+test "if both ends may be misreads the earlier is named, and the flag spreads no further" {
+  expect printed([
+    "both,meter,,,,4,20",
+    "both,actual,2026-01-01,100,,,",
+    "both,actual,2026-02-01,250,,,",
+    "both,actual,2026-03-01,200,,,",
+    "both,actual,2026-04-01,500,,,",
+    "both,actual,2026-05-01,450,,,",
+    "both,actual,2026-06-01,460,,,",
+  ])
+    == [
+      `both,2026-01-01,2026-02-01,100,actual,250,actual,,review,"several fit: 0250 - 0100 = 150, or 0250 on 2026-02-01 is a misread"`,
+      `both,2026-02-01,2026-03-01,250,actual,200,actual,,review,"nothing fits: 10000 - 0250 + 0200 = 9950 (rollover), but at most 560 is plausible in 28 days; look for a misread or an unrecorded replacement"`,
+      `both,2026-03-01,2026-04-01,200,actual,500,actual,,review,"several fit: 0500 - 0200 = 300, or 0200 on 2026-03-01 is a misread"`,
+      `both,2026-04-01,2026-05-01,500,actual,450,actual,,review,"nothing fits: 10000 - 0500 + 0450 = 9950 (rollover), but at most 600 is plausible in 30 days; look for a misread or an unrecorded replacement"`,
+      "both,2026-05-01,2026-06-01,450,actual,460,actual,10,actual,0460 - 0450 = 10",
+    ]
+}
+
+test "an opening reading counts as actual, and a date's flags keep their words" {
+  expect printed([
+    "new,meter,,,,4,20",
+    "new,actual,2026-01-01,4200,,,",
+    "new,replaced,2026-01-20,4390,5,,",
+    "new,actual,2026-02-01,225,,,",
+    "new,actual,2026-03-01,5,,,",
+    "day,meter,,,,4,20",
+    "day,actual,2026-01-01,100,,,",
+    "day,actual,2026-01-01,115,,,",
+    "day,actual,2026-01-01,130,,,",
+    "day,actual,2026-01-01,120,,,",
+  ])
+    == [
+      `new,2026-01-01,2026-02-01,4200,actual,225,actual,,review,"4390 - 4200 = 190; meter replaced on 2026-01-20; several fit: 0225 - 0005 = 220, or 0225 on 2026-02-01 is a misread"`,
+      `new,2026-02-01,2026-03-01,225,actual,5,actual,,review,"nothing fits: 10000 - 0225 + 0005 = 9780 (rollover), but at most 560 is plausible in 28 days; look for a misread or an unrecorded replacement"`,
+      `day,2026-01-01,2026-01-01,100,actual,115,actual,,review,"nothing fits: 0115 - 0100 = 15, but in all, 2026-01-01 has more than the 20 that's plausible"`,
+      `day,2026-01-01,2026-01-01,115,actual,130,actual,,review,"nothing fits: 0130 - 0115 = 15, but in all, 2026-01-01 has more than the 20 that's plausible"`,
+      `day,2026-01-01,2026-01-01,130,actual,120,actual,,review,"nothing fits: 10000 - 0130 + 0120 = 9990 (rollover), but in all, 2026-01-01 has more than the 20 that's plausible"`,
+    ]
+}
