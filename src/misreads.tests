@@ -1,3 +1,4 @@
+import ./diaries { Diary, Face, Step, file_with_rows, report_for }
 import ./histories
 import ./report
 import ./samples { file_of }
@@ -130,4 +131,32 @@ test "an opening reading counts as actual, and a date's flags keep their words" 
       `day,2026-01-01,2026-01-01,115,actual,130,actual,,review,"nothing fits: 0130 - 0115 = 15, but in all, 2026-01-01 has more than the 20 that's plausible"`,
       `day,2026-01-01,2026-01-01,130,actual,120,actual,,review,"nothing fits: 10000 - 0130 + 0120 = 9990 (rollover), but in all, 2026-01-01 has more than the 20 that's plausible"`,
     ]
+}
+
+// Returns a history of plausible use between two actual readings, with a date for each row.
+fn made_ordinary(diary: Diary) -> Diary {
+  steps = diary.steps.first_items(10).map(step => {
+    days = if step.wait is :days(waited) { waited } else { 1 }
+    Step { ..step, wait: :days(days), used: min(step.used, diary.tenths * days / 10) }
+  })
+
+  read = Step { wait: :days(1), used: 0, visit: :read }
+  Diary { ..diary, steps: [read] + steps + [read] }
+}
+
+// This knows nothing of the rule, only what went through the meters.
+test "a misread that leaves some use implausible never adds to the bill" (
+  any_diary: Diary,
+  wrong_face: Face,
+) {
+  diary = made_ordinary(any_diary)
+  for at, row in diary.rows() {
+    for side, sighting in row {
+      var rows = diary.rows()
+      rows[at][side].face = wrong_face % sighting.faces
+      periods = report_for(file_with_rows(diary, rows))
+      if not periods.any(period => period[9].contains("nothing fits")) { continue }
+      expect periods.sum(period => period[7].to_int() else 0) <= diary.steps.sum(step => step.used)
+    }
+  }
 }

@@ -2,7 +2,7 @@
 import time
 import ./dates
 import ./gaps { Gap }
-import ./meters { Reading, Supply }
+import ./meters { Reading, Supply, counted, full_turn, is_plausible }
 
 // It has a gap for each physical meter that was in service during it.
 pub data Period { gaps: List<Gap> } where gaps.size >= 1
@@ -121,4 +121,41 @@ pub fn periods_of(supply: Supply) -> List<Period> {
   }
 
   join_at_replacements(dates.check(all, supply))
+}
+
+// Returns how many gaps come before those of the meter at `which`.
+spec fn gaps_before(supply: Supply, which: Int) -> Int {
+  require 0 <= which <= supply.meters.size
+
+  supply.meters[..which].flat_map(meter => gaps.settle(meter, supply.daily_max)).size
+}
+
+// Take three successive actual readings of one meter. If no amount is plausible on one side of the
+// middle one, the other side is never billed more than the dials advance without that reading.
+pub proof fn a_contradicted_reading_adds_nothing(
+  supply: Supply,
+  which: Int,
+  first: Int,
+  middle: Int,
+  last: Int,
+) {
+  require 0 <= which < supply.meters.size
+
+  spec readings = supply.meters[which].readings
+  spec turn = full_turn(supply.meters[which].dials)
+
+  require gaps.bound_a_stretch(readings, first, middle), readings[first].kind != :estimated
+  require gaps.bound_a_stretch(readings, middle, last), readings[last].kind != :estimated
+
+  spec start = readings[first]
+  spec shared = readings[middle]
+  spec end = readings[last]
+  spec own = periods_of(supply).flat_map(period => period.gaps)[gaps_before(supply, which)..]
+  claim if not is_plausible(counted(turn, shared, end), supply.daily_max, shared, end) {
+    gaps.billed(own[first..middle]) <= counted(turn, start, end)
+  }
+
+  claim if not is_plausible(counted(turn, start, shared), supply.daily_max, start, shared) {
+    gaps.billed(own[middle..last]) <= counted(turn, start, end)
+  }
 }
