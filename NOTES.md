@@ -1,7 +1,6 @@
 # Notes
 
 ## Open questions about the spec
-- **Can an actual reading be wrong?** The spec doesn't say, so actual readings are trusted. A misread, or a swap that isn't in the file, is flagged only where it makes the use implausible, so an unrecorded swap from 9700 to 0125 is billed as a rollover of 425. The periods on either side of a flagged one are still worked out, so a reviewer should look at them too. They can be too high after a misread, or when a new meter's reading is listed before that day's replacement. The alternative is to flag them as well.
 - **Should use that rests on an estimate alone be billed?** Before a meter's first actual reading and after its last, the command gives an amount and calls it provisional. It's too high if the first estimate fell short or the last one overshot, even if that estimate follows an actual reading of its own date. Whether to bill it is left to billing.
 - **May rounding take one period over the daily maximum?** Rule 4 is read as being about the total between two actual readings. Shares are whole units, so at 0.5 a day, a total of 1 over two one-day periods is shared as 0 and 1. A share is never more than one unit over.
 - **Should readings on the first or last date of a period add to its maximum?** Dates have no time of day, so each date's own readings may show up to one day's maximum, on top of the days between the dates. At 20 a day, a meter that counts 620 from 1 January until it's replaced on 1 February, and a new one that counts 20 that day, are billed 640. With two readings every day, twice the maximum could go unflagged. The alternative would flag some honest use.
@@ -9,16 +8,18 @@
 
 ## Rules that must always hold
 1. Nobody is billed for a turn of the dials because an estimate ran too high.
-2. The use between two actual readings adds up to the same total, whatever estimates lie between them.
+2. The use between two actual readings adds up to the same total, whatever estimates lie between them. Nor do estimates decide whether it's flagged.
 3. An amount is given only when exactly one explanation fits. If none does, or several do, the period is flagged and has no amount.
 4. No period's use is negative, and the total between one actual reading and the next is never more than the daily maximum allows. Nor is the total among the actual readings of one date.
 5. When a meter is replaced, the customer pays for what the old and the new meter counted, and never for the jump between them.
 6. No reading is dropped silently. Each period starts where the one before it ended, and a row that can't be understood refuses the file, with its line.
 7. Nobody is billed twice because a run of rows is repeated straight after itself, as when two exports overlap. Nor because an actual reading is given again elsewhere, unless it's of a replacement's date.
+8. Use between actual readings is never billed if leaving out one that its other neighbor contradicts would make it less.
 
 ## Other rules
 - A rise is flagged too if it's over the maximum, or if there was time for a whole extra turn of the dials.
 - A flag covers every period between the two readings that are in doubt. A period with a replacement has no amount if either meter's part is flagged.
+- Two actual readings contradict each other only if no amount is plausible between those two alone. A flag for several amounts, or just for their date as a whole, doesn't put the use beside them in doubt.
 - If a history starts with an estimate that's above the first actual reading, that's flagged, since nothing shows where the meter really started.
 - An amount that rests on an estimate is flagged if it's more than half a turn of the dials, since a wrong estimate would look the same.
 - If the latest estimate doesn't fit the last actual reading, all the periods since that reading are flagged.

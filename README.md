@@ -44,6 +44,10 @@ Only actual readings decide a total, and closing and opening readings count as a
 
 The actual readings of one date are also judged together. All the use between them is flagged if it comes to more than one day's maximum, or if the date's rows seem to have been given twice.
 
+If no amount is plausible between two successive actual readings of one physical meter, either may be a misread. So the use on the other side of each is flagged too, if the dials advance less than that use when the reading is left out. With 12300, 13600 and 12900, they advance 600 without the 13600, so the first period says `several fit: 13600 - 12300 = 1300, or 13600 on 2026-03-01 is a misread`. If both ends of some use are in doubt, the earlier is named. This flag spreads no further, never touches provisional use, and leaves any other flag as it is, since dates are judged first.
+
+A misread or an unrecorded replacement that leaves every use plausible can't be seen. An unrecorded swap from 9700 to 0125 may be billed as a rollover of 425.
+
 | Status | Meaning |
 |-|-|
 | `actual` | Both readings are actual. |

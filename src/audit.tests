@@ -66,6 +66,11 @@ fn audit(how: Str, tenths: Int) -> Audit {
         _ = checked_sum(words[2..])
         found.is_doubted = true
       }
+      ["several", "fit:", .., "or", reading, "on", _, "is", "a", "misread"] => {
+        sum = checked_sum(words[2..])
+        expect number(reading) == sum.start or number(reading) == sum.end
+        found.is_doubted = true
+      }
       ["rows", "of", _, "seem", "to", "be", "given", "twice,", "and", "show", ..] => {
         _ = checked_sum(words[10..])
         found.is_doubted = true

@@ -25,13 +25,14 @@ test "two readings of one date that are given twice don't bill their use twice" 
   ]) == ["review", "review", "review", "185 actual"]
 }
 
+// The copy looks like a misread too, since the dials advance only 185 without it.
 test "one reading that's given again later on its date doesn't bill any use twice" {
   expect results([
     "A,actual,2026-01-01,100,,,",
     "A,actual,2026-01-01,115,,,",
     "A,actual,2026-02-01,300,,,",
     "A,actual,2026-01-01,100,,,",
-  ]) == ["review", "review", "200 actual"]
+  ]) == ["review", "review", "review"]
 }
 
 test "the working says which date's rows were given twice" {

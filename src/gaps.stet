@@ -1,15 +1,24 @@
 // Works out the use in each gap between neighboring readings of one physical meter.
 import time
 import ./estimates { running_total }
-import ./meters { DailyMax, Dials, Meter, Reading, Turn, Units, counted, full_turn, is_plausible }
+import ./meters {
+  DailyMax, Dials, Meter, Reading, Turn, Units, advance, counted, full_turn, is_plausible,
+}
 import ./verdicts { Doubt, judge }
 
 // The readings from one actual reading to the next, which are settled together. At either end of a
 // meter's history, the outermost estimate stands in for the actual reading that's missing.
 pub data Stretch { dials: Dials, start: Reading, end: Reading }
+  where start.value < full_turn(dials), end.value < full_turn(dials)
 
-pub spec fn Stretch.is_between_actuals(self) -> Bool {
+pub fn Stretch.is_between_actuals(self) -> Bool {
   @start.kind != :estimated and @end.kind != :estimated
+}
+
+pub fn Stretch.least_use(self) -> Units {
+  claim result == counted(full_turn(@dials), @start, @end)
+
+  advance(full_turn(@dials), @start.value, @end.value)
 }
 
 // Returns the date of a stretch that runs between two actual readings of one date.

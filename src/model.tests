@@ -29,6 +29,26 @@ fn add_up(amounts: [Int?]) -> Int? {
   total
 }
 
+// Two successive actual readings of one physical meter. `meter` counts the replacements before it.
+data Pair { meter: Int, from: Int, to: Int, faces: Int, tenths_allowed: Int }
+
+fn Pair.is_implausible(self) -> Bool { clicks(@from, @to, @faces) * 10 > @tenths_allowed }
+
+fn clicks(from: Int, to: Int, faces: Int) -> Int { (to + faces - from) % faces }
+
+// Returns the use of the pair at `at`, unless leaving out a contradicted reading would lessen it.
+fn use_of(pairs: [Pair], at: Int) -> Int? {
+  Pair { meter, from, to, faces, tenths_allowed } = pairs[at]
+  used = try only_explanation(from, to, faces, tenths_allowed)
+  for other in [at - 1, at + 1] {
+    neighbor = pairs.get(other) else continue
+    if neighbor.meter != meter or not neighbor.is_implausible() { continue }
+    if clicks(pairs[min(at, other)].from, pairs[max(at, other)].to, faces) < used { return none }
+  }
+
+  used
+}
+
 // The rows of a file, and what the model expects of it.
 data Case {
   lines: List<Text>,
@@ -42,11 +62,11 @@ fn case_of(tenths: TenthsPerDay, first: Face, visits: [(Wait, Visit)], last: Fac
     "A,meter,,,,2,{tenths / 10}.{tenths % 10}",
     "A,actual,{date_of(0)},{first},,,",
   ]
-  var period_ends = List<Text>(), totals = List<(Text, Int?)>(), parts = List<Int?>()
-  var day = 0, faces = 100, known_day = 0, known_face: Int = first
+  var period_ends = List<Text>(), pairs = List<Pair>(), pair_counts = List<(Text, Int)>()
+  var day = 0, meter = 0, faces = 100, known_day = 0, known_face: Int = first
   for (wait, visit) in visits + [(Wait(10), Visit.read(last))] {
     day += wait
-    allowed = tenths * (day - known_day)
+    tenths_allowed = tenths * (day - known_day)
     match visit {
       :estimate(face) => {
         lines.push("A,estimated,{date_of(day)},{face % faces},,,")
@@ -55,15 +75,15 @@ fn case_of(tenths: TenthsPerDay, first: Face, visits: [(Wait, Visit)], last: Fac
       :read(face) => {
         lines.push("A,actual,{date_of(day)},{face % faces},,,")
         period_ends.push(date_of(day))
-        parts.push(only_explanation(known_face, face % faces, faces, allowed))
-        totals.push((date_of(day), add_up(parts)))
-        parts.clear()
+        pairs.push(Pair { meter, from: known_face, to: face % faces, faces, tenths_allowed })
+        pair_counts.push((date_of(day), pairs.size))
         known_day = day
         known_face = face % faces
       }
       :replace(closing, opening, has_one_dial) => {
         closed_at = closing % faces
-        parts.push(only_explanation(known_face, closed_at, faces, allowed))
+        pairs.push(Pair { meter, from: known_face, to: closed_at, faces, tenths_allowed })
+        meter += 1
         faces = if has_one_dial { 10 } else { 100 }
         known_day = day
         known_face = opening % faces
@@ -72,6 +92,13 @@ fn case_of(tenths: TenthsPerDay, first: Face, visits: [(Wait, Visit)], last: Fac
         )
       }
     }
+  }
+
+  uses = List.filled_by(pairs.size, at => use_of(pairs, at))
+  var totals = List<(Text, Int?)>(), done = 0
+  for (date, count) in pair_counts {
+    totals.push((date, add_up(uses[done..count])))
+    done = count
   }
 
   Case { lines, period_ends, totals }

@@ -129,21 +129,46 @@ fn use_among(tenths: Int, actuals: [Sighting]) -> Int {
   used
 }
 
-fn parts_of(diary: Diary) -> List<Part> {
-  all = sightings_in_order(diary.rows())
+// Counts the dials forward from one sighting until they first show another.
+fn clicks(start: Sighting, end: Sighting) -> Int {
+  var count = 0
+  while (start.face + count) % start.faces != end.face { count += 1 }
+  count
+}
+
+// Says whether leaving out an end that its other neighbor contradicts would make the use less.
+fn rests_on_misread(tenths: Int, all: [Sighting], first: Int, last: Int) -> Bool {
+  (start, end) = (all[first], all[last])
+  if start.kind == :estimated or end.kind == :estimated { return false }
+  if start.kind != :opening
+      and all[..first].last_where(each => each.kind != :estimated) is some(before)
+      and explanations(tenths, before, start).is_empty()
+      and clicks(before, end) < clicks(start, end) {
+    return true
+  }
+
+  end.kind != :closing
+    and all[last + 1..].first_where(each => each.kind != :estimated) is some(after)
+    and explanations(tenths, end, after).is_empty()
+    and clicks(start, after) < clicks(start, end)
+}
+
+fn parts_of(tenths: Int, rows: [Row]) -> List<Part> {
+  all = sightings_in_order(rows)
   var parts = List<Part>()
   for at in 1..all.size {
     if all[at].kind == :opening { continue }  // The jump to a new meter isn't use.
     first = all[..at].find_last_where(each => each.kind != :estimated) else 0
     last = at + (all[at..].find_where(each => each.kind != :estimated) else (all.size - 1 - at))
-    var part = part_of(diary.tenths, all[first..last + 1], at - first)
+    var part = part_of(tenths, all[first..last + 1], at - first)
     actuals = actuals_on(all, all[at].day)
     if actuals.has(all[first])
         and actuals.has(all[last])
-        and (has_repeat(actuals) or use_among(diary.tenths, actuals) > diary.tenths / 10) {
+        and (has_repeat(actuals) or use_among(tenths, actuals) > tenths / 10) {
       part.status = :review
     }
 
+    if rests_on_misread(tenths, all, first, last) { part.status = :review }
     parts.push(part)
   }
 
@@ -151,8 +176,8 @@ fn parts_of(diary: Diary) -> List<Part> {
 }
 
 // Returns each period's cells, apart from its working.
-fn expected_periods(name: Int, diary: Diary) -> List<List<Text>> {
-  parts = parts_of(diary)
+fn expected_periods(name: Int, tenths: Int, rows: [Row]) -> List<List<Text>> {
+  parts = parts_of(tenths, rows)
   var periods = List<List<Text>>(), first = 0
   for at, part in parts {
     if part.end.kind == :closing and at + 1 < parts.size { continue }
@@ -177,7 +202,19 @@ fn expected_periods(name: Int, diary: Diary) -> List<List<Text>> {
 
 test "every period matches the model, for two supplies in one file" (first: Diary, second: Diary) {
   expect report_for(file_for([first, second])).map(period => copy period[..9])
-    == expected_periods(0, first) + expected_periods(1, second)
+    == expected_periods(0, first.tenths, first.rows())
+      + expected_periods(1, second.tenths, second.rows())
+}
+
+test "every period matches the model when actual readings are wrong" (diary: Diary) {
+  // Each estimate in turn is passed off as an actual reading, and stays one.
+  var all = diary.rows()
+  for at in 0..all.size {
+    if all[at][0].kind != :estimated { continue }
+    all[at][0].kind = :actual
+    expect report_for(file_with_rows(diary, all)).map(period => copy period[..9])
+      == expected_periods(0, diary.tenths, all)
+  }
 }
 
 // Generated readings seldom equal a closing or an opening reading of their own date.
@@ -192,7 +229,7 @@ test "every order of four rows on one date matches the model" {
     steps = List.filled_by(4, at => choices[code / choices.size.pow(at) % choices.size])
     diary = Diary { tenths: 990, first_face: 0, steps }
     expect report_for(file_for([diary])).map(period => copy period[..9])
-      == expected_periods(0, diary)
+      == expected_periods(0, diary.tenths, diary.rows())
   }
 }
 

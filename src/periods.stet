@@ -3,6 +3,7 @@ import time
 import ./dates
 import ./gaps { Gap }
 import ./meters { Reading, Supply, counted, full_turn, is_plausible }
+import ./misreads
 
 // It has a gap for each physical meter that was in service during it.
 pub data Period { gaps: List<Gap> } where gaps.size >= 1
@@ -90,12 +91,34 @@ fn join_at_replacements(all: [Gap]) -> List<Period> {
   periods
 }
 
-pub fn periods_of(supply: Supply) -> List<Period> {
-  // Each meter's gaps are billed once, and nothing else is, such as the jump to a new meter.
+// Returns the gaps of all the supply's meters, with each date's readings judged together.
+fn gaps_of(supply: Supply) -> List<Gap> {
+  // Each meter's gaps are here once, and nothing else is, such as the jump to a new meter.
   claim dates.are_checked(
-    result.flat_map(period => period.gaps),
+    result,
     supply.meters.flat_map(meter => gaps.settle(meter, supply.daily_max)),
     supply,
+  )
+  claim follow_on(result)
+
+  var all = List<Gap>()
+  for at, meter in supply.meters {
+    invariant all == supply.meters[..at].flat_map(done => gaps.settle(done, supply.daily_max))
+    invariant follow_on(all)
+    invariant at == supply.meters.size or all.is_empty() or all[all.size - 1].end.kind == :closing
+
+    all.append(gaps.settle(meter, supply.daily_max))
+  }
+
+  dates.check(all, supply)
+}
+
+pub fn periods_of(supply: Supply) -> List<Period> {
+  // Each of those gaps is billed once, unless a misread may add to it, and nothing else is.
+  claim misreads.are_checked(
+    result.flat_map(period => period.gaps),
+    gaps_of(supply),
+    supply.daily_max,
   )
 
   // A period runs to the next reading, across replacements, and the next period starts from there.
@@ -111,16 +134,7 @@ pub fn periods_of(supply: Supply) -> List<Period> {
   // So no share is ever negative, which would break its type.
   claim never panics
 
-  var all = List<Gap>()
-  for at, meter in supply.meters {
-    invariant all == supply.meters[..at].flat_map(done => gaps.settle(done, supply.daily_max))
-    invariant follow_on(all)
-    invariant at == supply.meters.size or all.is_empty() or all[all.size - 1].end.kind == :closing
-
-    all.append(gaps.settle(meter, supply.daily_max))
-  }
-
-  join_at_replacements(dates.check(all, supply))
+  join_at_replacements(misreads.check(gaps_of(supply), supply.daily_max))
 }
 
 // Returns how many gaps come before those of the meter at `which`.

@@ -9,6 +9,8 @@ pub type Doubt =
   | rollover_or_error  // The dials went forward, or else an estimate at one end is wrong.
   | given_twice        // The date's rows repeat, so they may count the same use twice.
   | too_much_in_a_day  // The date's readings together show more use than is plausible.
+  | start_misread      // The reading before contradicts the start, which may add to the use.
+  | end_misread        // The reading after contradicts the end, which may add to the use.
 
 pub type Verdict = used(Units) | flagged(Doubt)
 
@@ -75,7 +77,7 @@ pub fn judge(turn: Turn, daily_max: DailyMax, start: Reading, end: Reading) -> V
   }
 
   // It takes more than two readings to show these.
-  claim result is not :flagged(:given_twice | :too_much_in_a_day)
+  claim result is not :flagged(:given_twice | :too_much_in_a_day | :start_misread | :end_misread)
 
   least = advance(turn, start.value, end.value)
   most = plausible_use(daily_max, start, end)

@@ -1,9 +1,7 @@
 // Says in words how a period's use was worked out, or why it couldn't be.
 import ./estimates
 import ./gaps { Gap, Stretch }
-import ./meters {
-  DailyMax, Dials, Meter, Reading, Units, advance, counted, full_turn, plausible_use,
-}
+import ./meters { DailyMax, Dials, Meter, Reading, Units, counted, full_turn, plausible_use }
 import ./periods { Period }
 import ./verdicts { Doubt }
 
@@ -13,14 +11,8 @@ fn arithmetic(dials: Dials, start: Reading, end: Reading, used: Units) -> Text {
   "{full_turn(dials)} - {from} + {to} = {used} (rollover)"
 }
 
-fn least_use(stretch: Stretch) -> Units {
-  claim result == counted(full_turn(stretch.dials), stretch.start, stretch.end)
-
-  advance(full_turn(stretch.dials), stretch.start.value, stretch.end.value)
-}
-
 fn stretch_arithmetic(stretch: Stretch) -> Text {
-  arithmetic(stretch.dials, stretch.start, stretch.end, least_use(stretch))
+  arithmetic(stretch.dials, stretch.start, stretch.end, stretch.least_use())
 }
 
 // Returns none unless the reading is an estimate inside the stretch that was off.
@@ -50,7 +42,7 @@ fn reason_for_review(doubt: Doubt, stretch: Stretch, daily_max: DailyMax) -> Tex
     :nothing_fits =>
       "nothing fits: {least}, but {limit}; look for a misread or an unrecorded replacement"
     :several_fit => {
-      next = least_use(stretch) + full_turn(dials)
+      next = stretch.least_use() + full_turn(dials)
       "several fit: {least}, or {next} with one more rollover; {limit}"
     }
     :overestimate => "estimate {start.value.zero_pad(dials)} ran too high, by an unknown amount"
@@ -58,6 +50,10 @@ fn reason_for_review(doubt: Doubt, stretch: Stretch, daily_max: DailyMax) -> Tex
     :given_twice => "rows of {start.date()} seem to be given twice, and show {least}"
     :too_much_in_a_day =>
       "nothing fits: {least}, but in all, {start.date()} has more than the {most} that's plausible"
+    :start_misread | :end_misread => {
+      shared = if doubt == :start_misread { start } else { end }
+      "several fit: {least}, or {shared.value.zero_pad(dials)} on {shared.date()} is a misread"
+    }
   }
 }
 
