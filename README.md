@@ -61,14 +61,18 @@ The proofs begin with the rows once they've been read, and end with the periods 
 
 **Totals.** Proved, for any readings of one physical meter, and any two actual readings with only estimates between them:
 - The use between them adds up to a total that those two readings alone decide, whatever the estimates.
-- That total is the only amount that's within the daily maximum and brings the dials to the later reading. They're flagged just when there's no such amount, or more than one, or when both are of a date whose readings are flagged together.
+- That total is the only amount that's within the daily maximum and brings the dials to the later reading. They're flagged just when there's no such amount, or more than one, or when both are of a date whose readings are flagged together, or when one may be a misread, as below.
 - If the later reading isn't the lower, no more than their difference is billed, so an overestimate between them can't become a rollover.
 
 **A history that begins or ends with an estimate.** The same is proved with the outermost estimate in place of the missing actual reading, except that two more cases are always flagged: a drop from the first estimate, and more than half a turn. So a first estimate that ran too high by less than half a turn never adds to the bill, and a last one adds no more than its own excess. A first estimate that ran too low does add to it, as does one that's half a turn too high or more, which looks the same.
 
 **One date's readings.** Proved:
 - No more than one day's maximum is billed between the actual readings of one date, however many readings and meters it has.
-- If they come to more, or the date's rows are found to repeat, all the use between them is flagged, and no other amount changes. Finding a repeat is only tested.
+- If they come to more, or the date's rows are found to repeat, all the use between them is flagged, and that changes no other amount. Finding a repeat is only tested.
+
+**The other side of a misread.** Proved, for any successive actual readings of one physical meter, whatever estimates lie between them:
+- If no amount is plausible on one side of a reading, the other side is never billed more than the dials advance without that reading.
+- All of that use is flagged if it's more than that advance. This check changes no other amount, and no earlier flag. Which reading the working names is only tested.
 
 **Each period's own amount.** Proved:
 - Estimates stand just when the dials could have shown them all, at a plausible rate, while counting the total. Each amount is then what the dials counted.
@@ -85,6 +89,6 @@ The proofs begin with the rows once they've been read, and end with the periods 
 
 **Checked at run time:** that each meter's readings are in date order and fit its dials, and that a replacement's two readings have one date.
 
-**Only tested:** reading the file and refusing bad rows, that rows given twice aren't billed twice, the order of one date's rows, which meter a reading goes with, which dials and daily maximum a meter gets, the exit code and all that's printed. Generated histories are compared, from the file to the CSV, with a model that counts on the dials and gives each period's dates, readings, amount and status. They may begin or end with an estimate or a replacement, and have several rows on one date. Other tests do the printed working's sums again, compare the table with the CSV, and compare the bill with what was really used, also when rows are given twice.
+**Only tested:** reading the file and refusing bad rows, that rows given twice aren't billed twice, the order of one date's rows, which meter a reading goes with, which dials and daily maximum a meter gets, the exit code and all that's printed. Generated histories are compared, from the file to the CSV, with a model that counts on the dials and gives each period's dates, readings, amount and status. They may begin or end with an estimate or a replacement, and have wrong actual readings and several rows on one date. Other tests do the printed working's sums again, compare the table with the CSV, and compare the bill with what was really used, also when rows are given twice or one is misread.
 
 The whole file is held in memory. A million readings take about 2 seconds and 700 MB.

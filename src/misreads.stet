@@ -17,47 +17,61 @@ fn exceeds_advance(own: Stretch, start: Reading, end: Reading) -> Bool {
 }
 
 // Stretches of different meters share no reading, since one closes and the other opens.
-fn may_start_at_misread(own: Stretch, before: Stretch?, daily_max: DailyMax) -> Bool {
+pub fn may_start_at_misread(own: Stretch, before: Stretch?, daily_max: DailyMax) -> Bool {
   before is some(other)
     and other.end == own.start
     and is_contradiction(other, daily_max)
     and exceeds_advance(own, other.start, own.end)
 }
 
-fn may_end_at_misread(own: Stretch, after: Stretch?, daily_max: DailyMax) -> Bool {
+pub fn may_end_at_misread(own: Stretch, after: Stretch?, daily_max: DailyMax) -> Bool {
   after is some(other)
     and other.start == own.end
     and is_contradiction(other, daily_max)
     and exceeds_advance(own, own.start, other.end)
 }
 
-spec fn stretch_before(all: [Gap], at: Int) -> Stretch? {
+pub spec fn stretch_before(all: [Gap], at: Int) -> Stretch? {
   require 0 <= at <= all.size
 
   all[..at].last_where(gap => gap.end.kind != :estimated)?.stretch
 }
 
-spec fn stretch_from(all: [Gap], at: Int) -> Stretch? {
+pub spec fn stretch_from(all: [Gap], at: Int) -> Stretch? {
   require 0 <= at <= all.size
 
   all[at..].first_where(gap => gap.start.kind != :estimated)?.stretch
 }
 
+spec fn with_start_checked(all: [Gap], at: Int, daily_max: DailyMax) -> Gap {
+  require 0 <= at < all.size
+
+  gap = all[at]
+  is_doubted = may_start_at_misread(gap.stretch, stretch_before(all, at), daily_max)
+  if gap.used() is not none and is_doubted {
+    Gap { ..gap, outcome: :flagged(:start_misread) }
+  } else {
+    gap
+  }
+}
+
+pub spec fn with_ends_checked(all: [Gap], at: Int, daily_max: DailyMax) -> Gap {
+  require 0 <= at < all.size
+
+  gap = with_start_checked(all, at, daily_max)
+  is_doubted = may_end_at_misread(gap.stretch, stretch_from(all, at + 1), daily_max)
+  if gap.used() is not none and is_doubted {
+    Gap { ..gap, outcome: :flagged(:end_misread) }
+  } else {
+    gap
+  }
+}
+
 // Says whether the gaps that a misread may add to have lost their amounts, and nothing else
 // changed.
 pub spec fn are_checked(checked: [Gap], all: [Gap], daily_max: DailyMax) -> Bool {
-  checked.size == all.size and every at, gap in all {
-    checked[at]
-      == if gap.used() is none {
-        gap
-      } else if may_start_at_misread(gap.stretch, stretch_before(all, at), daily_max) {
-        Gap { ..gap, outcome: :flagged(:start_misread) }
-      } else if may_end_at_misread(gap.stretch, stretch_from(all, at + 1), daily_max) {
-        Gap { ..gap, outcome: :flagged(:end_misread) }
-      } else {
-        gap
-      }
-  }
+  checked.size == all.size
+    and every at in 0..all.size { checked[at] == with_ends_checked(all, at, daily_max) }
 }
 
 // `all` has the gaps of all a supply's meters. A gap keeps the first flag that it gets.
@@ -65,7 +79,12 @@ pub fn check(take all: List<Gap>, daily_max: DailyMax) -> List<Gap> {
   claim are_checked(result, old all, daily_max)
 
   var before: Stretch? = none
-  for edit gap in all {
+  spec given = all
+  for at, edit gap in all {
+    invariant all.size == given.size and before == stretch_before(given, at)
+    invariant every i in at..all.size { all[i] == given[i] }
+    invariant every i in 0..at { all[i] == with_start_checked(given, i, daily_max) }
+
     if gap.used() is not none and may_start_at_misread(gap.stretch, before, daily_max) {
       gap.outcome = :flagged(:start_misread)
     }
@@ -74,7 +93,11 @@ pub fn check(take all: List<Gap>, daily_max: DailyMax) -> List<Gap> {
   }
 
   var after: Stretch? = none
-  for edit gap in reverse all {
+  for at, edit gap in reverse all {
+    invariant all.size == given.size and after == stretch_from(given, at)
+    invariant every i in 0..at { all[i] == with_start_checked(given, i, daily_max) }
+    invariant every i in at..all.size { all[i] == with_ends_checked(given, i, daily_max) }
+
     if gap.used() is not none and may_end_at_misread(gap.stretch, after, daily_max) {
       gap.outcome = :flagged(:end_misread)
     }
@@ -83,4 +106,18 @@ pub fn check(take all: List<Gap>, daily_max: DailyMax) -> List<Gap> {
   }
 
   all
+}
+
+pub proof fn the_next_stretch(all: [Gap], from: Int, next: Int) {
+  require 0 <= from <= next < all.size, all[next].start.kind != :estimated
+  require every at in from..next { all[at].start.kind == :estimated }
+
+  claim stretch_from(all, from) == all[next].stretch
+}
+
+pub proof fn the_previous_stretch(all: [Gap], previous: Int, to: Int) {
+  require 0 <= previous < to <= all.size, all[previous].end.kind != :estimated
+  require every at in previous + 1..to { all[at].end.kind == :estimated }
+
+  claim stretch_before(all, to) == all[previous].stretch
 }

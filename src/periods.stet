@@ -1,4 +1,6 @@
 // Billing periods, which run from one reading of a supply to the next, across any replacements.
+part proofs/periods
+
 import time
 import ./dates
 import ./gaps { Gap }
@@ -100,6 +102,9 @@ fn gaps_of(supply: Supply) -> List<Gap> {
     supply,
   )
   claim follow_on(result)
+  claim every day: time.DayNumber {
+    dates.billed_within(result, day) * 1000 <= supply.daily_max.units
+  }
 
   var all = List<Gap>()
   for at, meter in supply.meters {
@@ -144,6 +149,65 @@ spec fn gaps_before(supply: Supply, which: Int) -> Int {
   supply.meters[..which].flat_map(meter => gaps.settle(meter, supply.daily_max)).size
 }
 
+// Says whether these are successive actual readings of a meter, with no plausible amount between.
+spec fn is_contradicted(supply: Supply, which: Int, first: Int, last: Int) -> Bool {
+  require 0 <= which < supply.meters.size
+
+  meter = supply.meters[which]
+  gaps.bound_a_stretch(meter.readings, first, last)
+    and meter.readings[first].kind != :estimated
+    and meter.readings[last].kind != :estimated
+    and not is_plausible(
+      counted(full_turn(meter.dials), meter.readings[first], meter.readings[last]),
+      supply.daily_max,
+      meter.readings[first],
+      meter.readings[last],
+    )
+}
+
+// Says whether the dials advance less than the use between these actual readings, when one of them
+// that its other neighbor contradicts is left out.
+spec fn rests_on_misread(supply: Supply, which: Int, first: Int, last: Int) -> Bool {
+  require 0 <= which < supply.meters.size, 0 <= first < last < supply.meters[which].readings.size
+
+  readings = supply.meters[which].readings
+  turn = full_turn(supply.meters[which].dials)
+  used = counted(turn, readings[first], readings[last])
+  is_less_without_start = any earlier in 0..first {
+    is_contradicted(supply, which, earlier, first)
+      and counted(turn, readings[earlier], readings[last]) < used
+  }
+
+  is_less_without_end = any later in last + 1..readings.size {
+    is_contradicted(supply, which, last, later)
+      and counted(turn, readings[first], readings[later]) < used
+  }
+
+  readings[first].kind != :estimated
+    and readings[last].kind != :estimated
+    and (is_less_without_start or is_less_without_end)
+}
+
+// Each gap of such use is flagged. Any other gap stays as it was, and so does an earlier flag.
+pub proof fn just_that_use_is_flagged(supply: Supply, which: Int, first: Int, last: Int, at: Int) {
+  require 0 <= which < supply.meters.size
+  require gaps.bound_a_stretch(supply.meters[which].readings, first, last), first <= at < last
+
+  spec place = gaps_before(supply, which) + at
+  spec all = periods_of(supply).flat_map(period => period.gaps)
+  claim if rests_on_misread(supply, which, first, last)
+      and gaps_of(supply)[place].used() is not none {
+    all[place].outcome is :flagged(:start_misread | :end_misread)
+  } else {
+    all[place] == gaps_of(supply)[place]
+  }
+
+  gaps_of_one_meter(supply, which)
+  prove all[place] == misreads.with_ends_checked(gaps_of(supply), place, supply.daily_max)
+  a_doubted_start(supply, which, first, last, at)
+  a_doubted_end(supply, which, first, last, at)
+}
+
 // Take three successive actual readings of one meter. If no amount is plausible on one side of the
 // middle one, the other side is never billed more than the dials advance without that reading.
 pub proof fn a_contradicted_reading_adds_nothing(
@@ -164,12 +228,18 @@ pub proof fn a_contradicted_reading_adds_nothing(
   spec start = readings[first]
   spec shared = readings[middle]
   spec end = readings[last]
-  spec own = periods_of(supply).flat_map(period => period.gaps)[gaps_before(supply, which)..]
+  spec all = periods_of(supply).flat_map(period => period.gaps)
+  spec offset = gaps_before(supply, which)
   claim if not is_plausible(counted(turn, shared, end), supply.daily_max, shared, end) {
-    gaps.billed(own[first..middle]) <= counted(turn, start, end)
+    gaps.billed(all[offset + first..offset + middle]) <= counted(turn, start, end)
   }
 
   claim if not is_plausible(counted(turn, start, shared), supply.daily_max, start, shared) {
-    gaps.billed(own[middle..last]) <= counted(turn, start, end)
+    gaps.billed(all[offset + middle..offset + last]) <= counted(turn, start, end)
   }
+
+  at_most_the_advance(supply, which, first, middle)
+  a_misread_leaves_nothing(supply, which, first, middle)
+  at_most_the_advance(supply, which, middle, last)
+  a_misread_leaves_nothing(supply, which, middle, last)
 }

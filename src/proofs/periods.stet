@@ -1,0 +1,310 @@
+part of periods
+
+// A meter's gaps lie together among the supply's, and judging their dates only takes amounts away.
+proof fn gaps_of_one_meter(supply: Supply, which: Int) {
+  require 0 <= which < supply.meters.size
+
+  spec settled = gaps.settle(supply.meters[which], supply.daily_max)
+  spec offset = gaps_before(supply, which)
+  spec all = gaps_of(supply)
+  claim offset + settled.size <= all.size
+  claim every at, gap in settled {
+    all[offset + at] == Gap { ..gap, outcome: all[offset + at].outcome }
+      and (all[offset + at].used() is none or all[offset + at] == gap)
+  }
+
+  spec earlier = supply.meters[..which].flat_map(meter => gaps.settle(meter, supply.daily_max))
+  spec later = supply.meters[which + 1..].flat_map(meter => gaps.settle(meter, supply.daily_max))
+  spec whole = supply.meters.flat_map(meter => gaps.settle(meter, supply.daily_max))
+  prove supply.meters
+    == supply.meters[..which] + [supply.meters[which]] + supply.meters[which + 1..]
+  prove whole == earlier + settled + later
+  prove every at, gap in settled { whole[offset + at] == gap }
+}
+
+// The stretches that are found beside each other are those of successive actual readings.
+proof fn neighbors_are_found(supply: Supply, which: Int, first: Int, middle: Int, last: Int) {
+  require 0 <= which < supply.meters.size
+
+  spec meter = supply.meters[which]
+
+  require gaps.bound_a_stretch(meter.readings, first, middle)
+  require gaps.bound_a_stretch(meter.readings, middle, last)
+
+  spec offset = gaps_before(supply, which)
+  spec all = gaps_of(supply)
+  spec earlier = gaps.Stretch {
+    dials: meter.dials,
+    start: meter.readings[first],
+    end: meter.readings[middle],
+  }
+
+  spec later = gaps.Stretch {
+    dials: meter.dials,
+    start: meter.readings[middle],
+    end: meter.readings[last],
+  }
+
+  claim offset + last <= all.size
+  claim every at in offset + first..offset + middle {
+    all[at].stretch == earlier and misreads.stretch_from(all, at + 1) == later
+  }
+
+  claim every at in offset + middle..offset + last {
+    all[at].stretch == later and misreads.stretch_before(all, at) == earlier
+  }
+
+  gaps_of_one_meter(supply, which)
+  spec settled = gaps.settle(meter, supply.daily_max)
+  prove every at in offset + first..offset + last {
+    all[at].start == settled[at - offset].start
+      and all[at].end == settled[at - offset].end
+      and all[at].stretch == settled[at - offset].stretch
+  }
+
+  prove every at in offset + first..offset + middle { all[at].stretch == earlier }
+  prove every at in offset + middle..offset + last { all[at].stretch == later }
+  prove every at in offset + first + 1..offset + middle { all[at].start.kind == :estimated }
+  prove every at in offset + middle..offset + last - 1 { all[at].end.kind == :estimated }
+  prove every at in offset + first..offset + middle {
+    misreads.stretch_from(all, at + 1) == later
+  } by {
+    misreads.the_next_stretch(all, at + 1, offset + middle)
+  }
+
+  prove every at in offset + middle..offset + last {
+    misreads.stretch_before(all, at) == earlier
+  } by {
+    misreads.the_previous_stretch(all, offset + middle - 1, at)
+  }
+}
+
+proof fn billed_no_more(lesser: [Gap], greater: [Gap]) {
+  require lesser.size == greater.size
+  require every at in 0..lesser.size { (lesser[at].used() else 0) <= (greater[at].used() else 0) }
+
+  claim gaps.billed(lesser) <= gaps.billed(greater)
+}
+
+proof fn nothing_is_billed(all: [Gap]) {
+  claim if every gap in all { gap.used() is none } { gaps.billed(all) == 0 }
+}
+
+proof fn a_misread_leaves_nothing(supply: Supply, which: Int, first: Int, last: Int) {
+  require 0 <= which < supply.meters.size
+  require gaps.bound_a_stretch(supply.meters[which].readings, first, last)
+
+  spec all = periods_of(supply).flat_map(period => period.gaps)
+  spec offset = gaps_before(supply, which)
+  claim if rests_on_misread(supply, which, first, last) {
+    gaps.billed(all[offset + first..offset + last]) == 0
+  }
+
+  if not rests_on_misread(supply, which, first, last) { return }
+  prove offset + last <= all.size by { gaps_of_one_meter(supply, which) }
+  prove every place in offset + first..offset + last { all[place].used() is none } by {
+    just_that_use_is_flagged(supply, which, first, last, place - offset)
+  }
+
+  nothing_is_billed(all[offset + first..offset + last])
+}
+
+proof fn at_most_the_advance(supply: Supply, which: Int, first: Int, last: Int) {
+  require 0 <= which < supply.meters.size
+
+  spec meter = supply.meters[which]
+
+  require gaps.bound_a_stretch(meter.readings, first, last)
+
+  spec all = periods_of(supply).flat_map(period => period.gaps)
+  spec offset = gaps_before(supply, which)
+  claim gaps.billed(all[offset + first..offset + last])
+    <= counted(full_turn(meter.dials), meter.readings[first], meter.readings[last])
+
+  gaps_of_one_meter(supply, which)
+  spec settled = gaps.settle(meter, supply.daily_max)
+  prove every at in first..last {
+    (all[offset + at].used() else 0) <= (settled[at].used() else 0)
+  }
+
+  billed_no_more(all[offset + first..offset + last], settled[first..last])
+  settled_at_most_the_advance(meter, supply.daily_max, first, last)
+}
+
+proof fn settled_at_most_the_advance(
+  meter: meters.Meter,
+  daily_max: meters.DailyMax,
+  first: Int,
+  last: Int,
+) {
+  require gaps.bound_a_stretch(meter.readings, first, last)
+
+  claim gaps.billed(gaps.settle(meter, daily_max)[first..last])
+    <= counted(full_turn(meter.dials), meter.readings[first], meter.readings[last])
+}
+
+// The gap before a meter's first ends at a closing reading.
+proof fn a_meter_follows_a_closing(supply: Supply, which: Int) {
+  require 0 <= which < supply.meters.size
+
+  spec offset = gaps_before(supply, which)
+  spec all = gaps_of(supply)
+  claim offset == 0
+    or which > 0
+      and offset <= all.size
+      and all[offset - 1].end.kind == :closing
+      and all[offset - 1].stretch.end.kind == :closing
+
+  if which > 0 {
+    spec readings = supply.meters[which - 1].readings
+    one_meter_further(supply, which - 1)
+    gaps_of_one_meter(supply, which - 1)
+    prove meters.is_replaced_by(supply.meters[which - 1], supply.meters[which])
+    if which > 1 {
+      prove meters.is_replaced_by(supply.meters[which - 2], supply.meters[which - 1])
+    }
+
+    if readings.size > 1 {
+      spec first = start_of_stretch(readings, readings.size - 1)
+      prove gaps.settle(supply.meters[which - 1], supply.daily_max)[readings.size - 2].stretch.end
+        == readings[readings.size - 1]
+    }
+  }
+}
+
+// The gap after a meter's last starts at an opening reading.
+proof fn an_opening_follows_a_meter(supply: Supply, which: Int) {
+  require 0 <= which < supply.meters.size
+
+  spec next = gaps_before(supply, which + 1)
+  spec all = gaps_of(supply)
+  claim next == all.size
+    or which + 1 < supply.meters.size
+      and next < all.size
+      and all[next].start.kind == :opening
+      and all[next].stretch.start.kind == :opening
+
+  prove gaps_before(supply, supply.meters.size) == all.size
+  if which + 1 < supply.meters.size {
+    spec readings = supply.meters[which + 1].readings
+    one_meter_further(supply, which + 1)
+    gaps_of_one_meter(supply, which + 1)
+    prove meters.is_replaced_by(supply.meters[which], supply.meters[which + 1])
+    if which + 2 < supply.meters.size {
+      prove meters.is_replaced_by(supply.meters[which + 1], supply.meters[which + 2])
+    }
+
+    if readings.size > 1 {
+      spec last = end_of_stretch(readings, 0)
+      prove gaps.settle(supply.meters[which + 1], supply.daily_max)[0].stretch.start == readings[0]
+    }
+  }
+}
+
+proof fn one_meter_further(supply: Supply, which: Int) {
+  require 0 <= which < supply.meters.size
+
+  claim gaps_before(supply, which + 1)
+    == gaps_before(supply, which) + gaps.settle(supply.meters[which], supply.daily_max).size
+}
+
+spec fn start_of_stretch(readings: [Reading], last: Int) -> Int {
+  require 0 < last < readings.size
+
+  claim if last == readings.size - 1 or readings[last].kind != :estimated {
+    gaps.bound_a_stretch(readings, result, last)
+  }
+
+  readings[..last].find_last_where(reading => reading.kind != :estimated) else 0
+}
+
+spec fn end_of_stretch(readings: [Reading], first: Int) -> Int {
+  require 0 <= first < readings.size - 1
+
+  claim if first == 0 or readings[first].kind != :estimated {
+    gaps.bound_a_stretch(readings, first, result)
+  }
+
+  found = readings[first + 1..].find_where(reading => reading.kind != :estimated)
+    else return readings.size - 1
+  first + 1 + found
+}
+
+proof fn a_doubted_start(supply: Supply, which: Int, first: Int, last: Int, at: Int) {
+  require 0 <= which < supply.meters.size
+
+  spec readings = supply.meters[which].readings
+  spec turn = full_turn(supply.meters[which].dials)
+
+  require gaps.bound_a_stretch(readings, first, last), first <= at < last
+
+  spec all = gaps_of(supply)
+  spec offset = gaps_before(supply, which)
+  claim misreads.may_start_at_misread(
+    all[offset + at].stretch,
+    misreads.stretch_before(all, offset + at),
+    supply.daily_max,
+  )
+    == (readings[last].kind != :estimated
+      and first > 0
+      and is_contradicted(supply, which, start_of_stretch(readings, first), first)
+      and counted(turn, readings[start_of_stretch(readings, first)], readings[last])
+        < counted(turn, readings[first], readings[last]))
+
+  gaps_of_one_meter(supply, which)
+  if first > 0 {
+    neighbors_are_found(supply, which, start_of_stretch(readings, first), first, last)
+  } else {
+    a_meter_follows_a_closing(supply, which)
+    spec settled = gaps.settle(supply.meters[which], supply.daily_max)
+    prove all[offset + at].stretch.start == readings[0]
+    prove every i in offset..offset + at { all[i].end == settled[i - offset].end }
+    prove every i in offset..offset + at { all[i].end.kind == :estimated }
+    if offset > 0 {
+      prove meters.is_replaced_by(supply.meters[which - 1], supply.meters[which])
+      misreads.the_previous_stretch(all, offset - 1, offset + at)
+    } else {
+      prove misreads.stretch_before(all, at) is none
+    }
+  }
+}
+
+proof fn a_doubted_end(supply: Supply, which: Int, first: Int, last: Int, at: Int) {
+  require 0 <= which < supply.meters.size
+
+  spec readings = supply.meters[which].readings
+  spec turn = full_turn(supply.meters[which].dials)
+
+  require gaps.bound_a_stretch(readings, first, last), first <= at < last
+
+  spec all = gaps_of(supply)
+  spec offset = gaps_before(supply, which)
+  claim misreads.may_end_at_misread(
+    all[offset + at].stretch,
+    misreads.stretch_from(all, offset + at + 1),
+    supply.daily_max,
+  )
+    == (readings[first].kind != :estimated
+      and last < readings.size - 1
+      and is_contradicted(supply, which, last, end_of_stretch(readings, last))
+      and counted(turn, readings[first], readings[end_of_stretch(readings, last)])
+        < counted(turn, readings[first], readings[last]))
+
+  gaps_of_one_meter(supply, which)
+  if last < readings.size - 1 {
+    neighbors_are_found(supply, which, first, last, end_of_stretch(readings, last))
+  } else {
+    an_opening_follows_a_meter(supply, which)
+    one_meter_further(supply, which)
+    spec settled = gaps.settle(supply.meters[which], supply.daily_max)
+    prove all[offset + at].stretch.end == readings[last]
+    prove every i in offset + at + 1..offset + last { all[i].start == settled[i - offset].start }
+    prove every i in offset + at + 1..offset + last { all[i].start.kind == :estimated }
+    if offset + last < all.size {
+      prove meters.is_replaced_by(supply.meters[which], supply.meters[which + 1])
+      misreads.the_next_stretch(all, offset + at + 1, offset + last)
+    } else {
+      prove misreads.stretch_from(all, offset + at + 1) is none
+    }
+  }
+}
