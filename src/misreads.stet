@@ -31,12 +31,14 @@ pub fn may_end_at_misread(own: Stretch, after: Stretch?, daily_max: DailyMax) ->
     and exceeds_advance(own, own.start, other.end)
 }
 
+// Returns the stretch before that of the gap at `at`, which may be another meter's.
 pub spec fn stretch_before(all: [Gap], at: Int) -> Stretch? {
   require 0 <= at <= all.size
 
   all[..at].last_where(gap => gap.end.kind != :estimated)?.stretch
 }
 
+// Returns the first stretch that starts at an actual reading, from the gap at `at` on.
 pub spec fn stretch_from(all: [Gap], at: Int) -> Stretch? {
   require 0 <= at <= all.size
 
@@ -74,7 +76,8 @@ pub spec fn are_checked(checked: [Gap], all: [Gap], daily_max: DailyMax) -> Bool
     and every at in 0..all.size { checked[at] == with_ends_checked(all, at, daily_max) }
 }
 
-// `all` has the gaps of all a supply's meters. A gap keeps the first flag that it gets.
+// `all` has the gaps of all a supply's meters. A gap keeps the first flag that it gets, so starts
+// are checked before ends, to name the earlier reading.
 pub fn check(take all: List<Gap>, daily_max: DailyMax) -> List<Gap> {
   claim are_checked(result, old all, daily_max)
 
@@ -82,7 +85,6 @@ pub fn check(take all: List<Gap>, daily_max: DailyMax) -> List<Gap> {
   spec given = all
   for at, edit gap in all {
     invariant all.size == given.size and before == stretch_before(given, at)
-    invariant every i in at..all.size { all[i] == given[i] }
     invariant every i in 0..at { all[i] == with_start_checked(given, i, daily_max) }
 
     if gap.used() is not none and may_start_at_misread(gap.stretch, before, daily_max) {
@@ -95,7 +97,8 @@ pub fn check(take all: List<Gap>, daily_max: DailyMax) -> List<Gap> {
   var after: Stretch? = none
   for at, edit gap in reverse all {
     invariant all.size == given.size and after == stretch_from(given, at)
-    invariant every i in 0..at { all[i] == with_start_checked(given, i, daily_max) }
+
+    // The gaps that have been passed are final.
     invariant every i in at..all.size { all[i] == with_ends_checked(given, i, daily_max) }
 
     if gap.used() is not none and may_end_at_misread(gap.stretch, after, daily_max) {
@@ -106,13 +109,6 @@ pub fn check(take all: List<Gap>, daily_max: DailyMax) -> List<Gap> {
   }
 
   all
-}
-
-pub proof fn the_next_stretch(all: [Gap], from: Int, next: Int) {
-  require 0 <= from <= next < all.size, all[next].start.kind != :estimated
-  require every at in from..next { all[at].start.kind == :estimated }
-
-  claim stretch_from(all, from) == all[next].stretch
 }
 
 pub proof fn the_previous_stretch(all: [Gap], previous: Int, to: Int) {

@@ -1,3 +1,4 @@
+// The lemmas that carry the misread check from a supply's gaps back to one meter's readings.
 part of periods
 
 // A meter's gaps lie together among the supply's, and judging their dates only takes amounts away.
@@ -13,13 +14,8 @@ proof fn gaps_of_one_meter(supply: Supply, which: Int) {
       and (all[offset + at].used() is none or all[offset + at] == gap)
   }
 
-  spec earlier = supply.meters[..which].flat_map(meter => gaps.settle(meter, supply.daily_max))
-  spec later = supply.meters[which + 1..].flat_map(meter => gaps.settle(meter, supply.daily_max))
-  spec whole = supply.meters.flat_map(meter => gaps.settle(meter, supply.daily_max))
   prove supply.meters
     == supply.meters[..which] + [supply.meters[which]] + supply.meters[which + 1..]
-  prove whole == earlier + settled + later
-  prove every at, gap in settled { whole[offset + at] == gap }
 }
 
 // The stretches that are found beside each other are those of successive actual readings.
@@ -55,22 +51,9 @@ proof fn neighbors_are_found(supply: Supply, which: Int, first: Int, middle: Int
   }
 
   gaps_of_one_meter(supply, which)
-  spec settled = gaps.settle(meter, supply.daily_max)
-  prove every at in offset + first..offset + last {
-    all[at].start == settled[at - offset].start
-      and all[at].end == settled[at - offset].end
-      and all[at].stretch == settled[at - offset].stretch
-  }
 
-  prove every at in offset + first..offset + middle { all[at].stretch == earlier }
-  prove every at in offset + middle..offset + last { all[at].stretch == later }
   prove every at in offset + first + 1..offset + middle { all[at].start.kind == :estimated }
-  prove every at in offset + middle..offset + last - 1 { all[at].end.kind == :estimated }
-  prove every at in offset + first..offset + middle {
-    misreads.stretch_from(all, at + 1) == later
-  } by {
-    misreads.the_next_stretch(all, at + 1, offset + middle)
-  }
+  prove every at in offset + first..offset + middle { misreads.stretch_from(all, at + 1) == later }
 
   prove every at in offset + middle..offset + last {
     misreads.stretch_before(all, at) == earlier
@@ -84,10 +67,6 @@ proof fn billed_no_more(lesser: [Gap], greater: [Gap]) {
   require every at in 0..lesser.size { (lesser[at].used() else 0) <= (greater[at].used() else 0) }
 
   claim gaps.billed(lesser) <= gaps.billed(greater)
-}
-
-proof fn nothing_is_billed(all: [Gap]) {
-  claim if every gap in all { gap.used() is none } { gaps.billed(all) == 0 }
 }
 
 proof fn a_misread_leaves_nothing(supply: Supply, which: Int, first: Int, last: Int) {
@@ -105,8 +84,6 @@ proof fn a_misread_leaves_nothing(supply: Supply, which: Int, first: Int, last: 
   prove every place in offset + first..offset + last { all[place].used() is none } by {
     just_that_use_is_flagged(supply, which, first, last, place - offset)
   }
-
-  nothing_is_billed(all[offset + first..offset + last])
 }
 
 proof fn at_most_the_advance(supply: Supply, which: Int, first: Int, last: Int) {
@@ -123,9 +100,6 @@ proof fn at_most_the_advance(supply: Supply, which: Int, first: Int, last: Int) 
 
   gaps_of_one_meter(supply, which)
   spec settled = gaps.settle(meter, supply.daily_max)
-  prove every at in first..last {
-    (all[offset + at].used() else 0) <= (settled[at].used() else 0)
-  }
 
   billed_no_more(all[offset + first..offset + last], settled[first..last])
   settled_at_most_the_advance(meter, supply.daily_max, first, last)
@@ -158,17 +132,14 @@ proof fn a_meter_follows_a_closing(supply: Supply, which: Int) {
   if which > 0 {
     spec readings = supply.meters[which - 1].readings
     one_meter_further(supply, which - 1)
-    gaps_of_one_meter(supply, which - 1)
-    prove meters.is_replaced_by(supply.meters[which - 1], supply.meters[which])
-    if which > 1 {
-      prove meters.is_replaced_by(supply.meters[which - 2], supply.meters[which - 1])
-    }
 
-    if readings.size > 1 {
-      spec first = start_of_stretch(readings, readings.size - 1)
-      prove gaps.settle(supply.meters[which - 1], supply.daily_max)[readings.size - 2].stretch.end
-        == readings[readings.size - 1]
-    }
+    // That meter's last stretch ends at its last reading.
+    prove readings.size <= 1
+      or gaps.bound_a_stretch(
+        readings,
+        start_of_stretch(readings, readings.size - 1),
+        readings.size - 1,
+      )
   }
 }
 
@@ -184,20 +155,12 @@ proof fn an_opening_follows_a_meter(supply: Supply, which: Int) {
       and all[next].start.kind == :opening
       and all[next].stretch.start.kind == :opening
 
-  prove gaps_before(supply, supply.meters.size) == all.size
   if which + 1 < supply.meters.size {
     spec readings = supply.meters[which + 1].readings
     one_meter_further(supply, which + 1)
-    gaps_of_one_meter(supply, which + 1)
-    prove meters.is_replaced_by(supply.meters[which], supply.meters[which + 1])
-    if which + 2 < supply.meters.size {
-      prove meters.is_replaced_by(supply.meters[which + 1], supply.meters[which + 2])
-    }
 
-    if readings.size > 1 {
-      spec last = end_of_stretch(readings, 0)
-      prove gaps.settle(supply.meters[which + 1], supply.daily_max)[0].stretch.start == readings[0]
-    }
+    // That meter's first stretch starts at its first reading.
+    prove readings.size <= 1 or gaps.bound_a_stretch(readings, 0, end_of_stretch(readings, 0))
   }
 }
 
@@ -230,6 +193,7 @@ spec fn end_of_stretch(readings: [Reading], first: Int) -> Int {
   first + 1 + found
 }
 
+// A gap's start is doubted just when the meter's own readings say so.
 proof fn a_doubted_start(supply: Supply, which: Int, first: Int, last: Int, at: Int) {
   require 0 <= which < supply.meters.size
 
@@ -256,19 +220,12 @@ proof fn a_doubted_start(supply: Supply, which: Int, first: Int, last: Int, at: 
     neighbors_are_found(supply, which, start_of_stretch(readings, first), first, last)
   } else {
     a_meter_follows_a_closing(supply, which)
-    spec settled = gaps.settle(supply.meters[which], supply.daily_max)
     prove all[offset + at].stretch.start == readings[0]
-    prove every i in offset..offset + at { all[i].end == settled[i - offset].end }
     prove every i in offset..offset + at { all[i].end.kind == :estimated }
-    if offset > 0 {
-      prove meters.is_replaced_by(supply.meters[which - 1], supply.meters[which])
-      misreads.the_previous_stretch(all, offset - 1, offset + at)
-    } else {
-      prove misreads.stretch_before(all, at) is none
-    }
   }
 }
 
+// The same holds of its end.
 proof fn a_doubted_end(supply: Supply, which: Int, first: Int, last: Int, at: Int) {
   require 0 <= which < supply.meters.size
 
@@ -295,16 +252,7 @@ proof fn a_doubted_end(supply: Supply, which: Int, first: Int, last: Int, at: In
     neighbors_are_found(supply, which, first, last, end_of_stretch(readings, last))
   } else {
     an_opening_follows_a_meter(supply, which)
-    one_meter_further(supply, which)
-    spec settled = gaps.settle(supply.meters[which], supply.daily_max)
     prove all[offset + at].stretch.end == readings[last]
-    prove every i in offset + at + 1..offset + last { all[i].start == settled[i - offset].start }
     prove every i in offset + at + 1..offset + last { all[i].start.kind == :estimated }
-    if offset + last < all.size {
-      prove meters.is_replaced_by(supply.meters[which], supply.meters[which + 1])
-      misreads.the_next_stretch(all, offset + at + 1, offset + last)
-    } else {
-      prove misreads.stretch_from(all, offset + at + 1) is none
-    }
   }
 }
