@@ -55,3 +55,28 @@ test "each reason for review" {
       "several fit: 1000 - 450 + 440 = 990 (rollover), or an estimate is wrong; no later actual reading",
     ]
 }
+
+test "an estimate is only called wrong between actual readings" {
+  expect workings_of([[actual(0, 100), estimate(31, 400), estimate(59, 300)]]) == [
+    "the estimates don't fit; 105 is the share for 31 of 59 days of 300 - 100 = 200; no later actual reading",
+    "the estimates don't fit; 95 is the share for 28 of 59 days of 300 - 100 = 200; no later actual reading",
+  ]
+  expect workings_of([[actual(0, 100), estimate(31, 400), actual(59, 300)]]) == [
+    "estimate 400 ran 195 too high; 105 is the share for 31 of 59 days of 300 - 100 = 200",
+    "estimate 400 ran 195 too high; 95 is the share for 28 of 59 days of 300 - 100 = 200",
+  ]
+}
+
+test "each provisional share says once that the estimates don't fit, however many were off" {
+  expect workings_of([
+    [estimate(0, 10), estimate(10, 20), estimate(20, 950), estimate(30, 5), closing(40, 50)],
+    [opening(40, 0), estimate(50, 90), estimate(60, 20)],
+  ])
+    == [
+      "the estimates don't fit; 10 is the share for 10 of 40 days of 050 - 010 = 40; no earlier actual reading",
+      "the estimates don't fit; 10 is the share for 10 of 40 days of 050 - 010 = 40; no earlier actual reading",
+      "the estimates don't fit; 10 is the share for 10 of 40 days of 050 - 010 = 40; no earlier actual reading",
+      "the estimates don't fit; 10 is the share for 10 of 40 days of 050 - 010 = 40; no earlier actual reading; meter replaced on 1970-02-10; the estimates don't fit; 10 is the share for 10 of 20 days of 020 - 000 = 20; no later actual reading",
+      "the estimates don't fit; 10 is the share for 10 of 20 days of 020 - 000 = 20; no later actual reading",
+    ]
+}
