@@ -79,6 +79,7 @@ fn audit(how: Str, tenths: Int) -> Audit {
         found.is_doubted = true
       ["no", "earlier" | "later", "actual", "reading"] => found.rests_on_estimate = true
       ["estimate", _, "ran", _, "too", "high" | "low"]
+        | ["the", "estimates", "don't", "fit"]
         | ["meter", "replaced", "on", _]
         | ["look", "for", ..] => {}
       else => panic("the working has a clause that this test can't read")
@@ -104,6 +105,20 @@ test "a plain subtraction is of the period's own readings" (diary: Diary) {
     clauses = how.split_text("; ").filter(clause => clause.contains(" = "))
     expect checked_sum(clauses[0].words().list()).start == number(start)
     expect checked_sum(clauses[clauses.size - 1].words().list()).end == number(end)
+  }
+}
+
+test "a share blames an estimate only if there's an actual reading on both sides" (diary: Diary) {
+  for period in report_for(file_for([diary])) {
+    clauses = period[9].split_text("; ").map(clause => copy clause)
+    for part in clauses.split_where(clause => clause.starts_with("meter replaced")) {
+      at = part.find_where(clause => clause.contains("is the share")) else continue
+      if part.any(clause => clause.ends_with("actual reading")) {
+        expect part[..at] == ["the estimates don't fit"]
+      } else {
+        expect part[..at].all(clause => clause.starts_with("estimate "))
+      }
+    }
   }
 }
 
