@@ -53,7 +53,7 @@ A misread or an unrecorded replacement that leaves every use plausible can't be 
 | `actual` | Both readings are actual. |
 | `estimated` | The estimates fit between the actual readings at a plausible rate, so they stand. |
 | `corrected` | An estimate didn't fit, so the total is shared by days among all the periods between the two actual readings. |
-| `provisional` | There's no actual reading on one side, so the outermost estimate stands in for it. The amount may change. |
+| `provisional` | There's no actual reading on one side, so the outermost estimate stands in for it. The amount may change. If it's shared by days, the working says `the estimates don't fit`, and blames none of them. |
 | `review` | No explanation fits, or several do. There's no amount. |
 
 ## What's proved, and what's tested

@@ -26,7 +26,14 @@ fn estimate_error(stretch: Stretch, reading: Reading) -> Text? {
 
 fn correction(gap: Gap, share: Int) -> Text {
   stretch = gap.stretch
-  var parts = [gap.start, gap.end].filter_map(reading => estimate_error(stretch, reading))
+
+  // It takes an actual reading on both sides to show which estimate was off.
+  var parts: List<Text> = if stretch.is_between_actuals() {
+    [gap.start, gap.end].filter_map(reading => estimate_error(stretch, reading))
+  } else {
+    ["the estimates don't fit"]
+  }
+
   days = "{gap.end.day - gap.start.day} of {stretch.end.day - stretch.start.day} days"
   parts.push("{share} is the share for {days} of {stretch_arithmetic(stretch)}")
   parts.join("; ")
