@@ -73,6 +73,16 @@ test "a file that isn't the expected CSV" {
     == ["2: a row has a different number of cells than the header"]
 }
 
+test "a header that lacks columns is reported on its own line" {
+  expect problems_in("\n\nmeter,kind,date\nm,actual,2026-01-01\n")
+    == ["3: the header lacks these columns: reading, dials, max_daily"]
+}
+
+test "a file with no header at all is reported on line 1" {
+  expect problems_in(each("\n", "\n\n\n", "\u{feff}\r\n\r\n"))
+    == ["1: the header lacks these columns: meter, kind, date, reading, dials, max_daily"]
+}
+
 test "a row of empty cells is skipped" { expect read_rows(file_of([",,,, ,,"])).is_empty() }
 
 test "a row with any one cell filled isn't skipped" {
