@@ -116,3 +116,22 @@ test "broken CSV refuses the file, along with the bad rows before it" {
   expect problems_in("meter,kind,date,reading,dials,max_daily,Reading")
     == ["1: two columns have the same name"]
 }
+
+test "empty lines above a file move each of its problems down by as many" {
+  text = each(
+    "meter,kind,date",
+    "\"a long\nnote\",meter\nA,B",
+    "meter,meter",
+    "meter,Meter",
+    "\"meter",
+    file_of([",actual,2026-01-01,1,,,", "", "A,guess,2026-01-01,1,,,", "A,actual"]),
+  )
+  count = each(1..=3)
+  moved = problems_in(text).map(problem => {
+    (line, some(message)) = problem.cut(':') else panic("it begins with its line")
+    "{(line.to_int() else panic("a line is a number")) + count}:{message}"
+  })
+
+  expect not moved.is_empty()
+  expect problems_in(each("", "\u{feff}") + each("\n", "\r\n").repeat(count) + text) == moved
+}
