@@ -111,7 +111,7 @@ fn read_header(text: Str) -> csv.Reader {
   if not missing.is_empty() {
     names = missing.map(column => column.name).join(", ")
     fail BadFile {
-      problems: [Problem { line: 1, message: "the header lacks these columns: {names}" }],
+      problems: [Problem { line: reader.line, message: "the header lacks these columns: {names}" }],
     }
   }
 
