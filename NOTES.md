@@ -1,10 +1,7 @@
 # Notes
 
 ## Open questions about the spec
-- **Should use that rests on an estimate alone be billed?** Before a meter's first actual reading and after its last, the command gives an amount and calls it provisional. It's too high if the first estimate fell short or the last one overshot, even if that estimate follows an actual reading of its own date. Whether to bill it is left to billing.
-- **May rounding take one period over the daily maximum?** Rule 4 is read as being about the total between two actual readings. Shares are whole units, so at 0.5 a day, a total of 1 over two one-day periods is shared as 0 and 1. A share is never more than one unit over.
-- **Should readings on the first or last date of a period add to its maximum?** Dates have no time of day, so each date's own readings may show up to one day's maximum, on top of the days between the dates. At 20 a day, a meter that counts 620 from 1 January until it's replaced on 1 February, and a new one that counts 20 that day, are billed 640. With two readings every day, twice the maximum could go unflagged. The alternative would flag some honest use.
-- **Is a row that's given twice a mistake?** It's kept twice. A reading that repeats the one before it adds a period that uses nothing, and the repeats that rule 7 names are flagged if they could add to the bill. On a replacement's date, a stray copy can pass for a reading of the other meter, and is flagged only if that makes the use implausible. The alternatives are to drop the copy, or to refuse the file.
+None.
 
 ## Rules that must always hold
 1. Nobody is billed for a turn of the dials because an estimate ran too high.
@@ -23,11 +20,14 @@
 - If a history starts with an estimate that's above the first actual reading, that's flagged, since nothing shows where the meter really started.
 - An amount that rests on an estimate is flagged if it's more than half a turn of the dials, since a wrong estimate would look the same.
 - If the latest estimate doesn't fit the last actual reading, all the periods since that reading are flagged.
-- Shares by days are whole units. The running total is rounded down, so they always add up.
+- Whether provisional use is billed is left to billing. It's too high if the first estimate fell short or the last one overshot, even if that estimate follows an actual reading of its own date.
+- Shares by days are whole units. The running total is rounded down, so they always add up. A rounded share may be one unit over the maximum: at 0.5 a day, a total of 1 over two one-day periods is shared as 0 and 1.
+- A date's own allowance of one day's maximum comes on top of the days between dates. At 20 a day, a meter that counts 620 from 1 January until it's replaced on 1 February, and a new one that counts 20 that day, are billed 640.
 - Readings on the same date make a period of no days. An outermost estimate may differ from an actual reading of its own date by one day's maximum, whatever else was used that day.
+- Rows that are given twice are kept. A reading that repeats the one before it adds a period that uses nothing, and the repeats that rule 7 names are flagged if they could add to the bill.
 - A date's rows count as given twice if an actual reading comes back after a different one, or if the same two different readings follow each other twice. A replacement's closing and opening readings are such a pair.
 - Rows of one date count in the file's order. But on a day with one replacement, a reading that equals just the closing or just the opening reading goes with that meter. Each meter's readings of that day still count in the file's order.
 - A history that begins or ends with a replacement has a period that begins or ends on that date.
 - A meter with too few readings for a period gets a line in the table, and none in the CSV.
-- One bad row refuses the whole file, so that a partial result is never billed. That includes a reading too long for its dials, and a filled cell that the row's kind doesn't use. Empty rows are skipped.
+- One bad row refuses the whole file, so that a partial result is never billed. That includes a reading too long for its dials, and a filled cell that the row's kind doesn't use. Empty rows are skipped, but count toward line numbers, also above the header. A file with no header is reported on line 1.
 - Meter names are compared exactly, apart from spaces around them. Headings and kinds may be in any case.
