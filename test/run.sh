@@ -46,6 +46,21 @@ code=0
 expect_equal "$code" 1
 expect_equal "$(tail -n 1 out.txt)" "100,000 periods, 100,000 flagged for review"
 
+# A misread with a long run of estimates on either side. The dials advance 600 without it.
+awk 'BEGIN {
+  print "meter,kind,date,reading,opening,dials,max_daily"
+  print "M,meter,,,,5,60"
+  print "M,actual,2026-02-01,12300,,,"
+  for (i = 0; i < 100000; i++) print "M,estimated,2026-02-15,12450,,,"
+  print "M,actual,2026-03-01,13600,,,"
+  for (i = 0; i < 100000; i++) print "M,estimated,2026-03-15,12750,,,"
+  print "M,actual,2026-04-01,12900,,,"
+}' > in.csv
+code=0
+"$PROGRAM" --csv in.csv > out.csv || code=$?
+expect_equal "$code" 1
+expect_equal "$(grep -c '13600 on 2026-03-01 is a misread' out.csv)" 100001
+
 # Output that couldn't be written is never reported as done, or as merely flagged.
 if [ -w /dev/full ]; then
   code=0
