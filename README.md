@@ -44,7 +44,7 @@ Only actual readings decide a total, and closing and opening readings count as a
 
 The actual readings of one date are also judged together. All the use between them is flagged if it comes to more than one day's maximum, or if the date's rows seem to have been given twice. But on a replacement's date, a stray copy of a reading can pass for a reading of the other meter, and is flagged only if that makes the use implausible.
 
-If no amount is plausible between two successive actual readings of one physical meter, either may be a misread. So the use on the other side of each is flagged too, if the dials advance less than that use when the reading is left out. With 12300, 13600 and 12900, they advance 600 without the 13600, so the first period says `several fit: 13600 - 12300 = 1300, or 13600 on 2026-03-01 is a misread`. If both ends of some use are in doubt, the earlier is named. This flag spreads no further, never touches provisional use, and leaves any other flag as it is, since dates are judged first.
+If no amount is plausible between two successive actual readings of one physical meter, either may be a misread. So the use on the other side of each is flagged too, if the dials advance less than that use when the reading is left out. With 12300, 13600 and 12900, they advance 600 without the 13600, so the first period says `several fit: 13600 - 12300 = 1300, or 13600 on 2026-03-01 is a misread`. If both ends of some use are in doubt, the earlier is named. This flag spreads no further, never touches use that lacks an actual reading on one side, and leaves any other flag as it is, since dates are judged first.
 
 A misread or an unrecorded replacement that leaves every use plausible can't be seen. An unrecorded swap from 9700 to 0125 may be billed as a rollover of 425.
 
@@ -61,7 +61,7 @@ The proofs begin with the rows once they've been read, and end with the periods 
 
 **Totals.** Proved, for any readings of one physical meter, and any two actual readings with only estimates between them:
 - The use between them adds up to a total that those two readings alone decide, whatever the estimates.
-- That total is the only amount that's within the daily maximum and brings the dials to the later reading. They're flagged just when there's no such amount, or more than one, or when both are of a date whose readings are flagged together, or when one may be a misread, as below.
+- That total is the only amount that's within the daily maximum and brings the dials to the later reading. They're flagged just when there's no such amount, or more than one, or when both are of a date whose readings are flagged together, or when both are actual and a misread may add to their use, as below.
 - If the later reading isn't the lower, no more than their difference is billed, so an overestimate between them can't become a rollover.
 
 **A history that begins or ends with an estimate.** The same is proved with the outermost estimate in place of the missing actual reading, except that two more cases are always flagged: a drop from the first estimate, and more than half a turn. So a first estimate that ran too high by less than half a turn never adds to the bill, and a last one adds no more than its own excess. A first estimate that ran too low does add to it, as does one that's half a turn too high or more, which looks the same.
