@@ -1,17 +1,21 @@
 # Notes
 
 ## Open questions about the spec
-None.
+- Should a decision be refused if no period has its reading? That's a meter's only reading, the closing reading of a replacement that begins a history, or the opening reading of one that ends it. It isn't among the refusals, so it's applied, but its note appears nowhere until an export gives it a period.
+- Should a confirmed part be billed if the other meter's part of its period is flagged? For now that period has no amount, like any with a flagged part. Its working gives the confirmed part and the note.
 
 ## Rules that must always hold
 1. Nobody is billed for a turn of the dials because an estimate ran too high.
 2. The use between two actual readings adds up to the same total, whatever estimates lie between them. Nor do estimates decide whether it's flagged.
-3. An amount is given only when exactly one explanation fits. If none does, or several do, the period is flagged and has no amount.
-4. No period's use is negative, and the total between one actual reading and the next is never more than the daily maximum allows. Nor is the total among the actual readings of one date.
+3. An amount is given only when exactly one explanation fits. If none does, or several do, the period is flagged and has no amount. Confirmed use is exempt.
+4. No period's use is negative, and the total between one actual reading and the next is never more than the daily maximum allows, unless it's confirmed. Nor is the total among the actual readings of one date.
 5. When a meter is replaced, the customer pays for what the old and the new meter counted, and never for the jump between them.
 6. No reading is dropped silently. Each period starts where the one before it ended, and a row that can't be understood refuses the file, with its line.
 7. Nobody is billed twice because a run of rows is repeated straight after itself, as when two exports overlap. Nor because an actual reading is given again elsewhere, unless it's of a replacement's date.
-8. Use between actual readings is never billed if leaving out one that its other neighbor contradicts would make it less.
+8. Use between actual readings is never billed if leaving out one that its other neighbor contradicts would make it less. Confirmed use is exempt, and its two readings don't contradict each other.
+9. The exported number of an amended, estimated or discarded reading never affects an amount or a flag.
+10. The parts of a confirmed total add up to exactly that total, once, whatever estimates, discarded readings or copies there are.
+11. No decision is ignored silently: it's applied, and noted on each of its periods, or the run is refused.
 
 ## Other rules
 - A rise is flagged too if it's over the maximum, or if there was time for a whole extra turn of the dials.
@@ -31,3 +35,9 @@ None.
 - A meter with too few readings for a period gets a line in the table, and none in the CSV.
 - One bad row refuses the whole file, so that a partial result is never billed. That includes a reading too long for its dials, and a filled cell that the row's kind doesn't use. Empty rows are skipped, but count toward line numbers, also above the header. A file with no header is reported on line 1.
 - Meter names are compared exactly, apart from spaces around them. Headings and kinds may be in any case.
+- A decisions file needs all five columns, even if it only discards. Either file may be standard input, but not both.
+- Bad cells in the decisions are reported first, and then those in the readings. After that, a meter's decisions are checked against its export, then its readings against its dials, and then its confirmed totals, stopping at the first of these that fails.
+- On a replacement's date, an amended or estimated reading goes with a meter by its new number. A discarded one stays where the file has it.
+- A flag that spans a discarded reading keeps its words, even if they blame an estimate.
+- A reading that's amended to equal an earlier one of its date isn't a copy of it for `confirm`, which has to name the earlier one.
+- Estimates inside a confirmed total stand only if the dials count less than a whole turn from each reading to the next.
