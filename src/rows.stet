@@ -27,6 +27,8 @@ table Column | is_required: Bool | expected: Str {
   max_daily  | true              | "a number from 0 up, with at most 3 decimal places"
 }
 
+const columns: List<Column> = [:meter, :kind, :date, :reading, :opening, :dials, :max_daily]
+
 type RowKind = meter | actual | estimated | replaced
 
 table belongs_in(column: Column, kind: RowKind) -> Bool {
@@ -59,9 +61,22 @@ fn read_cell<T>(reader: csv.Reader, column: Column, parse: fn(Str) -> T?) -> T {
   parse(cell(reader, column)) else fail bad_cell(reader, column)
 }
 
+fn read_name(reader: csv.Reader) -> Text {
+  name = cell(reader, :meter)
+  if name.is_empty() { fail bad_cell(reader, :meter) }
+  name
+}
+
+fn read_day(reader: csv.Reader) -> time.DayNumber {
+  read_cell(reader, :date, text => time.Date.parse(text)).day_number()
+}
+
+fn read_units(reader: csv.Reader, column: Column) -> Units {
+  read_cell(reader, column, parse_units)
+}
+
 fn read_reading(reader: csv.Reader, column: Column, kind: meters.Kind) -> Reading {
-  date = read_cell(reader, :date, text => time.Date.parse(text))
-  Reading { day: date.day_number(), value: read_cell(reader, column, parse_units), kind }
+  Reading { day: read_day(reader), value: read_units(reader, column), kind }
 }
 
 fn read_replacement(reader: csv.Reader) -> Replacement {
@@ -77,12 +92,11 @@ fn read_replacement(reader: csv.Reader) -> Replacement {
 }
 
 fn read_row(reader: csv.Reader) -> Row {
-  meter = cell(reader, :meter)
-  if meter.is_empty() { fail bad_cell(reader, :meter) }
+  meter = read_name(reader)
   kind = read_cell(reader, :kind, text => RowKind.from_name(text.lower_ascii()))
 
   // A value that would be ignored is more likely a mistake, such as a swap marked as a reading.
-  for column in Column.all {
+  for column in columns {
     if not belongs_in(column, kind) and not cell(reader, column).is_empty() {
       fail Problem {
         line: reader.line,
@@ -104,10 +118,10 @@ fn read_row(reader: csv.Reader) -> Row {
   Row { line: reader.line, meter, content }
 }
 
-fn read_header(text: Str) -> csv.Reader {
+fn read_header(text: Str, wanted: [Column]) -> csv.Reader {
   var reader = csv.named_reader(text, ',')
   reader.rename_columns(name => name.trim().lower_ascii())
-  missing = Column.all.filter(column => column.is_required and not reader.names.has(column.name))
+  missing = wanted.filter(column => column.is_required and not reader.names.has(column.name))
   if not missing.is_empty() {
     names = missing.map(column => column.name).join(", ")
     fail BadFile {
@@ -119,13 +133,17 @@ fn read_header(text: Str) -> csv.Reader {
 }
 
 // Reports every bad row at once, unless the CSV itself is broken, which ends the reading there.
-pub fn read_rows(text: Str) -> List<Row> {
-  var rows = List<Row>(), problems = List<Problem>()
+fn read_table<T: Owned>(
+  text: Str,
+  wanted: [Column],
+  read_one: fn(csv.Reader) -> T fails Problem,
+) -> List<T> {
+  var rows = List<T>(), problems = List<Problem>()
   {
-    var reader = read_header(text)
+    var reader = read_header(text, wanted)
     while reader.next() {
       if reader.row.all(value => value.is_blank()) { continue }  // A spreadsheet's empty row.
-      rows.push(read_row(reader)) catch Problem(problem) { problems.push(problem) }
+      rows.push(read_one(reader)) catch Problem(problem) { problems.push(problem) }
     }
   } catch csv.ParseError(e) {
     problems.push(Problem { line: e.line, message: "{e.kind.message()}" })
@@ -134,3 +152,5 @@ pub fn read_rows(text: Str) -> List<Row> {
   if not problems.is_empty() { fail BadFile { problems } }
   rows
 }
+
+pub fn read_rows(text: Str) -> List<Row> { read_table(text, columns, read_row) }
