@@ -30,8 +30,12 @@ fn repeats_a_reading(readings: [Reading]) -> Bool {
 
 // Returns the dates whose rows seem to be given twice.
 fn repeated_days(supply: Supply) -> Set<DayNumber> {
-  actuals =
+  var actuals =
     supply.meters.flat_map(meter => meter.readings.filter(reading => not reading.is_estimate()))
+
+  // An amended reading repeats another just as if the export had said so.
+  for edit reading in actuals { reading.revised_on = none }
+
   var days = Set<DayNumber>()
   for readings in actuals.chunks_by(reading => reading.day) {
     if repeats_a_step(readings) or repeats_a_reading(readings) { days.add(readings[0].day) }

@@ -1,6 +1,7 @@
 // Generates what really happened at a supply, and the rows that an analyst would have of it.
 import csv
 import time
+import ./decisions { Decision, Record }
 import ./histories
 import ./meters { Kind }
 import ./report
@@ -93,7 +94,7 @@ pub fn file_with_rows(diary: Diary, rows: [Row]) -> Text {
 }
 
 // Returns the rows of the CSV report, without its header.
-pub fn report_for(text: Str) -> List<List<Text>> {
-  statements = histories.read_supplies(text).map(supply => report.statement_of(supply))
-  csv.rows(report.as_csv(statements), ',')[1..]
+pub fn report_for(text: Str, decided: [Decision] = []) -> List<List<Text>> {
+  statements = histories.read_supplies(text, decided).map(supply => report.statement_of(supply))
+  csv.rows(report.as_csv(statements, Record(decided)), ',')[1..]
 }

@@ -1,7 +1,9 @@
 // Gathers a file's rows into each supply's history of meters and readings.
 import time
+import ./decisions { Decision }
 import ./meters { Dials, Meter, Reading, Supply, Units, full_turn }
 import ./rows { BadFile, Event, Problem, Replacement, Row, Setup }
+import ./rulings { Rulings }
 
 data Entry { line: Int, event: Event }
 
@@ -76,10 +78,9 @@ fn in_order(entries: [Entry]) -> List<Entry> {
 
 fn fitted(reading: Reading, dials: Dials, line: Int) -> Reading {
   if reading.value >= full_turn(dials) {
-    fail Problem {
-      line,
-      message: "{reading.value} doesn't fit on {dials.with_noun("dial", "dials")}",
-    }
+    message = "{reading.value} doesn't fit on {dials.with_noun("dial", "dials")}"
+    if reading.revised_on is some(decision) { fail decisions.refusal(decision, message) }
+    fail Problem { line, message }
   }
 
   reading
@@ -120,8 +121,31 @@ fn meters_in(entries: [Entry], first_dials: Dials) -> List<Meter> {
   history
 }
 
+fn exported_readings(entries: [Entry]) -> List<Reading> {
+  var readings = List<Reading>()
+  for entry in entries {
+    match entry.event {
+      :read(reading) => readings.push(reading)
+      :replaced(replacement) => readings.extend([replacement.closing, replacement.opening])
+    }
+  }
+
+  readings
+}
+
+fn revised(event: Event, ruled: Rulings) -> Event {
+  match event {
+    :read(reading) => :read(ruled.revised(reading))
+    :replaced(Replacement { closing, opening, dials }) => :replaced(Replacement {
+      closing: ruled.revised(closing),
+      opening: ruled.revised(opening),
+      dials,
+    })
+  }
+}
+
 // `own_rows` are all the rows that have one name, so there's at least one.
-fn supply_from(own_rows: [Row]) -> Supply {
+fn supply_from(own_rows: [Row], own_decisions: [Decision]) -> Supply {
   claim if succeeds { result.name == own_rows[0].meter }
   claim if succeeds {
     every reading: Reading {
@@ -146,12 +170,15 @@ fn supply_from(own_rows: [Row]) -> Supply {
     message: "\"{name}\" needs a row of kind meter, with its dials and max_daily",
   }
 
+  ruled = Rulings(own_decisions, exported_readings(entries))
+  for edit entry in entries { entry.event = revised(entry.event, ruled) }
+
   Supply { name, daily_max: setup.daily_max, meters: meters_in(entries, setup.dials) }
 }
 
-// Returns the supplies in the order that the file first names them. It reports the first problem of
-// each supply that has one.
-fn supplies_from(take file: List<Row>) -> List<Supply> {
+// Returns the supplies in the order that the file first names them. It reports what first goes
+// wrong for each supply.
+fn supplies_from(take file: List<Row>, decided: [Decision]) -> List<Supply> {
   // Each name in the file has one supply.
   claim if succeeds {
     every row in old file { result.count(supply => supply.name == row.meter) == 1 }
@@ -169,7 +196,8 @@ fn supplies_from(take file: List<Row>) -> List<Supply> {
   var supplies = List<Supply>(), problems = List<Problem>()
   groups = file.group_by(row => row.meter)
   drop(file)  // The groups are copies, and the rows take a lot of memory.
-  for _, own_rows in groups {
+  decided_for = decided.group_by(decision => decision.meter)
+  for own_name, own_rows in groups {
     invariant every name: Text {
       if problems.is_empty() {
         supplies.count(supply => supply.name == name)
@@ -177,14 +205,26 @@ fn supplies_from(take file: List<Row>) -> List<Supply> {
       }
     }
 
-    supplies.push(supply_from(own_rows)) catch problem { problems.push(problem) }
+    supplies.push(supply_from(own_rows, decided_for.get(own_name) else [])) catch e {
+      match e {
+        Problem(problem) => problems.push(problem)
+        BadFile(refused) => problems.extend(refused.problems)
+      }
+    }
+  }
+
+  for decision in decided {
+    if groups.has(decision.meter) { continue }
+    problems.push(decisions.refusal(decision.line, "\"{decision.meter}\" has no readings"))
   }
 
   if not problems.is_empty() {
-    fail BadFile { problems: problems.sorted_by(problem => problem.line) }
+    fail BadFile { problems: problems.sorted_by(problem => (Int(problem.source), problem.line)) }
   }
 
   supplies
 }
 
-pub fn read_supplies(text: Str) -> List<Supply> { supplies_from(rows.read_rows(text)) }
+pub fn read_supplies(text: Str, decided: [Decision] = []) -> List<Supply> {
+  supplies_from(rows.read_rows(text), decided)
+}

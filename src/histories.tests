@@ -83,7 +83,9 @@ test "names are compared exactly, apart from spaces around them" {
 
 test "a second row of kind meter is refused, even if it differs" {
   expect read_supplies(file_of(["A,meter,,,,3,20", "A,meter,,,,4,30"])) fails BadFile {
-    problems: [Problem { line: 3, message: `"A" already has a row of kind meter` }],
+    problems: [
+      Problem { source: :readings, line: 3, message: `"A" already has a row of kind meter` },
+    ],
   }
 }
 
@@ -110,11 +112,15 @@ test "each supply's problem is reported, in the order of the lines" {
     "E,replaced,2026-01-01,999,10,1,",
   ])) fails BadFile {
     problems: [
-      Problem { line: 3, message: `"B" needs a row of kind meter, with its dials and max_daily` },
-      Problem { line: 4, message: `"A" already has a row of kind meter` },
-      Problem { line: 6, message: "1000 doesn't fit on 3 dials" },
-      Problem { line: 8, message: "1000 doesn't fit on 3 dials" },
-      Problem { line: 10, message: "10 doesn't fit on 1 dial" },
+      Problem {
+        source: :readings,
+        line: 3,
+        message: `"B" needs a row of kind meter, with its dials and max_daily`,
+      },
+      Problem { source: :readings, line: 4, message: `"A" already has a row of kind meter` },
+      Problem { source: :readings, line: 6, message: "1000 doesn't fit on 3 dials" },
+      Problem { source: :readings, line: 8, message: "1000 doesn't fit on 3 dials" },
+      Problem { source: :readings, line: 10, message: "10 doesn't fit on 1 dial" },
     ],
   }
 }

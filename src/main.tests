@@ -2,7 +2,7 @@
 import csv
 import server/scenarios { CommandResult, run_command, write_file }
 import ./diaries { Diary, file_for, report_for }
-import ./samples { file_of }
+import ./samples { decisions_of, file_of }
 
 const example: [u8] = embed "../examples/readings.csv"
 const example_report: [u8] = embed "../examples/report.txt"
@@ -88,5 +88,59 @@ test "it prints every period, and exits with 1 just when one has no amount" (
 test "a wrong command line isn't mistaken for a flag" with scenarios {
   with_tool(() => {
     expect run_command(each("", "--tsv -")) is CommandResult { exit_code: 2, stdout: "", .. }
+  })
+}
+
+const misread = file_of(["A,meter,,,,3,5", "A,actual,2026-01-01,7,,,", "A,actual,2026-01-03,71,,,"])
+const amendment = decisions_of(["A,2026-01-03,71,amend,17"])
+
+test "a decision settles a flag, and either file may be standard input" with scenarios {
+  stdout = """
+    meter  from        to          start  end  used  status  how
+    A      2026-01-01  2026-01-03  007    017    10  actual  017 - 007 = 10; 71 on 2026-01-03 amended to 17
+
+    1 period, 0 flagged for review
+
+    """
+  with_tool(() => {
+    write_file("r.csv", misread)
+    write_file("d.csv", amendment)
+    expect run_command("--decisions d.csv r.csv") == CommandResult { stdout }
+    expect run_command("--decisions d.csv -", input: misread) == CommandResult { stdout }
+    expect run_command("--decisions - r.csv", input: amendment) == CommandResult { stdout }
+  })
+}
+
+test "a decisions file with only a header changes nothing" with scenarios {
+  with_tool(() => {
+    write_file("readings.csv", example)
+    expect run_command("--decisions - readings.csv", input: decisions_of([]))
+      == CommandResult { exit_code: 1, stdout: example_report.utf8_lossy() }
+  })
+}
+
+test "decisions that can't be used print the reason and no periods" with scenarios {
+  (command, reason) = each(
+    ("--decisions missing.csv r.csv", `"missing.csv": no such file or folder`),
+    ("--decisions latin1.csv r.csv", "the decisions file isn't UTF-8 text"),
+    (
+      "--decisions r.csv r.csv",
+      "decisions line 1: the header lacks these columns: decision, value",
+    ),
+    ("--decisions - -", "the readings and the decisions can't both be standard input"),
+  )
+  with_tool(() => {
+    write_file("r.csv", misread)
+    write_file("latin1.csv", [0xe9])
+    expect run_command(command) == CommandResult { exit_code: 2, stderr: "meter-reads: {reason}\n" }
+  })
+}
+
+test "a second decisions file doesn't silently replace the first" with scenarios {
+  with_tool(() => {
+    write_file("d.csv", amendment)
+    run = run_command("--decisions d.csv --decisions d.csv -", input: misread)
+    expect run is CommandResult { exit_code: 2, stdout: "", .. }
+    expect run.stderr.contains("was given twice")
   })
 }

@@ -15,7 +15,11 @@ pub type DailyMax = DailyUse where it >= 0
 // A replacement's closing and opening readings are read off the dials, as an actual one is.
 pub type Kind = actual | estimated | closing | opening
 
-pub data Reading { day: time.DayNumber, value: Units, kind: Kind }
+// A line of the decisions file.
+pub type Line = Size
+
+// A reading that a decision has changed names that decision, and doesn't keep its exported number.
+pub data Reading { day: time.DayNumber, value: Units, kind: Kind, revised_on: Line? = none }
 
 pub fn Reading.date(self) -> time.Date { time.Date.from_day_number(@day) }
 

@@ -1,3 +1,4 @@
+import ./decisions { Record }
 import ./diaries { Diary, Face, Step, file_with_rows, report_for }
 import ./histories
 import ./report
@@ -6,7 +7,7 @@ import ./samples { file_of }
 // Returns the lines of the CSV report, without its header.
 fn printed(lines: [Str]) -> List<Text> {
   statements = histories.read_supplies(file_of(lines)).map(supply => report.statement_of(supply))
-  report.as_csv(statements).lines()[1..].map(line => copy line)
+  report.as_csv(statements, Record([])).lines()[1..].map(line => copy line)
 }
 
 test "the use before a reading that's too high is flagged" {

@@ -1,6 +1,7 @@
 // Lays out the results, as a table to read or as CSV for billing.
 import csv
 import unicode
+import ./decisions { Record }
 import ./meters { Dials, Reading, Supply }
 import ./periods { Period }
 import ./workings
@@ -22,7 +23,7 @@ fn dial_face(reading: Reading, dials: Dials) -> Text {
   reading.value.zero_pad(dials) + if reading.is_estimate() { "e" } else { "" }
 }
 
-fn table_row(supply: Supply, period: Period) -> List<Text> {
+fn table_row(supply: Supply, period: Period, record: Record) -> List<Text> {
   [
     supply.name,
     "{period.start().date()}",
@@ -31,14 +32,14 @@ fn table_row(supply: Supply, period: Period) -> List<Text> {
     dial_face(period.end(), period.gaps[period.gaps.size - 1].stretch.dials),
     period.used().map(used => "{used}") else "?",
     period.status().name,
-    workings.describe(period, supply.daily_max),
+    workings.describe(period, supply.daily_max, record),
   ]
 }
 
-pub fn as_table(statements: [Statement]) -> Text {
+pub fn as_table(statements: [Statement], record: Record) -> Text {
   var rows: List<List<Text>> = [["meter", "from", "to", "start", "end", "used", "status", "how"]]
   for statement in statements {
-    for period in statement.periods { rows.push(table_row(statement.supply, period)) }
+    for period in statement.periods { rows.push(table_row(statement.supply, period, record)) }
     if statement.periods.is_empty() {
       rows.push([statement.supply.name, "", "", "", "", "", "", "too few readings for a period"])
     }
@@ -49,7 +50,7 @@ pub fn as_table(statements: [Statement]) -> Text {
   "{lines}\n{count}, {flagged_count(statements).with_commas()} flagged for review\n"
 }
 
-fn csv_row(supply: Supply, period: Period) -> List<Text> {
+fn csv_row(supply: Supply, period: Period, record: Record) -> List<Text> {
   [
     supply.name,
     "{period.start().date()}",
@@ -60,18 +61,18 @@ fn csv_row(supply: Supply, period: Period) -> List<Text> {
     period.end().kind.name,
     period.used().map(used => "{used}") else "",
     period.status().name,
-    workings.describe(period, supply.daily_max),
+    workings.describe(period, supply.daily_max, record),
   ]
 }
 
-pub fn as_csv(statements: [Statement]) -> Text {
+pub fn as_csv(statements: [Statement], record: Record) -> Text {
   // Billing matches meters by name, so names are written exactly, with no marks for a spreadsheet.
   var writer = csv.Writer.for_programs(',', line_ending: :lf)
   writer.write_row([
     "meter", "from", "to", "start", "start_kind", "end", "end_kind", "used", "status", "how",
   ])
   for statement in statements {
-    for period in statement.periods { writer.write_row(csv_row(statement.supply, period)) }
+    for period in statement.periods { writer.write_row(csv_row(statement.supply, period, record)) }
   }
 
   writer.take_text()

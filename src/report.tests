@@ -11,7 +11,7 @@ fn without_leading_zero(face: Str) -> Str {
 test "the table says what the CSV does" (first: Diary, second: Diary) {
   text = file_for([first, second])
   periods = report_for(text)
-  shown = as_table(histories.read_supplies(text).map(supply => statement_of(supply)))
+  shown = as_table(histories.read_supplies(text).map(supply => statement_of(supply)), Record([]))
   lines = shown.lines().filter(line => not line.ends_with("too few readings for a period"))
   expect lines.size == periods.size + 3
 

@@ -12,19 +12,29 @@ pub data Setup { dials: Dials, daily_max: DailyMax }
 pub type Content = setup(Setup) | event(Event)
 pub data Row { line: Int, meter: Text, content: Content }
 
-pub data Problem { line: Int, message: Text }
+pub table Source | label: Str {
+  readings       | "line"
+  decisions      | "decisions line"
+}
 
-// The file can't be used. There's at least one problem, and they're in the order of their lines.
+pub data Problem { source: Source = :readings, line: Int, message: Text }
+
+pub fn Problem.words(self) -> Text { "{@source.label} {@line}: {@message}" }
+
+// A file can't be used. There's at least one problem, and each file's are in the order of its
+// lines.
 pub data BadFile { problems: List<Problem> }
 
-table Column | is_required: Bool | expected: Str {
-  meter      | true              | "a name"
-  kind       | true              | "meter, actual, estimated or replaced"
-  date       | true              | "a date such as 2026-01-31"
-  reading    | true              | "a whole number of up to 18 digits"
-  opening    | false             | "a whole number of up to 18 digits"
-  dials      | true              | "a number from 1 to 18"
-  max_daily  | true              | "a number from 0 up, with at most 3 decimal places"
+pub table Column | is_required: Bool | expected: Str {
+  meter          | true              | "a name"
+  kind           | true              | "meter, actual, estimated or replaced"
+  date           | true              | "a date such as 2026-01-31"
+  reading        | true              | "a whole number of up to 18 digits"
+  opening        | false             | "a whole number of up to 18 digits"
+  dials          | true              | "a number from 1 to 18"
+  max_daily      | true              | "a number from 0 up, with at most 3 decimal places"
+  decision       | true              | "amend or estimate"
+  value          | true              | "a whole number of up to 18 digits"
 }
 
 const columns: List<Column> = [:meter, :kind, :date, :reading, :opening, :dials, :max_daily]
@@ -40,12 +50,12 @@ table belongs_in(column: Column, kind: RowKind) -> Bool {
   _                 | _                                  => false
 }
 
-fn cell(reader: csv.Reader, column: Column) -> Str {
+pub fn cell(reader: csv.Reader, column: Column) -> Str {
   text = reader.get(column.name) else return ""  // An optional column may be missing.
   text.trim()
 }
 
-fn bad_cell(reader: csv.Reader, column: Column) -> Problem {
+pub fn bad_cell(reader: csv.Reader, column: Column) -> Problem {
   text = cell(reader, column)
   found = if text.is_empty() { "it's empty" } else { "it's \"{text}\"" }
   Problem { line: reader.line, message: "{column.name} should be {column.expected}, but {found}" }
@@ -61,17 +71,17 @@ fn read_cell<T>(reader: csv.Reader, column: Column, parse: fn(Str) -> T?) -> T {
   parse(cell(reader, column)) else fail bad_cell(reader, column)
 }
 
-fn read_name(reader: csv.Reader) -> Text {
+pub fn read_name(reader: csv.Reader) -> Text {
   name = cell(reader, :meter)
   if name.is_empty() { fail bad_cell(reader, :meter) }
   name
 }
 
-fn read_day(reader: csv.Reader) -> time.DayNumber {
+pub fn read_day(reader: csv.Reader) -> time.DayNumber {
   read_cell(reader, :date, text => time.Date.parse(text)).day_number()
 }
 
-fn read_units(reader: csv.Reader, column: Column) -> Units {
+pub fn read_units(reader: csv.Reader, column: Column) -> Units {
   read_cell(reader, column, parse_units)
 }
 
@@ -133,7 +143,7 @@ fn read_header(text: Str, wanted: [Column]) -> csv.Reader {
 }
 
 // Reports every bad row at once, unless the CSV itself is broken, which ends the reading there.
-fn read_table<T: Owned>(
+pub fn read_table<T: Owned>(
   text: Str,
   wanted: [Column],
   read_one: fn(csv.Reader) -> T fails Problem,

@@ -135,3 +135,8 @@ test "empty lines above a file move each of its problems down by as many" {
   expect not moved.is_empty()
   expect problems_in(each("", "\u{feff}") + each("\n", "\r\n").repeat(count) + text) == moved
 }
+
+test "the readings may have columns of their own that the decisions use too" {
+  text = "meter,kind,date,reading,dials,max_daily,decision,value\nA,actual,1970-01-01,5,,,keep,high"
+  expect read_rows(text) == [Row { line: 2, meter: "A", content: :event(:read(actual(0, 5))) }]
+}

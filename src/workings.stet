@@ -1,7 +1,8 @@
 // Says in words how a period's use was worked out, or why it couldn't be.
+import ./decisions { Decision, Record }
 import ./estimates
 import ./gaps { Gap, Stretch }
-import ./meters { DailyMax, Dials, Meter, Reading, Units, counted, full_turn, plausible_use }
+import ./meters { DailyMax, Dials, Line, Meter, Reading, Units, counted, full_turn, plausible_use }
 import ./periods { Period }
 import ./verdicts { Doubt }
 
@@ -76,13 +77,35 @@ fn describe_gap(gap: Gap, daily_max: DailyMax) -> Text {
   text
 }
 
-pub fn describe(period: Period, daily_max: DailyMax) -> Text {
+fn note(decision: Decision) -> Text {
+  match decision.action {
+    :amend(value) => "{decision.target.words()} amended to {value}"
+    :estimate(value) => "{decision.target.words()} estimated as {value}"
+  }
+}
+
+// Returns the lines of the decisions that a period rests on, once each and in order.
+fn decisions_behind(period: Period) -> List<Line> {
+  var lines = List<Line>()
+  for gap in period.gaps {
+    if gap.start.revised_on is some(line) { lines.push(line) }
+    if gap.end.revised_on is some(line) { lines.push(line) }
+  }
+
+  lines.sort()
+  lines.dedup()
+  lines
+}
+
+pub fn describe(period: Period, daily_max: DailyMax, record: Record) -> Text {
   var parts = List<Text>()
   if period.start().kind == :opening { parts.push("meter replaced on {period.start().date()}") }
   for gap in period.gaps {
     parts.push(describe_gap(gap, daily_max))
     if gap.end.kind == :closing { parts.push("meter replaced on {gap.end.date()}") }
   }
+
+  for line in decisions_behind(period) { parts.push(note(record.at(line))) }
 
   parts.join("; ")
 }

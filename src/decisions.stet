@@ -1,0 +1,51 @@
+// Reads the analyst's decisions, each on its own.
+import csv
+import time
+import ./meters { Line, Units }
+import ./rows { BadFile, Column, Problem }
+
+// It names every actual, closing and opening reading with this date and number, as exported.
+pub data Target { day: time.DayNumber, number: Units }
+
+pub fn Target.date(self) -> time.Date { time.Date.from_day_number(@day) }
+
+pub fn Target.words(self) -> Text { "{@number} on {@date()}" }
+
+pub type Action = amend(Units) | estimate(Units)
+
+pub data Decision { line: Line, meter: Text, target: Target, action: Action }
+
+// All the decisions, by their lines.
+pub data Record { by_line: Map<Line, Decision> }
+
+pub fn Record.new(all: [Decision]) -> Record {
+  Record { by_line: Map.of(all, decision => (decision.line, decision)) }
+}
+
+pub fn Record.at(self, line: Line) -> read Decision {
+  @by_line.get(line) else panic("a history only names the lines of its decisions")
+}
+
+pub fn refusal(line: Int, reason: Str) -> Problem {
+  Problem { source: :decisions, line, message: reason }
+}
+
+const columns: List<Column> = [:meter, :date, :reading, :decision, :value]
+
+fn read_decision(reader: csv.Reader) -> Decision {
+  meter = rows.read_name(reader)
+  target = Target { day: rows.read_day(reader), number: rows.read_units(reader, :reading) }
+  action: Action = match rows.cell(reader, :decision).lower_ascii() {
+    "amend" => :amend(rows.read_units(reader, :value))
+    "estimate" => :estimate(rows.read_units(reader, :value))
+    else => fail rows.bad_cell(reader, :decision)
+  }
+
+  Decision { line: reader.line, meter, target, action }
+}
+
+pub fn read_decisions(text: Str) -> List<Decision> {
+  rows.read_table(text, columns, read_decision) catch BadFile(file) {
+    fail BadFile { problems: file.problems.map(problem => refusal(problem.line, problem.message)) }
+  }
+}
