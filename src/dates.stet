@@ -31,7 +31,7 @@ fn repeats_a_reading(readings: [Reading]) -> Bool {
 // Returns the dates whose rows seem to be given twice.
 fn repeated_days(supply: Supply) -> Set<DayNumber> {
   var actuals =
-    supply.meters.flat_map(meter => meter.readings.filter(reading => not reading.is_estimate()))
+    supply.meters.flat_map(meter => meter.readings.filter(reading => reading.is_actual()))
 
   // An amended reading repeats another just as if the export had said so.
   for edit reading in actuals { reading.revised_on = none }

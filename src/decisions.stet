@@ -11,7 +11,7 @@ pub fn Target.date(self) -> time.Date { time.Date.from_day_number(@day) }
 
 pub fn Target.words(self) -> Text { "{@number} on {@date()}" }
 
-pub type Action = amend(Units) | estimate(Units)
+pub type Action = amend(Units) | estimate(Units) | discard
 
 pub data Decision { line: Line, meter: Text, target: Target, action: Action }
 
@@ -38,6 +38,8 @@ fn read_decision(reader: csv.Reader) -> Decision {
   action: Action = match rows.cell(reader, :decision).lower_ascii() {
     "amend" => :amend(rows.read_units(reader, :value))
     "estimate" => :estimate(rows.read_units(reader, :value))
+    "discard" if rows.cell(reader, :value).is_empty() => :discard
+    "discard" => fail refusal(reader.line, "value should be empty when decision is discard")
     else => fail rows.bad_cell(reader, :decision)
   }
 

@@ -8,11 +8,13 @@ spec fn counts(turn: Turn, readings: [Reading]) -> [Int] {
 }
 
 // Says whether the dials could have shown every reading in turn, at a plausible rate, while they
-// counted just `total`.
+// counted just `total`. Nobody knows what they showed at a discarded reading.
 pub spec fn fit(turn: Turn, daily_max: DailyMax, readings: [Reading], total: Int) -> Bool {
-  counts(turn, readings).sum() == total and every at, used in counts(turn, readings) {
-    is_plausible(used, daily_max, readings[at], readings[at + 1])
-  }
+  readings.all(reading => reading.kind != :discarded)
+    and counts(turn, readings).sum() == total
+    and every at, used in counts(turn, readings) {
+      is_plausible(used, daily_max, readings[at], readings[at + 1])
+    }
 }
 
 // Returns how much of `total` is billed up to the reading at `at`, when it's shared by days.
@@ -30,7 +32,7 @@ pub spec fn is_proportional(share: Int, total: Int, days: Int, all_days: Int) ->
 }
 
 // Returns the use in each gap with the estimates taken as they are, or none if they don't fit: some
-// gap's use would be implausible, or the dials would go further round than `total`.
+// gap's use would be unknown or implausible, or the dials would go further round than `total`.
 pub fn shares_as_read(
   turn: Turn,
   daily_max: DailyMax,
@@ -44,6 +46,8 @@ pub fn shares_as_read(
   claim if result is some(shares) {
     every at, share in shares { share == counted(turn, readings[at], readings[at + 1]) }
   }
+
+  if readings.any(reading => not reading.is_usable()) { return none }
 
   spec all = counts(turn, readings)
   prove every used in all { used >= 0 }

@@ -4,16 +4,15 @@ import ./estimates { running_total }
 import ./meters {
   DailyMax, Dials, Meter, Reading, Turn, Units, advance, counted, full_turn, is_plausible,
 }
-import ./verdicts { Doubt, judge }
+import ./verdicts { Doubt, Verdict, judge }
 
 // The readings from one actual reading to the next, which are settled together. At either end of a
-// meter's history, the outermost estimate stands in for the actual reading that's missing.
-pub data Stretch { dials: Dials, start: Reading, end: Reading }
+// meter's history, the outermost estimate stands in for the actual reading that's missing. Any
+// discarded readings beyond the outermost usable one make a stretch of their own.
+pub data Stretch { dials: Dials, start: Reading, end: Reading, has_discard: Bool }
   where start.value < full_turn(dials), end.value < full_turn(dials)
 
-pub fn Stretch.is_between_actuals(self) -> Bool {
-  @start.kind != :estimated and @end.kind != :estimated
-}
+pub fn Stretch.is_between_actuals(self) -> Bool { @start.is_actual() and @end.is_actual() }
 
 pub fn Stretch.least_use(self) -> Units {
   claim result == counted(full_turn(@dials), @start, @end)
@@ -26,13 +25,20 @@ pub fn Stretch.only_day(self) -> time.DayNumber? {
   claim (result is not none) == (@is_between_actuals() and @start.day == @end.day)
   claim if result is some(day) { day == @start.day }
 
-  if @start.is_estimate() or @end.is_estimate() or @start.day != @end.day { return none }
+  if not @start.is_actual() or not @end.is_actual() or @start.day != @end.day { return none }
   @start.day
+}
+
+fn verdict_on(meter: Meter, daily_max: DailyMax, start: Reading, end: Reading) -> Verdict {
+  require start.value < full_turn(meter.dials), end.value < full_turn(meter.dials)
+
+  if not start.is_usable() or not end.is_usable() { return :flagged(:no_usable_reading) }
+  judge(full_turn(meter.dials), daily_max, start, end)
 }
 
 pub type Outcome =
   | as_read(Units)  // the advance of the dials between the gap's own readings
-  | by_days(Units)  // a share of the stretch's use, since its estimates didn't fit
+  | by_days(Units)  // a share of the stretch's use, since the readings inside it don't divide it
   | flagged(Doubt)
 
 pub data Gap { start: Reading, end: Reading, stretch: Stretch, outcome: Outcome }
@@ -67,7 +73,7 @@ spec fn is_within_limit(
 }
 
 // Says whether `gaps` have between them just what was judged for their stretch.
-spec fn agree_with(gaps: [Gap], verdict: verdicts.Verdict) -> Bool {
+spec fn agree_with(gaps: [Gap], verdict: Verdict) -> Bool {
   match verdict {
     :used(total) => gaps.all(gap => gap.used() is not none) and billed(gaps) == total
     :flagged(_) => gaps.all(gap => gap.used() is none)
@@ -100,13 +106,28 @@ spec fn are_divided(gaps: [Gap], turn: Turn, daily_max: DailyMax, readings: [Rea
   }
 }
 
-// Says whether these readings have only estimates between them, and each is actual or else the
-// meter's outermost reading. Any two consecutive actual readings do.
+// Says whether the reading at `at` is actual, the meter's outermost, or its outermost usable one.
+pub spec fn is_bound(readings: [Reading], at: Int) -> Bool {
+  require 0 <= at < readings.size
+
+  readings[at].is_actual()
+    or at == 0
+    or at == readings.size - 1
+    or readings.find_where(reading => reading.is_usable()) == at
+    or readings.find_last_where(reading => reading.is_usable()) == at
+}
+
+// Says whether these are two successive bounds. Any two consecutive actual readings are.
 pub spec fn bound_a_stretch(readings: [Reading], first: Int, last: Int) -> Bool {
   0 <= first < last < readings.size
-    and (first == 0 or readings[first].kind != :estimated)
-    and (last == readings.size - 1 or readings[last].kind != :estimated)
-    and every at in first + 1..last { readings[at].kind == :estimated }
+    and is_bound(readings, first)
+    and is_bound(readings, last)
+    and every at in first + 1..last { not is_bound(readings, at) }
+}
+
+// Says whether this is the meter's stretch between these readings.
+pub spec fn Stretch.runs(self, meter: Meter, start: Reading, end: Reading) -> Bool {
+  @dials == meter.dials and @start == start and @end == end
 }
 
 fn share_out(turn: Turn, daily_max: DailyMax, readings: [Reading], total: Units) -> List<Outcome> {
@@ -128,26 +149,29 @@ fn share_out(turn: Turn, daily_max: DailyMax, readings: [Reading], total: Units)
   }
 }
 
-fn settle_stretch(dials: Dials, daily_max: DailyMax, readings: [Reading]) -> List<Gap> {
+fn settle_stretch(meter: Meter, daily_max: DailyMax, readings: [Reading]) -> List<Gap> {
   require readings.size >= 2, meters.is_in_date_order(readings)
-  require every reading in readings { reading.value < full_turn(dials) }
+  require every reading in readings { reading.value < full_turn(meter.dials) }
 
   claim result.size == readings.size - 1
   claim every at, gap in result { gap.start == readings[at] and gap.end == readings[at + 1] }
   claim every gap in result {
-    gap.stretch == Stretch { dials, start: readings[0], end: readings[readings.size - 1] }
+    gap.stretch.runs(meter, readings[0], readings[readings.size - 1])
   }
 
-  claim agree_with(
-    result,
-    judge(full_turn(dials), daily_max, readings[0], readings[readings.size - 1]),
-  )
-  claim are_divided(result, full_turn(dials), daily_max, readings)
+  claim agree_with(result, verdict_on(meter, daily_max, readings[0], readings[readings.size - 1]))
+  claim are_divided(result, full_turn(meter.dials), daily_max, readings)
   claim every gap in result { is_within_limit(gap.outcome, daily_max, gap.start, gap.end) }
 
-  turn = full_turn(dials)
-  stretch = Stretch { dials, start: readings[0], end: readings[readings.size - 1] }
-  outcomes: List<Outcome> = match judge(turn, daily_max, stretch.start, stretch.end) {
+  turn = full_turn(meter.dials)
+  stretch = Stretch {
+    dials: meter.dials,
+    start: readings[0],
+    end: readings[readings.size - 1],
+    has_discard: readings.any(reading => not reading.is_usable()),
+  }
+
+  outcomes: List<Outcome> = match verdict_on(meter, daily_max, stretch.start, stretch.end) {
     :flagged(doubt) => List.filled(readings.size - 1, Outcome.flagged(doubt))
     :used(total) => share_out(turn, daily_max, readings, total)
   }
@@ -175,7 +199,7 @@ pub fn settle(meter: Meter, daily_max: DailyMax) -> List<Gap> {
       if bound_a_stretch(meter.readings, first, last) {
         agree_with(
           result[first..last],
-          judge(full_turn(meter.dials), daily_max, meter.readings[first], meter.readings[last]),
+          verdict_on(meter, daily_max, meter.readings[first], meter.readings[last]),
         )
       }
     }
@@ -210,11 +234,7 @@ pub fn settle(meter: Meter, daily_max: DailyMax) -> List<Gap> {
     every last in 0..meter.readings.size {
       if bound_a_stretch(meter.readings, first, last) {
         every at in first..last {
-          result[at].stretch == Stretch {
-            dials: meter.dials,
-            start: meter.readings[first],
-            end: meter.readings[last],
-          }
+          result[at].stretch.runs(meter, meter.readings[first], meter.readings[last])
         }
       }
     }
@@ -224,15 +244,18 @@ pub fn settle(meter: Meter, daily_max: DailyMax) -> List<Gap> {
   claim every gap in result { is_within_limit(gap.outcome, daily_max, gap.start, gap.end) }
 
   readings = meter.readings
+  first_usable = readings.find_where(reading => reading.is_usable())
+  last_usable = readings.find_last_where(reading => reading.is_usable())
   var gaps = List<Gap>(), start = 0
   for at in 1..readings.size {
-    // Everything up to `start` is settled, and only estimates have been passed since.
+    // Everything up to `start` is settled, and no bound has been passed since.
     invariant gaps.size == start and start < at
-    invariant start == 0 or start == readings.size - 1 or readings[start].kind != :estimated
-    invariant every between in start + 1..at { readings[between].kind == :estimated }
+    invariant start == 0 or is_bound(readings, start)
+    invariant every between in start + 1..at { not is_bound(readings, between) }
 
-    if readings[at].is_estimate() and at < readings.size - 1 { continue }
-    gaps.append(settle_stretch(meter.dials, daily_max, readings[start..at + 1]))
+    is_outermost = at == readings.size - 1 or first_usable == at or last_usable == at
+    if not readings[at].is_actual() and not is_outermost { continue }
+    gaps.append(settle_stretch(meter, daily_max, readings[start..at + 1]))
     start = at
   }
 

@@ -38,7 +38,7 @@ fn Entry.is_replacement(self) -> Bool { @event is :replaced(_) }
 
 // Says whether this is a reading that equals `value`, and not `other`.
 fn Entry.shows_only(self, value: Units, other: Units) -> Bool {
-  @event is :read(reading) and reading.value == value and value != other
+  @event is :read(reading) and reading.is_usable() and reading.value == value and value != other
 }
 
 // A reading on the day of a replacement could be of either meter. It moves to the old meter if it

@@ -144,3 +144,36 @@ test "a second decisions file doesn't silently replace the first" with scenarios
     expect run.stderr.contains("was given twice")
   })
 }
+
+test "the table marks a discarded reading, and its shares blame no estimate" with scenarios {
+  readings = file_of([
+    "high,meter,,,,4,60",
+    "high,actual,2026-02-01,2300,,,",
+    "high,actual,2026-03-01,3600,,,",
+    "high,actual,2026-04-01,2900,,,",
+    "rolled,meter,,,,4,20",
+    "rolled,actual,2026-01-01,9700,,,",
+    "rolled,estimated,2026-02-01,9950,,,",
+    "rolled,actual,2026-03-01,910,,,",
+    "rolled,actual,2026-04-01,300,,,",
+  ])
+  input = decisions_of([
+    "high,2026-03-01,3600,discard,",
+    "rolled,2026-03-01,910,discard,",
+  ])
+  stdout = """
+    meter   from        to          start  end    used  status     how
+    high    2026-02-01  2026-03-01  2300   3600x   284  corrected  284 is the share for 28 of 59 days of 2900 - 2300 = 600; 3600 on 2026-03-01 discarded
+    high    2026-03-01  2026-04-01  3600x  2900    316  corrected  316 is the share for 31 of 59 days of 2900 - 2300 = 600; 3600 on 2026-03-01 discarded
+    rolled  2026-01-01  2026-02-01  9700   9950e   206  corrected  206 is the share for 31 of 90 days of 10000 - 9700 + 0300 = 600 (rollover)
+    rolled  2026-02-01  2026-03-01  9950e  0910x   187  corrected  187 is the share for 28 of 90 days of 10000 - 9700 + 0300 = 600 (rollover); 910 on 2026-03-01 discarded
+    rolled  2026-03-01  2026-04-01  0910x  0300    207  corrected  207 is the share for 31 of 90 days of 10000 - 9700 + 0300 = 600 (rollover); 910 on 2026-03-01 discarded
+
+    5 periods, 0 flagged for review
+
+    """
+  with_tool(() => {
+    write_file("r.csv", readings)
+    expect run_command("--decisions - r.csv", input: input) == CommandResult { stdout }
+  })
+}

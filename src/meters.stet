@@ -12,8 +12,9 @@ pub type Units = Int where 0 <= it < 1_000_000_000_000_000_000
 pub type DailyUse = Decimal(3)
 pub type DailyMax = DailyUse where it >= 0
 
-// A replacement's closing and opening readings are read off the dials, as an actual one is.
-pub type Kind = actual | estimated | closing | opening
+// A replacement's closing and opening readings are read off the dials, as an actual one is. A
+// discarded reading only marks a date, and its value is 0.
+pub type Kind = actual | estimated | closing | opening | discarded
 
 // A line of the decisions file.
 pub type Line = Size
@@ -24,6 +25,18 @@ pub data Reading { day: time.DayNumber, value: Units, kind: Kind, revised_on: Li
 pub fn Reading.date(self) -> time.Date { time.Date.from_day_number(@day) }
 
 pub fn Reading.is_estimate(self) -> Bool { @kind == :estimated }
+
+pub fn Reading.is_usable(self) -> Bool {
+  claim result == (@is_actual() or @kind == :estimated)
+
+  @kind != :discarded
+}
+
+pub fn Reading.is_actual(self) -> Bool {
+  claim result == (@kind != :estimated and @kind != :discarded)
+
+  @kind is :actual | :closing | :opening
+}
 
 pub fn is_in_date_order(readings: [Reading]) -> Bool {
   every at in 1..readings.size { readings[at - 1].day <= readings[at].day }

@@ -35,14 +35,14 @@ pub fn may_end_at_misread(own: Stretch, after: Stretch?, daily_max: DailyMax) ->
 pub spec fn stretch_before(all: [Gap], at: Int) -> Stretch? {
   require 0 <= at <= all.size
 
-  all[..at].last_where(gap => gap.end.kind != :estimated)?.stretch
+  all[..at].last_where(gap => gap.end.is_actual())?.stretch
 }
 
 // Returns the first stretch that starts at an actual reading, from the gap at `at` on.
 pub spec fn stretch_from(all: [Gap], at: Int) -> Stretch? {
   require 0 <= at <= all.size
 
-  all[at..].first_where(gap => gap.start.kind != :estimated)?.stretch
+  all[at..].first_where(gap => gap.start.is_actual())?.stretch
 }
 
 spec fn with_start_checked(all: [Gap], at: Int, daily_max: DailyMax) -> Gap {
@@ -91,7 +91,7 @@ pub fn check(take all: List<Gap>, daily_max: DailyMax) -> List<Gap> {
       gap.outcome = :flagged(:start_misread)
     }
 
-    if not gap.end.is_estimate() { before = gap.stretch }
+    if gap.end.is_actual() { before = gap.stretch }
   }
 
   var after: Stretch? = none
@@ -105,15 +105,15 @@ pub fn check(take all: List<Gap>, daily_max: DailyMax) -> List<Gap> {
       gap.outcome = :flagged(:end_misread)
     }
 
-    if not gap.start.is_estimate() { after = gap.stretch }
+    if gap.start.is_actual() { after = gap.stretch }
   }
 
   all
 }
 
 pub proof fn the_previous_stretch(all: [Gap], previous: Int, to: Int) {
-  require 0 <= previous < to <= all.size, all[previous].end.kind != :estimated
-  require every at in previous + 1..to { all[at].end.kind == :estimated }
+  require 0 <= previous < to <= all.size, all[previous].end.is_actual()
+  require every at in previous + 1..to { not all[at].end.is_actual() }
 
   claim stretch_before(all, to) == all[previous].stretch
 }

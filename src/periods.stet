@@ -13,7 +13,7 @@ pub data Period { gaps: List<Gap> } where gaps.size >= 1
 pub type Status =
   | actual       // Both readings are actual.
   | estimated    // It begins or ends with an estimate that fits the actual readings around it.
-  | corrected    // The estimates didn't fit, so it has a share of the use between actual readings.
+  | corrected    // It has a share by days of the use between actual readings.
   | provisional  // It rests on an estimate that lacks an actual reading on one side.
   | review       // It has no amount.
 
@@ -155,8 +155,8 @@ spec fn is_contradicted(supply: Supply, which: Int, first: Int, last: Int) -> Bo
 
   meter = supply.meters[which]
   gaps.bound_a_stretch(meter.readings, first, last)
-    and meter.readings[first].kind != :estimated
-    and meter.readings[last].kind != :estimated
+    and meter.readings[first].is_actual()
+    and meter.readings[last].is_actual()
     and not is_plausible(
       counted(full_turn(meter.dials), meter.readings[first], meter.readings[last]),
       supply.daily_max,
@@ -183,8 +183,8 @@ spec fn rests_on_misread(supply: Supply, which: Int, first: Int, last: Int) -> B
       and counted(turn, readings[first], readings[later]) < used
   }
 
-  readings[first].kind != :estimated
-    and readings[last].kind != :estimated
+  readings[first].is_actual()
+    and readings[last].is_actual()
     and (is_less_without_start or is_less_without_end)
 }
 
@@ -221,8 +221,8 @@ pub proof fn a_contradicted_reading_adds_nothing(
   spec readings = supply.meters[which].readings
   spec turn = full_turn(supply.meters[which].dials)
 
-  require gaps.bound_a_stretch(readings, first, middle), readings[first].kind != :estimated
-  require gaps.bound_a_stretch(readings, middle, last), readings[last].kind != :estimated
+  require gaps.bound_a_stretch(readings, first, middle), readings[first].is_actual()
+  require gaps.bound_a_stretch(readings, middle, last), readings[last].is_actual()
 
   spec start = readings[first]
   spec shared = readings[middle]

@@ -2,7 +2,7 @@
 import csv
 import unicode
 import ./decisions { Record }
-import ./meters { Dials, Reading, Supply }
+import ./meters { Dials, Reading, Supply, Units }
 import ./periods { Period }
 import ./workings
 
@@ -19,8 +19,20 @@ pub fn flagged_count(statements: [Statement]) -> Int {
   statements.sum(statement => statement.periods.count(period => period.status() == :review))
 }
 
-fn dial_face(reading: Reading, dials: Dials) -> Text {
-  reading.value.zero_pad(dials) + if reading.is_estimate() { "e" } else { "" }
+// Only its decision still has a discarded reading's number.
+fn number_of(reading: Reading, record: Record) -> Units {
+  if reading.is_usable() { return reading.value }
+  record.at(reading.revised_on else panic("only a decision discards a reading")).target.number
+}
+
+table mark(kind: meters.Kind) -> Str {
+  :actual or :closing or :opening => ""
+  :estimated                      => "e"
+  :discarded                      => "x"
+}
+
+fn dial_face(reading: Reading, dials: Dials, record: Record) -> Text {
+  number_of(reading, record).zero_pad(dials) + mark(reading.kind)
 }
 
 fn table_row(supply: Supply, period: Period, record: Record) -> List<Text> {
@@ -28,8 +40,8 @@ fn table_row(supply: Supply, period: Period, record: Record) -> List<Text> {
     supply.name,
     "{period.start().date()}",
     "{period.end().date()}",
-    dial_face(period.start(), period.gaps[0].stretch.dials),
-    dial_face(period.end(), period.gaps[period.gaps.size - 1].stretch.dials),
+    dial_face(period.start(), period.gaps[0].stretch.dials, record),
+    dial_face(period.end(), period.gaps[period.gaps.size - 1].stretch.dials, record),
     period.used().map(used => "{used}") else "?",
     period.status().name,
     workings.describe(period, supply.daily_max, record),
@@ -55,9 +67,9 @@ fn csv_row(supply: Supply, period: Period, record: Record) -> List<Text> {
     supply.name,
     "{period.start().date()}",
     "{period.end().date()}",
-    "{period.start().value}",
+    "{number_of(period.start(), record)}",
     period.start().kind.name,
-    "{period.end().value}",
+    "{number_of(period.end(), record)}",
     period.end().kind.name,
     period.used().map(used => "{used}") else "",
     period.status().name,

@@ -22,7 +22,7 @@ fn check_target(decision: Decision, kinds: [Kind]) {
     fail refusal(decision.line, "{named} is both a closing and an opening reading")
   }
 
-  if decision.action is :estimate(_) and (kinds.has(:closing) or kinds.has(:opening)) {
+  if decision.action is :estimate(_) | :discard and (kinds.has(:closing) or kinds.has(:opening)) {
     fail refusal(decision.line, "a closing or opening reading can't be discarded or estimated")
   }
 }
@@ -68,5 +68,6 @@ pub fn Rulings.revised(self, reading: Reading) -> Reading {
   match decision.action {
     :amend(value) => Reading { ..reading, value, revised_on }
     :estimate(value) => Reading { day: reading.day, value, kind: :estimated, revised_on }
+    :discard => Reading { day: reading.day, value: 0, kind: :discarded, revised_on }
   }
 }

@@ -11,6 +11,7 @@ pub type Doubt =
   | too_much_in_a_day  // The date's readings together show more use than is plausible.
   | start_misread      // The reading before contradicts the start, which may add to the use.
   | end_misread        // The reading after contradicts the end, which may add to the use.
+  | no_usable_reading  // On one side, the meter has only discarded readings.
 
 pub type Verdict = used(Units) | flagged(Doubt)
 
@@ -77,7 +78,9 @@ pub fn judge(turn: Turn, daily_max: DailyMax, start: Reading, end: Reading) -> V
   }
 
   // It takes more than two readings to show these.
-  claim result is not :flagged(:given_twice | :too_much_in_a_day | :start_misread | :end_misread)
+  claim result is not :flagged(
+    :given_twice | :too_much_in_a_day | :start_misread | :end_misread | :no_usable_reading
+  )
 
   least = advance(turn, start.value, end.value)
   most = plausible_use(daily_max, start, end)

@@ -29,7 +29,9 @@ fn correction(gap: Gap, share: Int) -> Text {
   stretch = gap.stretch
 
   // It takes an actual reading on both sides to show which estimate was off.
-  var parts: List<Text> = if stretch.is_between_actuals() {
+  var parts: List<Text> = if stretch.has_discard {
+    []
+  } else if stretch.is_between_actuals() {
     [gap.start, gap.end].filter_map(reading => estimate_error(stretch, reading))
   } else {
     ["the estimates don't fit"]
@@ -41,7 +43,7 @@ fn correction(gap: Gap, share: Int) -> Text {
 }
 
 fn reason_for_review(doubt: Doubt, stretch: Stretch, daily_max: DailyMax) -> Text {
-  Stretch { dials, start, end } = stretch
+  Stretch { dials, start, end, .. } = stretch
   least = stretch_arithmetic(stretch)
   days = (end.day - start.day).with_noun("day", "days")
   most = plausible_use(daily_max, start, end)
@@ -62,6 +64,7 @@ fn reason_for_review(doubt: Doubt, stretch: Stretch, daily_max: DailyMax) -> Tex
       shared = if doubt == :start_misread { start } else { end }
       "several fit: {least}, or {shared.value.zero_pad(dials)} on {shared.date()} is a misread"
     }
+    :no_usable_reading => "no usable reading"
   }
 }
 
@@ -72,6 +75,7 @@ fn describe_gap(gap: Gap, daily_max: DailyMax) -> Text {
     :flagged(doubt) => reason_for_review(doubt, gap.stretch, daily_max)
   }
 
+  if gap.outcome == :flagged(:no_usable_reading) { return text }
   if gap.stretch.start.is_estimate() { text.add("; no earlier actual reading") }
   if gap.stretch.end.is_estimate() { text.add("; no later actual reading") }
   text
@@ -81,6 +85,7 @@ fn note(decision: Decision) -> Text {
   match decision.action {
     :amend(value) => "{decision.target.words()} amended to {value}"
     :estimate(value) => "{decision.target.words()} estimated as {value}"
+    :discard => "{decision.target.words()} discarded"
   }
 }
 

@@ -25,34 +25,27 @@ proof fn neighbors_are_found(supply: Supply, which: Int, first: Int, middle: Int
   spec meter = supply.meters[which]
 
   require gaps.bound_a_stretch(meter.readings, first, middle)
-  require gaps.bound_a_stretch(meter.readings, middle, last)
+  require gaps.bound_a_stretch(meter.readings, middle, last), meter.readings[middle].is_actual()
 
   spec offset = gaps_before(supply, which)
   spec all = gaps_of(supply)
-  spec earlier = gaps.Stretch {
-    dials: meter.dials,
-    start: meter.readings[first],
-    end: meter.readings[middle],
-  }
-
-  spec later = gaps.Stretch {
-    dials: meter.dials,
-    start: meter.readings[middle],
-    end: meter.readings[last],
-  }
-
   claim offset + last <= all.size
+
+  spec earlier = all[offset + middle - 1].stretch
+  spec later = all[offset + middle].stretch
   claim every at in offset + first..offset + middle {
-    all[at].stretch == earlier and misreads.stretch_from(all, at + 1) == later
+    all[at].stretch.runs(meter, meter.readings[first], meter.readings[middle])
+      and misreads.stretch_from(all, at + 1) == later
   }
 
   claim every at in offset + middle..offset + last {
-    all[at].stretch == later and misreads.stretch_before(all, at) == earlier
+    all[at].stretch.runs(meter, meter.readings[middle], meter.readings[last])
+      and misreads.stretch_before(all, at) == earlier
   }
 
   gaps_of_one_meter(supply, which)
 
-  prove every at in offset + first + 1..offset + middle { all[at].start.kind == :estimated }
+  prove every at in offset + first + 1..offset + middle { not all[at].start.is_actual() }
   prove every at in offset + first..offset + middle { misreads.stretch_from(all, at + 1) == later }
 
   prove every at in offset + middle..offset + last {
@@ -174,22 +167,22 @@ proof fn one_meter_further(supply: Supply, which: Int) {
 spec fn start_of_stretch(readings: [Reading], last: Int) -> Int {
   require 0 < last < readings.size
 
-  claim if last == readings.size - 1 or readings[last].kind != :estimated {
+  claim if last == readings.size - 1 or readings[last].is_actual() {
     gaps.bound_a_stretch(readings, result, last)
   }
 
-  readings[..last].find_last_where(reading => reading.kind != :estimated) else 0
+  readings[..last].find_last_where(reading => reading.is_actual()) else 0
 }
 
 spec fn end_of_stretch(readings: [Reading], first: Int) -> Int {
   require 0 <= first < readings.size - 1
 
-  claim if first == 0 or readings[first].kind != :estimated {
+  claim if first == 0 or readings[first].is_actual() {
     gaps.bound_a_stretch(readings, first, result)
   }
 
-  found = readings[first + 1..].find_where(reading => reading.kind != :estimated)
-    else return readings.size - 1
+  found =
+    readings[first + 1..].find_where(reading => reading.is_actual()) else return readings.size - 1
   first + 1 + found
 }
 
@@ -209,7 +202,7 @@ proof fn a_doubted_start(supply: Supply, which: Int, first: Int, last: Int, at: 
     misreads.stretch_before(all, offset + at),
     supply.daily_max,
   )
-    == (readings[last].kind != :estimated
+    == (readings[last].is_actual()
       and first > 0
       and is_contradicted(supply, which, start_of_stretch(readings, first), first)
       and counted(turn, readings[start_of_stretch(readings, first)], readings[last])
@@ -221,7 +214,7 @@ proof fn a_doubted_start(supply: Supply, which: Int, first: Int, last: Int, at: 
   } else {
     a_meter_follows_a_closing(supply, which)
     prove all[offset + at].stretch.start == readings[0]
-    prove every i in offset..offset + at { all[i].end.kind == :estimated }
+    prove every i in offset..offset + at { not all[i].end.is_actual() }
   }
 }
 
@@ -241,7 +234,7 @@ proof fn a_doubted_end(supply: Supply, which: Int, first: Int, last: Int, at: In
     misreads.stretch_from(all, offset + at + 1),
     supply.daily_max,
   )
-    == (readings[first].kind != :estimated
+    == (readings[first].is_actual()
       and last < readings.size - 1
       and is_contradicted(supply, which, last, end_of_stretch(readings, last))
       and counted(turn, readings[first], readings[end_of_stretch(readings, last)])
@@ -253,6 +246,6 @@ proof fn a_doubted_end(supply: Supply, which: Int, first: Int, last: Int, at: In
   } else {
     an_opening_follows_a_meter(supply, which)
     prove all[offset + at].stretch.end == readings[last]
-    prove every i in offset + at + 1..offset + last { all[i].start.kind == :estimated }
+    prove every i in offset + at + 1..offset + last { not all[i].start.is_actual() }
   }
 }
