@@ -11,7 +11,8 @@ pub fn Target.date(self) -> time.Date { time.Date.from_day_number(@day) }
 
 pub fn Target.words(self) -> Text { "{@number} on {@date()}" }
 
-pub type Action = amend(Units) | estimate(Units) | discard
+pub type Change = amend(Units) | estimate(Units) | discard
+pub type Action = revise(Change) | confirm(Units)
 
 pub data Decision { line: Line, meter: Text, target: Target, action: Action }
 
@@ -36,10 +37,11 @@ fn read_decision(reader: csv.Reader) -> Decision {
   meter = rows.read_name(reader)
   target = Target { day: rows.read_day(reader), number: rows.read_units(reader, :reading) }
   action: Action = match rows.cell(reader, :decision).lower_ascii() {
-    "amend" => :amend(rows.read_units(reader, :value))
-    "estimate" => :estimate(rows.read_units(reader, :value))
-    "discard" if rows.cell(reader, :value).is_empty() => :discard
+    "amend" => :revise(:amend(rows.read_units(reader, :value)))
+    "estimate" => :revise(:estimate(rows.read_units(reader, :value)))
+    "discard" if rows.cell(reader, :value).is_empty() => :revise(:discard)
     "discard" => fail refusal(reader.line, "value should be empty when decision is discard")
+    "confirm" => :confirm(rows.read_units(reader, :value))
     else => fail rows.bad_cell(reader, :decision)
   }
 

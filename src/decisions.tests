@@ -7,7 +7,7 @@ test "decisions are read as the readings are" {
       line: 4,
       meter: "A, rear",
       target: Target { day: 1, number: 70 },
-      action: :amend(7),
+      action: :revise(:amend(7)),
     },
   ]
 }
@@ -31,15 +31,17 @@ test "every bad cell is reported" {
       "A,2026-01-01,1,amend,",
       "A,2026-01-01,1,estimate,1000000000000000000",
       "A,2026-01-01,1,discard,0",
+      "A,2026-01-01,1,confirm,1.5",
     ],
   )
     == [
       "decisions line 2: meter should be a name, but it's empty",
       `decisions line 3: date should be a date such as 2026-01-31, but it's "2026-02-30"`,
       `decisions line 4: reading should be a whole number of up to 18 digits, but it's "-1"`,
-      `decisions line 5: decision should be amend, estimate or discard, but it's "accept"`,
+      `decisions line 5: decision should be amend, estimate, discard or confirm, but it's "accept"`,
       "decisions line 6: value should be a whole number of up to 18 digits, but it's empty",
       `decisions line 7: value should be a whole number of up to 18 digits, but it's "1000000000000000000"`,
       "decisions line 8: value should be empty when decision is discard",
+      `decisions line 9: value should be a whole number of up to 18 digits, but it's "1.5"`,
     ]
 }

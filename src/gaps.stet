@@ -2,15 +2,21 @@
 import time
 import ./estimates { running_total }
 import ./meters {
-  DailyMax, Dials, Meter, Reading, Turn, Units, advance, counted, full_turn, is_plausible,
+  Confirmation, DailyMax, Dials, Meter, Reading, Turn, Units, advance, counted, full_turn,
+  is_plausible,
 }
 import ./verdicts { Doubt, Verdict, judge }
 
 // The readings from one actual reading to the next, which are settled together. At either end of a
 // meter's history, the outermost estimate stands in for the actual reading that's missing. Any
 // discarded readings beyond the outermost usable one make a stretch of their own.
-pub data Stretch { dials: Dials, start: Reading, end: Reading, has_discard: Bool }
-  where start.value < full_turn(dials), end.value < full_turn(dials)
+pub data Stretch {
+  dials: Dials,
+  start: Reading,
+  end: Reading,
+  has_discard: Bool,
+  confirmed: Confirmation?,
+} where start.value < full_turn(dials), end.value < full_turn(dials)
 
 pub fn Stretch.is_between_actuals(self) -> Bool { @start.is_actual() and @end.is_actual() }
 
@@ -18,6 +24,12 @@ pub fn Stretch.least_use(self) -> Units {
   claim result == counted(full_turn(@dials), @start, @end)
 
   advance(full_turn(@dials), @start.value, @end.value)
+}
+
+// Returns the use in the whole turns that a confirmed total has beyond the dials' advance.
+pub fn Stretch.extra_use(self) -> Int {
+  confirmation = @confirmed else return 0
+  confirmation.total - @least_use()
 }
 
 // Returns the date of a stretch that runs between two actual readings of one date.
@@ -32,6 +44,7 @@ pub fn Stretch.only_day(self) -> time.DayNumber? {
 fn verdict_on(meter: Meter, daily_max: DailyMax, start: Reading, end: Reading) -> Verdict {
   require start.value < full_turn(meter.dials), end.value < full_turn(meter.dials)
 
+  if meter.confirmation(start, end) is some(confirmation) { return :used(confirmation.total) }
   if not start.is_usable() or not end.is_usable() { return :flagged(:no_usable_reading) }
   judge(full_turn(meter.dials), daily_max, start, end)
 }
@@ -81,7 +94,7 @@ spec fn agree_with(gaps: [Gap], verdict: Verdict) -> Bool {
 }
 
 // Says whether the gap after the reading at `at` has its own part of `total`: what the dials
-// counted if the estimates fit, or else its share by days.
+// counted if the estimates fit, all of it if there's no other gap, or else its share by days.
 spec fn is_own_share(
   outcome: Outcome,
   at: Int,
@@ -94,6 +107,8 @@ spec fn is_own_share(
 
   if estimates.fit(turn, daily_max, readings, total) {
     outcome is :as_read(used) and used == counted(turn, readings[at], readings[at + 1])
+  } else if readings.size == 2 {
+    outcome is :as_read(used) and used == total
   } else {
     outcome is :by_days(share)
       and share == running_total(readings, at + 1, total) - running_total(readings, at, total)
@@ -127,7 +142,10 @@ pub spec fn bound_a_stretch(readings: [Reading], first: Int, last: Int) -> Bool 
 
 // Says whether this is the meter's stretch between these readings.
 pub spec fn Stretch.runs(self, meter: Meter, start: Reading, end: Reading) -> Bool {
-  @dials == meter.dials and @start == start and @end == end
+  @dials == meter.dials
+    and @start == start
+    and @end == end
+    and @confirmed == meter.confirmation(start, end)
 }
 
 fn share_out(turn: Turn, daily_max: DailyMax, readings: [Reading], total: Units) -> List<Outcome> {
@@ -145,6 +163,7 @@ fn share_out(turn: Turn, daily_max: DailyMax, readings: [Reading], total: Units)
 
   match estimates.shares_as_read(turn, daily_max, readings, total) {
     some(shares) => shares.map(share => Outcome.as_read(share))
+    none if readings.size == 2 => [:as_read(total)]  // Only a confirmed total gets here.
     none => estimates.shares_by_days(readings, total).map(share => Outcome.by_days(share))
   }
 }
@@ -161,7 +180,9 @@ fn settle_stretch(meter: Meter, daily_max: DailyMax, readings: [Reading]) -> Lis
 
   claim agree_with(result, verdict_on(meter, daily_max, readings[0], readings[readings.size - 1]))
   claim are_divided(result, full_turn(meter.dials), daily_max, readings)
-  claim every gap in result { is_within_limit(gap.outcome, daily_max, gap.start, gap.end) }
+  claim every gap in result {
+    gap.stretch.confirmed is not none or is_within_limit(gap.outcome, daily_max, gap.start, gap.end)
+  }
 
   turn = full_turn(meter.dials)
   stretch = Stretch {
@@ -169,6 +190,7 @@ fn settle_stretch(meter: Meter, daily_max: DailyMax, readings: [Reading]) -> Lis
     start: readings[0],
     end: readings[readings.size - 1],
     has_discard: readings.any(reading => not reading.is_usable()),
+    confirmed: meter.confirmation(readings[0], readings[readings.size - 1]),
   }
 
   outcomes: List<Outcome> = match verdict_on(meter, daily_max, stretch.start, stretch.end) {
@@ -206,10 +228,10 @@ pub fn settle(meter: Meter, daily_max: DailyMax) -> List<Gap> {
   }
 
   // If the two ends show no drop, nobody pays for more than their difference. Whatever they
-  // show, nobody pays for more than the daily maximum allows.
+  // show, nobody pays for more than the daily maximum allows. Only confirmed use is exempt.
   claim every first in 0..meter.readings.size {
     every last in 0..meter.readings.size {
-      if bound_a_stretch(meter.readings, first, last) {
+      if bound_a_stretch(meter.readings, first, last) and not meter.is_confirmed(first, last) {
         is_fair(billed(result[first..last]), daily_max, meter.readings[first], meter.readings[last])
       }
     }
@@ -241,7 +263,9 @@ pub fn settle(meter: Meter, daily_max: DailyMax) -> List<Gap> {
   }
 
   // No gap is billed more than its own days allow, apart from one unit when a share is rounded.
-  claim every gap in result { is_within_limit(gap.outcome, daily_max, gap.start, gap.end) }
+  claim every gap in result {
+    gap.stretch.confirmed is not none or is_within_limit(gap.outcome, daily_max, gap.start, gap.end)
+  }
 
   readings = meter.readings
   first_usable = readings.find_where(reading => reading.is_usable())
@@ -302,7 +326,7 @@ pub proof fn an_overestimate_costs_no_turn(
   spec end = meter.readings[last]
   spec turn = full_turn(meter.dials)
 
-  require really_used >= 0
+  require really_used >= 0, not meter.is_confirmed(first, last)
   require start.kind == :estimated or start_excess == 0, 2 * start_excess < turn
   require (start.value - start_excess + really_used + end_excess).floor_mod(turn) == end.value
 

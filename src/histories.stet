@@ -1,5 +1,6 @@
 // Gathers a file's rows into each supply's history of meters and readings.
 import time
+import ./confirmations
 import ./decisions { Decision }
 import ./meters { Dials, Meter, Reading, Supply, Units, full_turn }
 import ./rows { BadFile, Event, Problem, Replacement, Row, Setup }
@@ -173,7 +174,8 @@ fn supply_from(own_rows: [Row], own_decisions: [Decision]) -> Supply {
   ruled = Rulings(own_decisions, exported_readings(entries))
   for edit entry in entries { entry.event = revised(entry.event, ruled) }
 
-  Supply { name, daily_max: setup.daily_max, meters: meters_in(entries, setup.dials) }
+  history = confirmations.confirm(meters_in(entries, setup.dials), ruled.wanted_totals())
+  Supply { name, daily_max: setup.daily_max, meters: history }
 }
 
 // Returns the supplies in the order that the file first names them. It reports what first goes

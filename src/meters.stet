@@ -42,9 +42,38 @@ pub fn is_in_date_order(readings: [Reading]) -> Bool {
   every at in 1..readings.size { readings[at - 1].day <= readings[at].day }
 }
 
-// One physical meter, from when it was fitted until it was replaced.
-pub data Meter { dials: Dials, readings: List<Reading> }
-  where is_in_date_order(readings), every reading in readings { reading.value < full_turn(dials) }
+// A total that the analyst vouches for, and the line where they do.
+pub data Confirmation { total: Units, line: Line }
+
+pub fn brings_dials(used: Units, turn: Turn, start: Reading, end: Reading) -> Bool {
+  (start.value + used) % turn == end.value
+}
+
+// One physical meter, from when it was fitted until it was replaced. `confirmed` has totals by the
+// two successive actual readings that they lie between.
+pub data Meter {
+  dials: Dials,
+  readings: List<Reading>,
+  confirmed: Map<(Reading, Reading), Confirmation> = Map(),
+}
+  where is_in_date_order(readings),
+    every reading in readings { reading.value < full_turn(dials) },
+    every (start, end), confirmation in confirmed {
+      start.is_actual()
+        and end.is_actual()
+        and start.day < end.day
+        and brings_dials(confirmation.total, full_turn(dials), start, end)
+    }
+
+pub fn Meter.confirmation(self, start: Reading, end: Reading) -> Confirmation? {
+  @confirmed.get((start, end))
+}
+
+pub spec fn Meter.is_confirmed(self, first: Int, last: Int) -> Bool {
+  require 0 <= first < last < @readings.size
+
+  @confirmed.has((@readings[first], @readings[last]))
+}
 
 // Says whether the old meter ends with a closing reading, and the new one begins with an opening
 // reading of the same date.

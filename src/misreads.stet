@@ -3,16 +3,19 @@
 import ./gaps { Gap, Stretch }
 import ./meters { DailyMax, Reading, full_turn, plausible_use }
 
-// Says whether no amount is plausible between two actual readings, whatever their flag says.
+// Says whether no amount is plausible or confirmed between two actual readings, whatever their
+// flag says.
 fn is_contradiction(stretch: Stretch, daily_max: DailyMax) -> Bool {
   stretch.is_between_actuals()
+    and stretch.confirmed is none
     and stretch.least_use() > plausible_use(daily_max, stretch.start, stretch.end)
 }
 
-// Says whether `own` lies between actual readings, and uses more than the dials advance from
-// `start` to `end`.
+// Says whether `own` lies between actual readings, isn't confirmed, and uses more than the dials
+// advance from `start` to `end`.
 fn exceeds_advance(own: Stretch, start: Reading, end: Reading) -> Bool {
   own.is_between_actuals()
+    and own.confirmed is none
     and own.least_use() > (end.value - start.value).floor_mod(full_turn(own.dials))
 }
 

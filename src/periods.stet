@@ -149,7 +149,8 @@ spec fn gaps_before(supply: Supply, which: Int) -> Int {
   supply.meters[..which].flat_map(meter => gaps.settle(meter, supply.daily_max)).size
 }
 
-// Says whether these are successive actual readings of a meter, with no plausible amount between.
+// Says whether these are successive actual readings of a meter, with no plausible or confirmed
+// amount between.
 spec fn is_contradicted(supply: Supply, which: Int, first: Int, last: Int) -> Bool {
   require 0 <= which < supply.meters.size
 
@@ -157,6 +158,7 @@ spec fn is_contradicted(supply: Supply, which: Int, first: Int, last: Int) -> Bo
   gaps.bound_a_stretch(meter.readings, first, last)
     and meter.readings[first].is_actual()
     and meter.readings[last].is_actual()
+    and not meter.is_confirmed(first, last)
     and not is_plausible(
       counted(full_turn(meter.dials), meter.readings[first], meter.readings[last]),
       supply.daily_max,
@@ -166,7 +168,7 @@ spec fn is_contradicted(supply: Supply, which: Int, first: Int, last: Int) -> Bo
 }
 
 // Says whether the dials advance less than the use between these actual readings, when one of them
-// that its other neighbor contradicts is left out.
+// that its other neighbor contradicts is left out. Confirmed use is exempt.
 spec fn rests_on_misread(supply: Supply, which: Int, first: Int, last: Int) -> Bool {
   require 0 <= which < supply.meters.size, 0 <= first < last < supply.meters[which].readings.size
 
@@ -185,6 +187,7 @@ spec fn rests_on_misread(supply: Supply, which: Int, first: Int, last: Int) -> B
 
   readings[first].is_actual()
     and readings[last].is_actual()
+    and not supply.meters[which].is_confirmed(first, last)
     and (is_less_without_start or is_less_without_end)
 }
 
@@ -207,8 +210,9 @@ pub proof fn just_that_use_is_flagged(supply: Supply, which: Int, first: Int, la
   a_doubted_end(supply, which, first, last, at)
 }
 
-// Take three successive actual readings of one meter. If no amount is plausible on one side of the
-// middle one, the other side is never billed more than the dials advance without that reading.
+// Take three successive actual readings of one meter, with no confirmed use between them. If no
+// amount is plausible on one side of the middle one, the other side is never billed more than the
+// dials advance without that reading.
 pub proof fn a_contradicted_reading_adds_nothing(
   supply: Supply,
   which: Int,
@@ -223,6 +227,8 @@ pub proof fn a_contradicted_reading_adds_nothing(
 
   require gaps.bound_a_stretch(readings, first, middle), readings[first].is_actual()
   require gaps.bound_a_stretch(readings, middle, last), readings[last].is_actual()
+  require not supply.meters[which].is_confirmed(first, middle)
+  require not supply.meters[which].is_confirmed(middle, last)
 
   spec start = readings[first]
   spec shared = readings[middle]

@@ -33,7 +33,7 @@ pub table Column | is_required: Bool | expected: Str {
   opening        | false             | "a whole number of up to 18 digits"
   dials          | true              | "a number from 1 to 18"
   max_daily      | true              | "a number from 0 up, with at most 3 decimal places"
-  decision       | true              | "amend, estimate or discard"
+  decision       | true              | "amend, estimate, discard or confirm"
   value          | true              | "a whole number of up to 18 digits"
 }
 

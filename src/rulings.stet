@@ -1,10 +1,13 @@
 // Checks one supply's decisions against its export, and applies them to its readings.
-import ./decisions { Decision, Target, refusal }
-import ./meters { Kind, Reading }
+import ./confirmations
+import ./decisions { Change, Decision, Target, refusal }
+import ./meters { Confirmation, Kind, Line, Reading }
 import ./rows { BadFile, Problem }
 
+pub data Revision { change: Change, line: Line }
+
 // One supply's decisions, by what they name.
-pub data Rulings { revisions: Map<Target, Decision> }
+pub data Rulings { revisions: Map<Target, Revision>, totals: Map<Target, Confirmation> }
 
 fn target_of(reading: Reading) -> Target { Target { day: reading.day, number: reading.value } }
 
@@ -22,20 +25,33 @@ fn check_target(decision: Decision, kinds: [Kind]) {
     fail refusal(decision.line, "{named} is both a closing and an opening reading")
   }
 
-  if decision.action is :estimate(_) | :discard and (kinds.has(:closing) or kinds.has(:opening)) {
+  if decision.action is :revise(:estimate(_) | :discard)
+      and (kinds.has(:closing) or kinds.has(:opening)) {
     fail refusal(decision.line, "a closing or opening reading can't be discarded or estimated")
   }
 }
 
-fn Rulings.add(edit self, decision: Decision) {
-  if @revisions.get(decision.target) is some(earlier) {
-    fail refusal(
-      decision.line,
-      "{decision.target.words()} already has a decision, on line {earlier.line}",
-    )
+// Returns the line of an earlier decision that this one can't go with.
+fn Rulings.clash(self, decision: Decision) -> Line? {
+  if @revisions.get(decision.target) is some(earlier)
+      and not (earlier.change is :amend(_) and decision.action is :confirm(_)) {
+    return earlier.line
   }
 
-  @revisions[decision.target] = decision
+  if decision.action is :revise(:amend(_)) { return none }
+  @totals.get(decision.target)?.line
+}
+
+fn Rulings.add(edit self, decision: Decision) {
+  Decision { line, target, action, meter: _ } = decision
+  if @clash(decision) is some(earlier) {
+    fail refusal(line, "{target.words()} already has a decision, on line {earlier}")
+  }
+
+  match action {
+    :revise(change) => @revisions[target] = Revision { change, line }
+    :confirm(total) => @totals[target] = Confirmation { total, line }
+  }
 }
 
 // Reports every decision that can't be made about these exported readings.
@@ -46,7 +62,7 @@ pub fn Rulings.new(own: [Decision], exported: [Reading]) -> Rulings {
     if edit kinds.get(target_of(reading)) is some(found) { _ = found.push_unique(reading.kind) }
   }
 
-  var rulings = Rulings { revisions: Map() }, problems = List<Problem>()
+  var rulings = Rulings { revisions: Map(), totals: Map() }, problems = List<Problem>()
   for decision in own {
     {
       check_target(decision, kinds.get(decision.target) else panic("every target was added"))
@@ -63,11 +79,21 @@ pub fn Rulings.new(own: [Decision], exported: [Reading]) -> Rulings {
 // Returns what the export should have said in place of this reading.
 pub fn Rulings.revised(self, reading: Reading) -> Reading {
   if reading.is_estimate() { return reading }
-  decision = @revisions.get(target_of(reading)) else return reading
-  revised_on = decision.line
-  match decision.action {
+  revision = @revisions.get(target_of(reading)) else return reading
+  revised_on = revision.line
+  match revision.change {
     :amend(value) => Reading { ..reading, value, revised_on }
     :estimate(value) => Reading { day: reading.day, value, kind: :estimated, revised_on }
     :discard => Reading { day: reading.day, value: 0, kind: :discarded, revised_on }
   }
+}
+
+pub fn Rulings.wanted_totals(self) -> confirmations.Wanted {
+  var wanted = Map<Reading, Confirmation>()
+  for target, confirmation in @totals {
+    wanted[@revised(Reading { day: target.day, value: target.number, kind: :actual })] =
+      confirmation
+  }
+
+  wanted
 }

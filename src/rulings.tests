@@ -84,3 +84,31 @@ test "a new number has to fit the dials of its own physical meter" {
   expect settled(swaps, ["A,2026-01-11,0,amend,100"])
     == ["decisions line 2: 100 doesn't fit on 2 dials"]
 }
+
+test "an estimate can't be discarded" {
+  readings = [
+    "m,meter,,,,4,20",
+    "m,actual,2026-01-01,100,,,",
+    "m,estimated,2026-02-01,400,,,",
+    "m,actual,2026-03-01,650,,,",
+  ]
+  decided = ["m,2026-02-01,400,discard,"]
+  expect settled(readings, decided)
+    == [`decisions line 2: "m" has no actual, closing or opening reading of 400 on 2026-02-01`]
+}
+
+test "only one amend and one confirm go together" {
+  readings = ["A,meter,,,,3,10", "A,actual,2026-01-01,100,,,", "A,actual,2026-01-11,150,,,"]
+  actions = ["amend,150", "confirm,50", "estimate,150", "discard,"]
+  all = actions.map(action => "A,2026-01-11,150,{action}")
+  (first, second) = (each(0..4), each(0..4))
+  clash = "150 on 2026-01-11 already has a decision, on line"
+  if first + second != 1 {
+    expect settled(readings, [all[first], all[second]]) == ["decisions line 3: {clash} 2"]
+    return
+  }
+
+  expect settled(readings, [all[first], all[second]])[0].contains(",50,actual,")
+  expect settled(readings, [all[first], all[second], all[each(0..4)]])[0]
+    .starts_with("decisions line 4: {clash}")
+}

@@ -2,18 +2,22 @@
 import ./decisions { Decision, Record }
 import ./estimates
 import ./gaps { Gap, Stretch }
-import ./meters { DailyMax, Dials, Line, Meter, Reading, Units, counted, full_turn, plausible_use }
+import ./meters {
+  DailyMax, Dials, Line, Meter, Reading, Units, advance, counted, full_turn, plausible_use,
+}
 import ./periods { Period }
 import ./verdicts { Doubt }
 
-fn arithmetic(dials: Dials, start: Reading, end: Reading, used: Units) -> Text {
+fn arithmetic(dials: Dials, start: Reading, end: Reading, used: Int) -> Text {
   (from, to) = (start.value.zero_pad(dials), end.value.zero_pad(dials))
-  if end.value >= start.value { return "{to} - {from} = {used}" }
-  "{full_turn(dials)} - {from} + {to} = {used} (rollover)"
+  extra = used - advance(full_turn(dials), start.value, end.value)
+  turns = if extra > 0 { " + {extra}" } else { "" }
+  if end.value >= start.value { return "{to} - {from}{turns} = {used}" }
+  "{full_turn(dials)} - {from} + {to}{turns} = {used} (rollover)"
 }
 
 fn stretch_arithmetic(stretch: Stretch) -> Text {
-  arithmetic(stretch.dials, stretch.start, stretch.end, stretch.least_use())
+  arithmetic(stretch.dials, stretch.start, stretch.end, stretch.least_use() + stretch.extra_use())
 }
 
 // Returns none unless the reading is an estimate inside the stretch that was off.
@@ -29,7 +33,7 @@ fn correction(gap: Gap, share: Int) -> Text {
   stretch = gap.stretch
 
   // It takes an actual reading on both sides to show which estimate was off.
-  var parts: List<Text> = if stretch.has_discard {
+  var parts: List<Text> = if stretch.has_discard or stretch.extra_use() > 0 {
     []
   } else if stretch.is_between_actuals() {
     [gap.start, gap.end].filter_map(reading => estimate_error(stretch, reading))
@@ -83,9 +87,10 @@ fn describe_gap(gap: Gap, daily_max: DailyMax) -> Text {
 
 fn note(decision: Decision) -> Text {
   match decision.action {
-    :amend(value) => "{decision.target.words()} amended to {value}"
-    :estimate(value) => "{decision.target.words()} estimated as {value}"
-    :discard => "{decision.target.words()} discarded"
+    :revise(:amend(value)) => "{decision.target.words()} amended to {value}"
+    :revise(:estimate(value)) => "{decision.target.words()} estimated as {value}"
+    :revise(:discard) => "{decision.target.words()} discarded"
+    :confirm(total) => "{total} confirmed up to {decision.target.date()}"
   }
 }
 
@@ -95,6 +100,7 @@ fn decisions_behind(period: Period) -> List<Line> {
   for gap in period.gaps {
     if gap.start.revised_on is some(line) { lines.push(line) }
     if gap.end.revised_on is some(line) { lines.push(line) }
+    if gap.stretch.confirmed is some(confirmation) { lines.push(confirmation.line) }
   }
 
   lines.sort()
@@ -129,11 +135,14 @@ pub proof fn the_working_agrees_with_the_bill(
   spec settled = gaps.settle(meter, daily_max)
   spec gap = settled[at]
   claim if gap.outcome is :as_read(used) {
-    used == counted(full_turn(gap.stretch.dials), gap.start, gap.end)
+    used
+      == counted(full_turn(gap.stretch.dials), gap.start, gap.end)
+        + if last == first + 1 { gap.stretch.extra_use() } else { 0 }
   }
 
   claim if gap.outcome is :by_days(_) {
     counted(full_turn(gap.stretch.dials), gap.stretch.start, gap.stretch.end)
+        + gap.stretch.extra_use()
       == gaps.billed(settled[first..last])
   }
 }
