@@ -1,6 +1,7 @@
 // Checks the printed working as an analyst would, by doing its sums again and comparing them with
 // the rest of the row.
 import ./diaries { Days, Diary, Face, date_of, file_for, report_for }
+import ./inquiries { Inquiry }
 import ./samples { file_of }
 
 fn number(word: Str) -> Int {
@@ -11,6 +12,16 @@ data Sum { start: Int, end: Int, used: Int, turn: Int }
 
 // Reads the subtraction that the words begin with, and expects it to be right.
 fn checked_sum(words: [Str]) -> Sum {
+  // Extra turns are a number of their own, just before the equals sign.
+  equals = words.find("=") else panic("expected a sum")
+  if equals == 7 or equals == 5 and not words.any(word => word.starts_with("(rollover)")) {
+    (extra, total) = (number(words[equals - 1]), number(words[equals + 1]))
+    least = "{words[..equals - 2].join(" ")} = {total - extra} {words[equals + 2..].join(" ")}"
+    sum = checked_sum(least.words().list())
+    expect words[equals - 2] == "+" and extra > 0 and extra % sum.turn == 0
+    return Sum { ..sum, used: total }
+  }
+
   if words is [turn, "-", start, "+", end, "=", used, "(rollover)" | "(rollover),", ..] {
     expect turn == "1" + "0".repeat(start.size) and number(end) < number(start)
     expect number(turn) - number(start) + number(end) == number(used)
@@ -77,10 +88,13 @@ fn audit(how: Str, tenths: Int) -> Audit {
       }
       ["estimate", _, "ran", "too", "high,", "by", "an", "unknown", "amount"] =>
         found.is_doubted = true
+      ["no", "usable", "reading"] => found.is_doubted = true
       ["no", "earlier" | "later", "actual", "reading"] => found.rests_on_estimate = true
       ["estimate", _, "ran", _, "too", "high" | "low"]
         | ["the", "estimates", "don't", "fit"]
         | ["meter", "replaced", "on", _]
+        | [_, "on", _, "amended" | "estimated" | "discarded", ..]
+        | [_, "confirmed", "up", "to", _]
         | ["look", "for", ..] => {}
       else => panic("the working has a clause that this test can't read")
     }
@@ -89,13 +103,22 @@ fn audit(how: Str, tenths: Int) -> Audit {
   found
 }
 
-test "the working's sums are right, and come to the amount that's billed" (diary: Diary) {
-  for period in report_for(file_for([diary])) {
+fn check_sums(periods: [List<Text>], tenths: Int) {
+  for period in periods {
     [_, _, _, _, _, _, _, used, status, how] = period else panic("a row has ten cells")
-    found = audit(how, diary.tenths)
+    found = audit(how, tenths)
     expect used == if found.is_doubted { "" } else { "{found.amounts.sum()}" }
     expect found.is_doubted or found.rests_on_estimate == (status == "provisional")
   }
+}
+
+test "the working's sums are right, and come to the amount that's billed" (diary: Diary) {
+  check_sums(report_for(file_for([diary])), diary.tenths)
+}
+
+test "the working's sums are still right after decisions" (seed: u64) {
+  inquiry = Inquiry(seed)
+  check_sums(inquiry.report(), inquiry.diary.tenths)
 }
 
 test "a plain subtraction is of the period's own readings" (diary: Diary) {

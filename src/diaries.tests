@@ -26,7 +26,17 @@ pub type Steps = List<Step> where it.size <= 12
 pub data Diary { tenths: TenthsPerDay, first_face: Face, steps: Steps }
 
 // `faces` is how many values the dials can show, and `excess` is how far ahead of them `face` is.
-pub data Sighting { day: Int, face: Int, faces: Int, kind: Kind, excess: Int = 0 }
+pub data Sighting {
+  day: Int,
+  face: Int,
+  faces: Int,
+  kind: Kind,
+  excess: Int = 0,
+  revision: Int? = none,             // the decision that changed it
+  confirmation: (Int, Int)? = none,  // the decision that confirms a total up to it, and that total
+}
+
+pub fn Sighting.is_read(self) -> Bool { @kind != :estimated and @kind != :discarded }
 
 // A reading is one sighting, and a replacement is two.
 pub type Row = List<Sighting>

@@ -9,16 +9,17 @@ import ./rows { BadFile }
 type Status = actual | estimated | corrected | provisional | review
 
 // One meter's part of a period.
-data Part { start: Sighting, end: Sighting, used: Int, status: Status }
+data Part { start: Sighting, end: Sighting, used: Int, status: Status, confirmed_by: Int? = none }
 
 // Says whether the row at `at` belongs before its date's only replacement, which is at `swap`.
 fn is_of_old_meter(day: [Row], at: Int, swap: Int) -> Bool {
+  if day[at][0].kind == :discarded { return at < swap }
   is_closing = day[at][0].face == day[swap][0].face
   is_opening = day[at][0].face == day[swap][1].face
   if is_closing != is_opening { is_closing } else { at < swap }
 }
 
-fn sightings_in_order(rows: [Row]) -> List<Sighting> {
+pub fn sightings_in_order(rows: [Row]) -> List<Sighting> {
   var sightings = List<Sighting>()
   for day in rows.chunks_by(row => row[0].day) {
     [swap] = List.filled_by(day.size, at => at).filter(at => day[at].size == 2) else {
@@ -54,6 +55,7 @@ fn explanations(tenths: Int, start: Sighting, end: Sighting) -> List<Int> {
 }
 
 fn total_between(tenths: Int, start: Sighting, end: Sighting) -> Int? {
+  if end.confirmation is some((_, confirmed)) { return confirmed }
   [total] = explanations(tenths, start, end) else return none
   if start.kind == :estimated and end.face < start.face { return none }
   if (start.kind == :estimated or end.kind == :estimated) and total > start.faces / 2 {
@@ -79,7 +81,9 @@ fn part_of(tenths: Int, stretch: [Sighting], at: Int) -> Part {
   as_read = List
     .filled_by(stretch.size - 1, gap => gap)
     .filter_map(gap => explanations(tenths, stretch[gap], stretch[gap + 1]).first())
-  do_fit = as_read.size == stretch.size - 1 and as_read.sum() == total
+  do_fit = as_read.size == stretch.size - 1
+    and as_read.sum() == total
+    and stretch.all(each => each.kind != :discarded)
   used = if do_fit {
     as_read[at - 1]
   } else {
@@ -88,7 +92,7 @@ fn part_of(tenths: Int, stretch: [Sighting], at: Int) -> Part {
 
   status: Status = if first.kind == :estimated or last.kind == :estimated {
     :provisional
-  } else if not do_fit {
+  } else if not do_fit and stretch.size > 2 {
     :corrected
   } else if stretch.size > 2 {
     :estimated
@@ -101,7 +105,7 @@ fn part_of(tenths: Int, stretch: [Sighting], at: Int) -> Part {
 
 // Returns the sightings of a date that were read off the dials.
 fn actuals_on(all: [Sighting], day: Int) -> List<Sighting> {
-  all.filter(each => each.day == day and each.kind != :estimated)
+  all.filter(each => each.day == day and each.is_read())
 }
 
 fn has_repeat(actuals: [Sighting]) -> Bool {
@@ -140,27 +144,47 @@ fn clicks(start: Sighting, end: Sighting) -> Int {
 fn rests_on_misread(tenths: Int, all: [Sighting], first: Int, last: Int) -> Bool {
   (start, end) = (all[first], all[last])
   if start.kind == :estimated or end.kind == :estimated { return false }
+  if end.confirmation is not none { return false }
   if start.kind != :opening
-      and all[..first].last_where(each => each.kind != :estimated) is some(before)
+      and start.confirmation is none
+      and all[..first].last_where(each => each.is_read()) is some(before)
       and explanations(tenths, before, start).is_empty()
       and clicks(before, end) < clicks(start, end) {
     return true
   }
 
   end.kind != :closing
-    and all[last + 1..].first_where(each => each.kind != :estimated) is some(after)
+    and all[last + 1..].first_where(each => each.is_read()) is some(after)
+    and after.confirmation is none
     and explanations(tenths, end, after).is_empty()
     and clicks(start, after) < clicks(start, end)
 }
 
 fn parts_of(tenths: Int, rows: [Row]) -> List<Part> {
-  all = sightings_in_order(rows)
+  var all = sightings_in_order(rows)
+
+  // A total runs up to its reading's first copy.
+  for at in 0..all.size {
+    if all[..at].any(each => each.confirmation == all[at].confirmation) {
+      all[at].confirmation = none
+    }
+  }
+
   var parts = List<Part>()
   for at in 1..all.size {
     if all[at].kind == :opening { continue }  // The jump to a new meter isn't use.
-    first = all[..at].find_last_where(each => each.kind != :estimated) else 0
-    last = at + (all[at..].find_where(each => each.kind != :estimated) else (all.size - 1 - at))
+    (some(earliest), some(latest)) = (
+      all[..at].find_where(each => each.kind != :discarded),
+      all[at..].find_last_where(each => each.kind != :discarded),
+    ) else {
+      parts.push(Part { start: all[at - 1], end: all[at], used: 0, status: :review })
+      continue
+    }
+
+    first = all[..at].find_last_where(each => each.is_read()) else earliest
+    last = at + (all[at..].find_where(each => each.is_read()) else latest)
     var part = part_of(tenths, all[first..last + 1], at - first)
+    if all[last].confirmation is some((decision, _)) { part.confirmed_by = decision }
     actuals = actuals_on(all, all[at].day)
     if actuals.has(all[first])
         and actuals.has(all[last])
@@ -175,26 +199,46 @@ fn parts_of(tenths: Int, rows: [Row]) -> List<Part> {
   parts
 }
 
-// Returns each period's cells, apart from its working.
-fn expected_periods(name: Int, tenths: Int, rows: [Row]) -> List<List<Text>> {
+fn parts_by_period(tenths: Int, rows: [Row]) -> List<List<Part>> {
   parts = parts_of(tenths, rows)
-  var periods = List<List<Text>>(), first = 0
+  var periods = List<List<Part>>(), first = 0
   for at, part in parts {
     if part.end.kind == :closing and at + 1 < parts.size { continue }
-    (own, start) = (parts[first..at + 1], parts[first].start)
+    periods.push(parts[first..at + 1])
+    first = at + 1
+  }
+
+  periods
+}
+
+// Returns the decisions that each period has to note.
+pub fn noted_decisions(tenths: Int, rows: [Row]) -> List<List<Int>> {
+  parts_by_period(tenths, rows).map(
+    own => own.flat_map(
+      part => [part.start.revision, part.end.revision, part.confirmed_by].filter_map(
+        decision => decision
+      )
+    )
+  )
+}
+
+// Returns each period's cells, apart from its working.
+pub fn expected_periods(name: Int, tenths: Int, rows: [Row]) -> List<List<Text>> {
+  var periods = List<List<Text>>()
+  for own in parts_by_period(tenths, rows) {
+    (start, end) = (own[0].start, own[own.size - 1].end)
     status = own.map(each => each.status).max_by(each => Int(each)) else panic("it has a part")
     periods.push([
       "{name}",
       date_of(start.day),
-      date_of(part.end.day),
+      date_of(end.day),
       "{start.face}",
       start.kind.name,
-      "{part.end.face}",
-      part.end.kind.name,
+      "{end.face}",
+      end.kind.name,
       if status == :review { "" } else { "{own.sum(each => each.used)}" },
       status.name,
     ])
-    first = at + 1
   }
 
   periods

@@ -1,0 +1,219 @@
+// Generates an export with wrong readings and an analyst's decisions about it, and compares the
+// report with the model. What a decision does, and when it's refused, is written from README.md.
+import random { Rng }
+import ./decisions
+import ./diaries { Diary, Row, Sighting, Step, date_of, file_with_rows, report_for }
+import ./period_model { expected_periods, noted_decisions, sightings_in_order }
+import ./rows { BadFile }
+import ./samples { decisions_of }
+
+pub type Verb = amend | estimate | discard | confirm
+
+// A sighting names a finding by its `id`.
+pub data Finding { id: Int, day: Int, face: Int, verb: Verb, value: Int }
+
+fn Finding.names(self, sighting: Sighting) -> Bool {
+  sighting.is_read() and sighting.day == @day and sighting.face == @face
+}
+
+fn Finding.note(self) -> Text {
+  match @verb {
+    :amend => "{@face} on {date_of(@day)} amended to {@value}"
+    :estimate => "{@face} on {date_of(@day)} estimated as {@value}"
+    :discard => "{@face} on {date_of(@day)} discarded"
+    :confirm => "{@value} confirmed up to {date_of(@day)}"
+  }
+}
+
+// `decided` is `exported` with the findings applied. Each of `refused` would refuse the run if it
+// came after the findings that are paired with it.
+pub data Inquiry {
+  diary: Diary,
+  exported: List<Row>,
+  decided: List<Row>,
+  findings: List<Finding> = [],
+  refused: List<(List<Finding>, Finding)> = [],
+}
+
+// Generated diaries are mostly too short for decisions to meet each other, so this draws its own.
+fn long_diary(edit rng: Rng) -> Diary {
+  most = if rng.below(3) == 0 { 2 } else { 31 }
+  steps = List.filled_by(1 + rng.below(12), _ => Step {
+    wait: if rng.below(3) == 0 { :none_at_all } else { :days(1 + rng.below(12)) },
+    used: rng.below(most),
+    visit: match rng.below(7) {
+      0 => :replace(rng.below(3), rng.below(4) == 0)
+      1 => :estimate(rng.below(100))
+      2 => :estimate(rng.below(3))
+      else => :read
+    },
+  })
+
+  Diary { tenths: rng.below(120), first_face: rng.below(100), steps }
+}
+
+fn Inquiry.named_by(self, finding: Finding) -> List<Sighting> {
+  @exported.flat_map(row => row.filter(sighting => finding.names(sighting)))
+}
+
+fn Inquiry.with_finding(self, finding: Finding) -> List<Row> {
+  var all = copy @decided
+  for at, row in @exported {
+    for side, sighting in row {
+      if not finding.names(sighting) { continue }
+      edit changed = all[at][side]
+      if finding.verb == :confirm {
+        changed.confirmation = (finding.id, finding.value)
+        continue
+      }
+
+      changed.revision = finding.id
+      if finding.verb == :discard {
+        changed.kind = :discarded
+      } else {
+        changed.face = finding.value
+      }
+
+      if finding.verb == :estimate { changed.kind = :estimated }
+    }
+  }
+
+  all
+}
+
+// Returns the two sightings that a total would lie between, if it can be confirmed there.
+fn Inquiry.span_of(self, finding: Finding) -> (Sighting, Sighting)? {
+  all = sightings_in_order(@with_finding(finding))
+  at = try all.find_where(each => each.confirmation == (finding.id, finding.value))
+  previous = try all[..at].last_where(each => each.is_read())
+  if all[at].kind == :opening or previous.day == all[at].day { none } else { (previous, all[at]) }
+}
+
+fn Inquiry.allows(self, finding: Finding) -> Bool {
+  named = @named_by(finding)
+  (is_closing, is_opening) =
+    (named.any(each => each.kind == :closing), named.any(each => each.kind == :opening))
+  if named.is_empty() or is_closing and is_opening { return false }
+  if (is_closing or is_opening) and finding.verb is :estimate | :discard { return false }
+  for other in @findings {
+    if other.day != finding.day or other.face != finding.face { continue }
+    if (other.verb, finding.verb) is not (:amend, :confirm) | (:confirm, :amend) { return false }
+  }
+
+  finding.verb != :confirm
+    or @span_of(finding) is some((start, end))
+      and (start.face + finding.value) % end.faces == end.face
+}
+
+fn Inquiry.propose(edit self, verb: Verb, edit rng: Rng) {
+  all = @exported.flat_map(row => row)
+  Sighting { day, face, .. } = all[rng.below(all.size)]
+  var finding = Finding { id: @findings.size, day, face, verb, value: 0 }
+
+  // Another reading's number makes for copies, and for moves across a replacement.
+  faces = @named_by(finding).map(each => each.faces).min() else 10
+  finding.value = (all[rng.below(all.size)].face + rng.below(2) * rng.below(20)) % faces
+  if verb == :confirm and rng.below(5) > 0 and @span_of(finding) is some((start, end)) {
+    finding.value = (end.face - start.face).floor_mod(end.faces) + rng.below(5) / 2 * end.faces
+  }
+
+  if @allows(finding) {
+    @decided = @with_finding(finding)
+    @findings.push(finding)
+  } else {
+    @refused.push((@findings, finding))
+  }
+}
+
+pub fn Inquiry.new(seed: u64) -> Inquiry {
+  var rng = random.new(seed), exported = List<Row>()
+  diary = long_diary(edit rng)
+  for row in diary.rows() {
+    exported.push(row)
+    if rng.below(6) == 0 {
+      exported[exported.size - 1][0].face = rng.below(row[0].faces)
+    }
+
+    if rng.below(6) == 0 and row.size == 1 { exported.push(row) }
+  }
+
+  var inquiry = Inquiry { diary, exported, decided: exported }
+  for _ in 0..rng.below(5) { inquiry.propose(Verb.all[min(rng.below(4), 2)], edit rng) }
+  for _ in 0..rng.below(5) { inquiry.propose(:confirm, edit rng) }
+  rng.shuffle(edit inquiry.findings)
+  inquiry
+}
+
+pub fn Inquiry.report(self) -> List<List<Text>> {
+  lines = @findings.map(finding => {
+    value = if finding.verb == :discard { "" } else { "{finding.value}" }
+    "0,{date_of(finding.day)},{finding.face},{finding.verb.name},{value}"
+  })
+
+  decided = decisions.read_decisions(decisions_of(lines.map(line => line[..])))
+  report_for(file_with_rows(@diary, @exported), decided)
+}
+
+test "every period and its notes match the model" (seed: u64) {
+  inquiry = Inquiry(seed)
+  periods = inquiry.report()
+  expect periods.map(period => copy period[..9])
+    == expected_periods(0, inquiry.diary.tenths, inquiry.decided)
+
+  all_notes = inquiry.findings.map(finding => finding.note())
+  for at, ids in noted_decisions(inquiry.diary.tenths, inquiry.decided) {
+    notes = inquiry.findings.filter(finding => ids.has(finding.id)).map(finding => finding.note())
+    clauses = periods[at][9].split_text("; ").map(clause => copy clause)
+    first = clauses.find_where(clause => all_notes.has(clause)) else clauses.size
+    expect clauses[first..] == notes
+  }
+}
+
+test "each decision that the model refuses is reported on its own line" (seed: u64) {
+  inquiry = Inquiry(seed)
+  for (before, finding) in inquiry.refused {
+    var lines = List<Text>()
+    _ = Inquiry { ..inquiry, findings: before + [finding] }.report() catch BadFile(file) {
+      lines = file.problems.map(problem => "{problem.source.name} {problem.line}")
+    }
+
+    expect lines == ["decisions {before.size + 2}"]
+  }
+}
+
+test "amendments and estimates only add notes to what such an export would print" (seed: u64) {
+  var inquiry = Inquiry(seed)
+  inquiry.findings.retain(finding => finding.verb is :amend | :estimate)
+  inquiry.decided = inquiry.exported
+  for finding in copy inquiry.findings { inquiry.decided = inquiry.with_finding(finding) }
+
+  notes = inquiry.findings.map(finding => finding.note())
+  var periods = inquiry.report()
+  for edit period in periods {
+    period[9] = period[9].split_text("; ").filter(clause => not notes.has(clause)).join("; ")
+  }
+
+  expect periods == report_for(file_with_rows(inquiry.diary, inquiry.decided))
+}
+
+// This knows nothing of the rules, and only compares two runs.
+test "the exported number of a revised reading affects no amount or flag" (seed: u64) {
+  inquiry = Inquiry(seed)
+  var garbled = copy inquiry
+  for finding in inquiry.findings {
+    if finding.verb == :confirm { continue }
+    face = 7777 + finding.id
+    for edit row in garbled.exported {
+      for edit sighting in row {
+        if finding.names(sighting) { sighting.face = face }
+      }
+    }
+
+    for edit other in garbled.findings {
+      if other.day == finding.day and other.face == finding.face { other.face = face }
+    }
+  }
+
+  expect garbled.report().map(period => copy period[7..9])
+    == inquiry.report().map(period => copy period[7..9])
+}
