@@ -34,7 +34,7 @@ fn repeated_days(supply: Supply) -> Set<DayNumber> {
     supply.meters.flat_map(meter => meter.readings.filter(reading => reading.is_actual()))
 
   // An amended reading repeats another just as if the export had said so.
-  for edit reading in actuals { reading.revised_on = none }
+  for edit reading in actuals { reading.revised_on = meters.unrevised }
 
   var days = Set<DayNumber>()
   for readings in actuals.chunks_by(reading => reading.day) {

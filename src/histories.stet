@@ -80,7 +80,10 @@ fn in_order(entries: [Entry]) -> List<Entry> {
 fn fitted(reading: Reading, dials: Dials, line: Int) -> Reading {
   if reading.value >= full_turn(dials) {
     message = "{reading.value} doesn't fit on {dials.with_noun("dial", "dials")}"
-    if reading.revised_on is some(decision) { fail decisions.refusal(decision, message) }
+    if reading.revised_on != meters.unrevised {
+      fail decisions.refusal(reading.revised_on, message)
+    }
+
     fail Problem { line, message }
   }
 
@@ -145,6 +148,16 @@ fn revised(event: Event, ruled: Rulings) -> Event {
   }
 }
 
+fn decided_meters_in(
+  entries: [Entry],
+  first_dials: Dials,
+  own_decisions: [Decision],
+) -> List<Meter> {
+  ruled = Rulings(own_decisions, exported_readings(entries))
+  as_decided = entries.map(entry => Entry { ..entry, event: revised(entry.event, ruled) })
+  confirmations.confirm(meters_in(as_decided, first_dials), ruled.wanted_totals())
+}
+
 // `own_rows` are all the rows that have one name, so there's at least one.
 fn supply_from(own_rows: [Row], own_decisions: [Decision]) -> Supply {
   claim if succeeds { result.name == own_rows[0].meter }
@@ -171,10 +184,12 @@ fn supply_from(own_rows: [Row], own_decisions: [Decision]) -> Supply {
     message: "\"{name}\" needs a row of kind meter, with its dials and max_daily",
   }
 
-  ruled = Rulings(own_decisions, exported_readings(entries))
-  for edit entry in entries { entry.event = revised(entry.event, ruled) }
+  history = if own_decisions.is_empty() {
+    meters_in(entries, setup.dials)  // Most supplies have no decisions, and this is quicker.
+  } else {
+    decided_meters_in(entries, setup.dials, own_decisions)
+  }
 
-  history = confirmations.confirm(meters_in(entries, setup.dials), ruled.wanted_totals())
   Supply { name, daily_max: setup.daily_max, meters: history }
 }
 

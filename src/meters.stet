@@ -19,8 +19,11 @@ pub type Kind = actual | estimated | closing | opening | discarded
 // A line of the decisions file.
 pub type Line = Size
 
+// Lines count from 1. An optional one would make every reading and gap larger.
+pub const unrevised: Line = 0
+
 // A reading that a decision has changed names that decision, and doesn't keep its exported number.
-pub data Reading { day: time.DayNumber, value: Units, kind: Kind, revised_on: Line? = none }
+pub data Reading { day: time.DayNumber, value: Units, kind: Kind, revised_on: Line = unrevised }
 
 pub fn Reading.date(self) -> time.Date { time.Date.from_day_number(@day) }
 
@@ -66,7 +69,7 @@ pub data Meter {
     }
 
 pub fn Meter.confirmation(self, start: Reading, end: Reading) -> Confirmation? {
-  @confirmed.get((start, end))
+  if @confirmed.is_empty() { none } else { @confirmed.get((start, end)) }  // This saves a hash.
 }
 
 pub spec fn Meter.is_confirmed(self, first: Int, last: Int) -> Bool {

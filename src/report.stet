@@ -21,8 +21,7 @@ pub fn flagged_count(statements: [Statement]) -> Int {
 
 // Only its decision still has a discarded reading's number.
 fn number_of(reading: Reading, record: Record) -> Units {
-  if reading.is_usable() { return reading.value }
-  record.at(reading.revised_on else panic("only a decision discards a reading")).target.number
+  if reading.is_usable() { reading.value } else { record.at(reading.revised_on).target.number }
 }
 
 table mark(kind: meters.Kind) -> Str {
