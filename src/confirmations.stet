@@ -25,6 +25,8 @@ fn placed_on(meter: Meter, wanted: Wanted) -> Map<(Reading, Reading), Confirmati
 }
 
 fn with_totals(meter: Meter, wanted: Wanted) -> Meter {
+  claim if succeeds { result.readings == meter.readings }
+
   confirmed = placed_on(meter, wanted)
   var problems = List<Problem>()
   for (start, end), confirmation in confirmed {
@@ -43,6 +45,11 @@ fn with_totals(meter: Meter, wanted: Wanted) -> Meter {
 
 // Returns a supply's meters with every total in its place, or else refuses those that have none.
 pub fn confirm(history: [Meter], wanted: Wanted) -> List<Meter> {
+  claim if succeeds {
+    result.size == history.size
+      and every at, meter in result { meter.readings == history[at].readings }
+  }
+
   var confirmed = List<Meter>(), placed = Set<Confirmation>()
   for meter in history { confirmed.push(with_totals(meter, wanted)) }
   for meter in confirmed { placed.extend(meter.confirmed.values()) }

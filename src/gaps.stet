@@ -180,6 +180,8 @@ fn settle_stretch(meter: Meter, daily_max: DailyMax, readings: [Reading]) -> Lis
 
   claim agree_with(result, verdict_on(meter, daily_max, readings[0], readings[readings.size - 1]))
   claim are_divided(result, full_turn(meter.dials), daily_max, readings)
+  claim meter.confirmation(readings[0], readings[readings.size - 1]) is not none
+    or is_fair(billed(result), daily_max, readings[0], readings[readings.size - 1])
   claim every gap in result {
     gap.stretch.confirmed is not none or is_within_limit(gap.outcome, daily_max, gap.start, gap.end)
   }

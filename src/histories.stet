@@ -22,13 +22,19 @@ spec fn readings_in(event: Event) -> [Reading] {
   }
 }
 
-// Returns how many times the rows give this reading for the supply called `name`.
-spec fn times_given(file: [Row], name: Text, reading: Reading) -> Int {
-  file.filter(row => row.meter == name).sum(row => times_in(row, reading))
+// Returns how many times the rows give this reading for the supply called `name`, once its own
+// decisions have revised them.
+spec fn times_given(file: [Row], decided: [Decision], name: Text, reading: Reading) -> Int {
+  own = decided.filter(decision => decision.meter == name)
+  file.filter(row => row.meter == name).sum(row => times_in(row, own, reading))
 }
 
-spec fn times_in(row: Row, reading: Reading) -> Int {
-  if row.content is :event(event) { readings_in(event).count_of(reading) } else { 0 }
+spec fn times_in(row: Row, own: [Decision], reading: Reading) -> Int {
+  if row.content is :event(event) { times_decided(event, own, reading) } else { 0 }
+}
+
+spec fn times_decided(event: Event, own: [Decision], reading: Reading) -> Int {
+  readings_in(event).count(exported => rulings.as_decided(own, exported) == reading)
 }
 
 spec fn times_kept(history: [Meter], reading: Reading) -> Int {
@@ -105,6 +111,15 @@ fn meters_in(entries: [Entry], first_dials: Dials) -> List<Meter> {
   var history = List<Meter>(), dials = first_dials, readings = List<Reading>()
   ordered = in_order(entries)
   for at, entry in ordered {
+    invariant every i in 1..history.size { meters.is_replaced_by(history[i - 1], history[i]) }
+    invariant if history.last() is some(replaced) {
+      replaced.readings.last() is some(last)
+        and readings.first() is some(first)
+        and last.kind == :closing
+        and first.kind == :opening
+        and last.day == first.day
+    }
+
     invariant every reading: Reading {
       times_kept(history, reading) + readings.count_of(reading)
         == ordered[..at].sum(done => readings_in(done.event).count_of(reading))
@@ -153,6 +168,24 @@ fn decided_meters_in(
   first_dials: Dials,
   own_decisions: [Decision],
 ) -> List<Meter> {
+  claim if succeeds {
+    every reading: Reading {
+      times_kept(result, reading)
+        == entries.sum(entry => times_decided(entry.event, own_decisions, reading))
+    }
+  }
+
+  // Most supplies have no decisions, and this is quicker.
+  if own_decisions.is_empty() {
+    prove every event: Event {
+      every reading: Reading {
+        times_decided(event, own_decisions, reading) == readings_in(event).count_of(reading)
+      }
+    }
+
+    return meters_in(entries, first_dials)
+  }
+
   ruled = Rulings(own_decisions, exported_readings(entries))
   as_decided = entries.map(entry => Entry { ..entry, event: revised(entry.event, ruled) })
   confirmations.confirm(meters_in(as_decided, first_dials), ruled.wanted_totals())
@@ -163,13 +196,19 @@ fn supply_from(own_rows: [Row], own_decisions: [Decision]) -> Supply {
   claim if succeeds { result.name == own_rows[0].meter }
   claim if succeeds {
     every reading: Reading {
-      times_kept(result.meters, reading) == own_rows.sum(row => times_in(row, reading))
+      times_kept(result.meters, reading)
+        == own_rows.sum(row => times_in(row, own_decisions, reading))
     }
   }
 
   name = own_rows[0].meter
   var found: Setup? = none, entries = List<Entry>()
-  for row in own_rows {
+  for at, row in own_rows {
+    invariant every reading: Reading {
+      entries.sum(entry => times_decided(entry.event, own_decisions, reading))
+        == own_rows[..at].sum(done => times_in(done, own_decisions, reading))
+    }
+
     match row.content {
       :setup(_) if found is not none => {
         fail Problem { line: row.line, message: "\"{name}\" already has a row of kind meter" }
@@ -184,12 +223,7 @@ fn supply_from(own_rows: [Row], own_decisions: [Decision]) -> Supply {
     message: "\"{name}\" needs a row of kind meter, with its dials and max_daily",
   }
 
-  history = if own_decisions.is_empty() {
-    meters_in(entries, setup.dials)  // Most supplies have no decisions, and this is quicker.
-  } else {
-    decided_meters_in(entries, setup.dials, own_decisions)
-  }
-
+  history = decided_meters_in(entries, setup.dials, own_decisions)
   Supply { name, daily_max: setup.daily_max, meters: history }
 }
 
@@ -205,7 +239,7 @@ fn supplies_from(take file: List<Row>, decided: [Decision]) -> List<Supply> {
   claim if succeeds {
     every supply in result {
       every reading: Reading {
-        times_kept(supply.meters, reading) == times_given(old file, supply.name, reading)
+        times_kept(supply.meters, reading) == times_given(old file, decided, supply.name, reading)
       }
     }
   }

@@ -51,7 +51,7 @@ pub fn Period.status(self) -> Status {
   }
 
   if @gaps.any(gap => gap.outcome is :flagged(_)) { return :review }
-  if @gaps.any(gap => gap.stretch.start.is_estimate() or gap.stretch.end.is_estimate()) {
+  if @gaps.any(gap => not gap.stretch.start.is_actual() or not gap.stretch.end.is_actual()) {
     return :provisional
   }
 

@@ -23,7 +23,7 @@ pub fn Problem.words(self) -> Text { "{@source.label} {@line}: {@message}" }
 
 // A file can't be used. There's at least one problem, and each file's are in the order of its
 // lines.
-pub data BadFile { problems: List<Problem> }
+pub data BadFile { problems: List<Problem> } where problems.size >= 1
 
 pub table Column | is_required: Bool | expected: Str {
   meter          | true              | "a name"

@@ -11,6 +11,21 @@ pub data Rulings { revisions: Map<Target, Revision>, totals: Map<Target, Confirm
 
 fn target_of(reading: Reading) -> Target { Target { day: reading.day, number: reading.value } }
 
+// Returns a reading as the decision that amends, estimates or discards it says, if there is one.
+pub spec fn as_decided(own: [Decision], reading: Reading) -> Reading {
+  if reading.kind == :estimated { return reading }
+  decision = own.last_where(
+    each => each.target == Target { day: reading.day, number: reading.value }
+      and each.action is :revise(_)
+  ) else return reading
+  (day, revised_on) = (reading.day, decision.line)
+  match decision.action {
+    :revise(:amend(value)) => Reading { day, value, kind: reading.kind, revised_on }
+    :revise(:estimate(value)) => Reading { day, value, kind: :estimated, revised_on }
+    else => Reading { day, value: 0, kind: :discarded, revised_on }
+  }
+}
+
 // `kinds` are those of the exported readings that have the decision's date and number.
 fn check_target(decision: Decision, kinds: [Kind]) {
   named = decision.target.words()
@@ -56,6 +71,10 @@ fn Rulings.add(edit self, decision: Decision) {
 
 // Reports every decision that can't be made about these exported readings.
 pub fn Rulings.new(own: [Decision], exported: [Reading]) -> Rulings {
+  claim if succeeds {
+    every reading: Reading { result.revised(reading) == as_decided(own, reading) }
+  }
+
   var kinds = Map<Target, List<Kind>>()
   for decision in own { kinds[decision.target] = [] }
   for reading in exported {
@@ -63,7 +82,11 @@ pub fn Rulings.new(own: [Decision], exported: [Reading]) -> Rulings {
   }
 
   var rulings = Rulings { revisions: Map(), totals: Map() }, problems = List<Problem>()
-  for decision in own {
+  for at, decision in own {
+    invariant if problems.is_empty() {
+      every reading: Reading { rulings.revised(reading) == as_decided(own[..at], reading) }
+    }
+
     {
       check_target(decision, kinds.get(decision.target) else panic("every target was added"))
       rulings.add(decision)

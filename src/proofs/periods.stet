@@ -84,7 +84,7 @@ proof fn at_most_the_advance(supply: Supply, which: Int, first: Int, last: Int) 
 
   spec meter = supply.meters[which]
 
-  require gaps.bound_a_stretch(meter.readings, first, last)
+  require gaps.bound_a_stretch(meter.readings, first, last), not meter.is_confirmed(first, last)
 
   spec all = periods_of(supply).flat_map(period => period.gaps)
   spec offset = gaps_before(supply, which)
@@ -104,7 +104,7 @@ proof fn settled_at_most_the_advance(
   first: Int,
   last: Int,
 ) {
-  require gaps.bound_a_stretch(meter.readings, first, last)
+  require gaps.bound_a_stretch(meter.readings, first, last), not meter.is_confirmed(first, last)
 
   claim gaps.billed(gaps.settle(meter, daily_max)[first..last])
     <= counted(full_turn(meter.dials), meter.readings[first], meter.readings[last])
@@ -167,23 +167,19 @@ proof fn one_meter_further(supply: Supply, which: Int) {
 spec fn start_of_stretch(readings: [Reading], last: Int) -> Int {
   require 0 < last < readings.size
 
-  claim if last == readings.size - 1 or readings[last].is_actual() {
-    gaps.bound_a_stretch(readings, result, last)
-  }
+  claim 0 <= result < last
+  claim if gaps.is_bound(readings, last) { gaps.bound_a_stretch(readings, result, last) }
 
-  readings[..last].find_last_where(reading => reading.is_actual()) else 0
+  if gaps.is_bound(readings, last - 1) { last - 1 } else { start_of_stretch(readings, last - 1) }
 }
 
 spec fn end_of_stretch(readings: [Reading], first: Int) -> Int {
   require 0 <= first < readings.size - 1
 
-  claim if first == 0 or readings[first].is_actual() {
-    gaps.bound_a_stretch(readings, first, result)
-  }
+  claim first < result < readings.size
+  claim if gaps.is_bound(readings, first) { gaps.bound_a_stretch(readings, first, result) }
 
-  found =
-    readings[first + 1..].find_where(reading => reading.is_actual()) else return readings.size - 1
-  first + 1 + found
+  if gaps.is_bound(readings, first + 1) { first + 1 } else { end_of_stretch(readings, first + 1) }
 }
 
 // A gap's start is doubted just when the meter's own readings say so.
@@ -203,12 +199,14 @@ proof fn a_doubted_start(supply: Supply, which: Int, first: Int, last: Int, at: 
     supply.daily_max,
   )
     == (readings[last].is_actual()
+      and not supply.meters[which].is_confirmed(first, last)
       and first > 0
       and is_contradicted(supply, which, start_of_stretch(readings, first), first)
       and counted(turn, readings[start_of_stretch(readings, first)], readings[last])
         < counted(turn, readings[first], readings[last]))
 
   gaps_of_one_meter(supply, which)
+  if not readings[first].is_actual() { return }
   if first > 0 {
     neighbors_are_found(supply, which, start_of_stretch(readings, first), first, last)
   } else {
@@ -235,12 +233,14 @@ proof fn a_doubted_end(supply: Supply, which: Int, first: Int, last: Int, at: In
     supply.daily_max,
   )
     == (readings[first].is_actual()
+      and not supply.meters[which].is_confirmed(first, last)
       and last < readings.size - 1
       and is_contradicted(supply, which, last, end_of_stretch(readings, last))
       and counted(turn, readings[first], readings[end_of_stretch(readings, last)])
         < counted(turn, readings[first], readings[last]))
 
   gaps_of_one_meter(supply, which)
+  if not readings[last].is_actual() { return }
   if last < readings.size - 1 {
     neighbors_are_found(supply, which, first, last, end_of_stretch(readings, last))
   } else {
