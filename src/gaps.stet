@@ -44,6 +44,13 @@ pub fn Stretch.only_day(self) -> time.DayNumber? {
 fn verdict_on(meter: Meter, daily_max: DailyMax, start: Reading, end: Reading) -> Verdict {
   require start.value < full_turn(meter.dials), end.value < full_turn(meter.dials)
 
+  // Only confirmed use is exempt from being judged.
+  claim match meter.confirmed.get((start, end)) {
+    some(confirmation) => result == :used(confirmation.total)
+    none if start.kind == :discarded or end.kind == :discarded => result is :flagged(_)
+    none => result == judge(full_turn(meter.dials), daily_max, start, end)
+  }
+
   if meter.confirmation(start, end) is some(confirmation) { return :used(confirmation.total) }
   if not start.is_usable() or not end.is_usable() { return :flagged(:no_usable_reading) }
   judge(full_turn(meter.dials), daily_max, start, end)
@@ -286,6 +293,18 @@ pub fn settle(meter: Meter, daily_max: DailyMax) -> List<Gap> {
   }
 
   gaps
+}
+
+// Two readings that would bound a stretch if the discarded ones weren't there still do. So they
+// alone decide its total, and whether it's flagged.
+pub proof fn discards_move_no_bound(readings: [Reading], first: Int, last: Int) {
+  require 0 <= first < last < readings.size, readings[first].is_usable(), readings[last].is_usable()
+  require readings[first].is_actual() or every at in 0..first { readings[at].kind == :discarded }
+  require readings[last].is_actual()
+    or every at in last + 1..readings.size { readings[at].kind == :discarded }
+  require every at in first + 1..last { readings[at].kind is :estimated | :discarded }
+
+  claim bound_a_stretch(readings, first, last)
 }
 
 // Rule 1 where a history begins or ends with an estimate: a drop from the first estimate is never

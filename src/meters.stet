@@ -45,6 +45,13 @@ pub fn is_in_date_order(readings: [Reading]) -> Bool {
   every at in 1..readings.size { readings[at - 1].day <= readings[at].day }
 }
 
+pub spec fn are_successive_actuals(readings: [Reading], first: Int, last: Int) -> Bool {
+  0 <= first < last < readings.size
+    and readings[first].is_actual()
+    and readings[last].is_actual()
+    and every at in first + 1..last { not readings[at].is_actual() }
+}
+
 // A total that the analyst vouches for, and the line where they do.
 pub data Confirmation { total: Units, line: Line }
 

@@ -120,3 +120,17 @@ pub fn Rulings.wanted_totals(self) -> confirmations.Wanted {
 
   wanted
 }
+
+// Rule 9: a revised reading comes out the same, whatever number was exported.
+pub proof fn the_exported_number_is_forgotten(
+  rulings: Rulings,
+  reading: Reading,
+  other_rulings: Rulings,
+  other: Reading,
+) {
+  require reading.is_actual(), other == Reading { ..reading, value: other.value }
+  require rulings.revisions.has(target_of(reading))
+  require other_rulings.revisions.get(target_of(other)) == rulings.revisions.get(target_of(reading))
+
+  claim other_rulings.revised(other) == rulings.revised(reading)
+}

@@ -11,7 +11,8 @@ proof fn gaps_of_one_meter(supply: Supply, which: Int) {
   claim offset + settled.size <= all.size
   claim every at, gap in settled {
     all[offset + at] == Gap { ..gap, outcome: all[offset + at].outcome }
-      and (all[offset + at].used() is none or all[offset + at] == gap)
+      and (all[offset + at].used() is none and gap.stretch.only_day() is not none
+        or all[offset + at] == gap)
   }
 
   prove supply.meters
@@ -167,7 +168,8 @@ proof fn one_meter_further(supply: Supply, which: Int) {
 spec fn start_of_stretch(readings: [Reading], last: Int) -> Int {
   require 0 < last < readings.size
 
-  claim 0 <= result < last
+  claim 0 <= result < last and gaps.is_bound(readings, result)
+  claim every at in result + 1..last { not gaps.is_bound(readings, at) }
   claim if gaps.is_bound(readings, last) { gaps.bound_a_stretch(readings, result, last) }
 
   if gaps.is_bound(readings, last - 1) { last - 1 } else { start_of_stretch(readings, last - 1) }
@@ -248,4 +250,21 @@ proof fn a_doubted_end(supply: Supply, which: Int, first: Int, last: Int, at: In
     prove all[offset + at].stretch.end == readings[last]
     prove every i in offset + at + 1..offset + last { not all[i].start.is_actual() }
   }
+}
+
+proof fn later_meters_have_later_dates(supply: Supply, which: Int, other: Int) {
+  require 0 <= which < other < supply.meters.size
+
+  spec readings = supply.meters[which].readings
+  claim readings[readings.size - 1].day <= supply.meters[other].readings[0].day
+
+  if which < other - 1 { later_meters_have_later_dates(supply, which, other - 1) }
+}
+
+proof fn later_readings_have_later_dates(meter: meters.Meter, at: Int, later: Int) {
+  require 0 <= at <= later < meter.readings.size
+
+  claim meter.readings[at].day <= meter.readings[later].day
+
+  if at < later { later_readings_have_later_dates(meter, at, later - 1) }
 }
