@@ -41,6 +41,14 @@ spec fn times_kept(history: [Meter], reading: Reading) -> Int {
   history.sum(meter => meter.readings.count_of(reading))
 }
 
+// Says whether the meters have every total that's confirmed, and no other, ready to be billed.
+spec fn is_confirmed_by(history: [Meter], own: [Decision]) -> Bool {
+  (every meter in history { confirmations.are_in_place(meter.confirmed, meter.readings) })
+    and every total: confirmations.Total {
+      confirmations.has_total(history, total) == rulings.is_decided(own, total)
+    }
+}
+
 fn Entry.is_replacement(self) -> Bool { @event is :replaced(_) }
 
 // Says whether this is a reading that equals `value`, and not `other`.
@@ -106,6 +114,10 @@ fn meters_in(entries: [Entry], first_dials: Dials) -> List<Meter> {
       times_kept(result, reading)
         == entries.sum(entry => readings_in(entry.event).count_of(reading))
     }
+  }
+
+  claim if succeeds {
+    every meter in result { meter.confirmed.is_empty() }
   }
 
   var history = List<Meter>(), dials = first_dials, readings = List<Reading>()
@@ -175,6 +187,8 @@ fn decided_meters_in(
     }
   }
 
+  claim if succeeds { is_confirmed_by(result, own_decisions) }
+
   // Most supplies have no decisions, and this is quicker.
   if own_decisions.is_empty() {
     prove every event: Event {
@@ -200,6 +214,8 @@ fn supply_from(own_rows: [Row], own_decisions: [Decision]) -> Supply {
         == own_rows.sum(row => times_in(row, own_decisions, reading))
     }
   }
+
+  claim if succeeds { is_confirmed_by(result.meters, own_decisions) }
 
   name = own_rows[0].meter
   var found: Setup? = none, entries = List<Entry>()
@@ -235,12 +251,23 @@ fn supplies_from(take file: List<Row>, decided: [Decision]) -> List<Supply> {
     every row in old file { result.count(supply => supply.name == row.meter) == 1 }
   }
 
-  // No reading is dropped, repeated, altered or given to another supply.
+  // No reading is dropped, repeated or given to another supply, and only a decision alters one.
   claim if succeeds {
     every supply in result {
       every reading: Reading {
         times_kept(supply.meters, reading) == times_given(old file, decided, supply.name, reading)
       }
+    }
+  }
+
+  // Each decision reaches a supply, whose confirmed totals are just those of its own decisions.
+  claim if succeeds {
+    every decision in decided { result.count(supply => supply.name == decision.meter) == 1 }
+  }
+
+  claim if succeeds {
+    every supply in result {
+      is_confirmed_by(supply.meters, decided.filter(decision => decision.meter == supply.name))
     }
   }
 

@@ -1,5 +1,5 @@
 // Checks one supply's decisions against its export, and applies them to its readings.
-import ./confirmations
+import ./confirmations { Total }
 import ./decisions { Change, Decision, Target, refusal }
 import ./meters { Confirmation, Kind, Line, Reading }
 import ./rows { BadFile, Problem }
@@ -24,6 +24,43 @@ pub spec fn as_decided(own: [Decision], reading: Reading) -> Reading {
     :revise(:estimate(value)) => Reading { day, value, kind: :estimated, revised_on }
     else => Reading { day, value: 0, kind: :discarded, revised_on }
   }
+}
+
+// Says whether some decision confirms this total, up to its reading as that's been revised.
+pub spec fn is_decided(own: [Decision], total: Total) -> Bool {
+  any decision in own {
+    decision.action == :confirm(total.confirmation.total)
+      and decision.line == total.confirmation.line
+      and total.up_to == as_decided(own, Reading {
+        day: decision.target.day,
+        value: decision.target.number,
+        kind: :actual,
+      })
+  }
+}
+
+spec fn Rulings.holds(self, decision: Decision) -> Bool {
+  match decision.action {
+    :revise(change) => @revisions.get(decision.target) == Revision { change, line: decision.line }
+    :confirm(total) => @totals.get(decision.target) == Confirmation { total, line: decision.line }
+  }
+}
+
+// Returns the kinds of the readings that have each decision's date and number.
+fn kinds_by_target(own: [Decision], exported: [Reading]) -> Map<Target, List<Kind>> {
+  claim every target, found in result {
+    every kind in found {
+      any reading in exported { target_of(reading) == target and reading.kind == kind }
+    }
+  }
+
+  var kinds = Map<Target, List<Kind>>()
+  for decision in own { kinds[decision.target] = [] }
+  for reading in exported {
+    if edit kinds.get(target_of(reading)) is some(found) { _ = found.push_unique(reading.kind) }
+  }
+
+  kinds
 }
 
 // `kinds` are those of the exported readings that have the decision's date and number.
@@ -75,16 +112,36 @@ pub fn Rulings.new(own: [Decision], exported: [Reading]) -> Rulings {
     every reading: Reading { result.revised(reading) == as_decided(own, reading) }
   }
 
-  var kinds = Map<Target, List<Kind>>()
-  for decision in own { kinds[decision.target] = [] }
-  for reading in exported {
-    if edit kinds.get(target_of(reading)) is some(found) { _ = found.push_unique(reading.kind) }
+  claim if succeeds {
+    every total: Total { result.wants(total) == is_decided(own, total) }
   }
 
+  // Rule 11: each decision names some reading, and none takes the place of another.
+  claim if succeeds {
+    every decision in own {
+      result.holds(decision) and any reading in exported {
+        reading.kind != :estimated and target_of(reading) == decision.target
+      }
+    }
+  }
+
+  kinds = kinds_by_target(own, exported)
   var rulings = Rulings { revisions: Map(), totals: Map() }, problems = List<Problem>()
   for at, decision in own {
     invariant if problems.is_empty() {
       every reading: Reading { rulings.revised(reading) == as_decided(own[..at], reading) }
+    }
+
+    invariant if problems.is_empty() {
+      every done in own[..at] { rulings.holds(done) }
+    }
+
+    invariant every target, confirmation in rulings.totals {
+      any done in own {
+        done.target == target
+          and done.line == confirmation.line
+          and done.action == :confirm(confirmation.total)
+      }
     }
 
     {
@@ -111,14 +168,23 @@ pub fn Rulings.revised(self, reading: Reading) -> Reading {
   }
 }
 
-pub fn Rulings.wanted_totals(self) -> confirmations.Wanted {
-  var wanted = Map<Reading, Confirmation>()
-  for target, confirmation in @totals {
-    wanted[@revised(Reading { day: target.day, value: target.number, kind: :actual })] =
-      confirmation
+fn Rulings.total_for(self, target: Target, confirmation: Confirmation) -> Total {
+  Total {
+    up_to: @revised(Reading { day: target.day, value: target.number, kind: :actual }),
+    confirmation,
   }
+}
 
+pub fn Rulings.wanted_totals(self) -> List<Total> {
+  claim every total: Total { result.has(total) == @wants(total) }
+
+  var wanted = List<Total>()
+  for target, confirmation in @totals { wanted.push(@total_for(target, confirmation)) }
   wanted
+}
+
+pub spec fn Rulings.wants(self, total: Total) -> Bool {
+  any target, confirmation in @totals { total == @total_for(target, confirmation) }
 }
 
 // Rule 9: a revised reading comes out the same, whatever number was exported.
