@@ -61,6 +61,44 @@ code=0
 expect_equal "$code" 1
 expect_equal "$(grep -c '13600 on 2026-03-01 is a misread' out.csv)" 100001
 
+# A decision on every reading but each meter's first and last. One in three is discarded, and the
+# others are amended to the same number and confirmed with an extra turn.
+decide() {
+  awk -F, -v meters="$1" -v count="$2" '
+    BEGIN { print "meter,date,reading,decision,value" }
+    $2 == "actual" {
+      i = int(seen / meters)
+      seen++
+      if (i == 0 || i == count - 1) next
+      named = $1 "," $3 "," $4
+      if (i % 3 == 1) { print named ",discard,"; next }
+      print named ",amend," $4
+      print named ",confirm," (i % 3 == 2 ? 100140 : 100070)
+    }' in.csv > decisions.csv
+}
+
+for size in "20000 13" "1 90001"; do
+  set -- $size
+  history "$1" "$2" 1
+  decide "$1" "$2"
+  "$PROGRAM" --csv --decisions decisions.csv in.csv > out.csv
+  total=$(awk -F, 'NR > 1 { total += $8 } END { printf "%.0f", total }' out.csv)
+  expect_equal "$total" $(($1 * ($2 - 1) * 70 + $(grep -c confirm decisions.csv) * 100000))
+done
+
+# A confirmed total across many copies of a discarded reading, up to one with as many copies.
+awk 'BEGIN {
+  print "meter,kind,date,reading,opening,dials,max_daily"
+  print "M,meter,,,,5,1"
+  print "M,actual,2026-02-01,12300,,,"
+  for (i = 0; i < 100000; i++) print "M,actual,2026-03-01,13600,,,\nM,actual,2026-04-01,12900,,,"
+}' > in.csv
+printf '%s\n' meter,date,reading,decision,value M,2026-03-01,13600,discard, \
+  M,2026-04-01,12900,confirm,600 > decisions.csv
+"$PROGRAM" --csv --decisions decisions.csv in.csv > out.csv
+expect_equal "$(awk -F, 'NR > 1 { total += $8 } END { print total }' out.csv)" 600
+expect_equal "$(grep -c 'discarded; 600 confirmed up to 2026-04-01$' out.csv)" 100001
+
 # Output that couldn't be written is never reported as done, or as merely flagged.
 if [ -w /dev/full ]; then
   code=0
