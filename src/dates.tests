@@ -1,9 +1,12 @@
+import ./decisions
 import ./diaries { report_for }
-import ./samples { file_of }
+import ./samples { decisions_of, file_of }
 
 // The meter has four dials, and at most 20 is used in a day.
-fn results(lines: [Str]) -> List<Text> {
-  report_for(file_of(["A,meter,,,,4,20"] + lines)).map(period => "{period[7]} {period[8]}".trim())
+fn results(lines: [Str], decided: [Str] = []) -> List<Text> {
+  all = decisions.read_decisions(decisions_of(decided))
+  report_for(file_of(["A,meter,,,,4,20"] + lines), all)
+    .map(period => "{period[7]} {period[8]}".trim())
 }
 
 test "a replacement that's given twice doesn't bill the jump between the meters" {
@@ -99,4 +102,31 @@ test "the working says which date used too much" {
   ]))
   expect periods[0][9]
     == "nothing fits: 0110 - 0100 = 10, but in all, 2026-01-01 has more than the 20 that's plausible"
+}
+
+test "an amendment can show that a date's rows were given twice" {
+  lines = [
+    "A,actual,2026-01-01,9700,,,",
+    "A,replaced,2026-01-20,15,0,,",
+    "A,replaced,2026-01-20,51,0,,",
+    "A,actual,2026-02-01,120,,,",
+  ]
+  expect results(lines, ["A,2026-01-20,51,amend,15"]) == ["review"]
+}
+
+test "a discarded reading between two copies doesn't make their date a repeat" {
+  lines = ["A,actual,2026-01-01,100,,,", "A,actual,2026-01-01,115,,,", "A,actual,2026-01-01,100,,,"]
+  expect results(lines, ["A,2026-01-01,115,discard,"]) == ["0 corrected", "0 corrected"]
+}
+
+test "a total that's confirmed up to a date leaves that date's own flags" {
+  lines = [
+    "A,actual,2026-01-01,100,,,",
+    "A,actual,2026-02-01,900,,,",
+    "A,actual,2026-02-01,915,,,",
+    "A,actual,2026-02-01,900,,,",
+    "A,actual,2026-02-01,915,,,",
+  ]
+  expect results(lines, ["A,2026-02-01,900,confirm,800"])
+    == ["800 actual", "review", "review", "review"]
 }
