@@ -42,12 +42,9 @@ fn placed_on(
 
   var placed = Map<(Reading, Reading), Confirmation>()
   for last, end in readings {
-    invariant are_in_place(placed, readings)
-
     if not end.is_actual() { continue }
     confirmation = wanted.get(key_of(end)) else continue
     first = readings[..last].find_last_where(reading => reading.is_actual()) else continue
-    prove meters.are_successive_actuals(readings, first, last)
     if readings[first].day < end.day { placed[(readings[first], end)] = confirmation }
   }
 

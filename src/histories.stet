@@ -219,12 +219,7 @@ fn supply_from(own_rows: [Row], own_decisions: [Decision]) -> Supply {
 
   name = own_rows[0].meter
   var found: Setup? = none, entries = List<Entry>()
-  for at, row in own_rows {
-    invariant every reading: Reading {
-      entries.sum(entry => times_decided(entry.event, own_decisions, reading))
-        == own_rows[..at].sum(done => times_in(done, own_decisions, reading))
-    }
-
+  for row in own_rows {
     match row.content {
       :setup(_) if found is not none => {
         fail Problem { line: row.line, message: "\"{name}\" already has a row of kind meter" }

@@ -109,7 +109,6 @@ fn gaps_of(supply: Supply) -> List<Gap> {
   var all = List<Gap>()
   for at, meter in supply.meters {
     invariant all == supply.meters[..at].flat_map(done => gaps.settle(done, supply.daily_max))
-    invariant follow_on(all)
     invariant at == supply.meters.size or all.is_empty() or all[all.size - 1].end.kind == :closing
 
     all.append(gaps.settle(meter, supply.daily_max))

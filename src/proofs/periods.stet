@@ -74,7 +74,7 @@ proof fn a_misread_leaves_nothing(supply: Supply, which: Int, first: Int, last: 
   }
 
   if not rests_on_misread(supply, which, first, last) { return }
-  prove offset + last <= all.size by { gaps_of_one_meter(supply, which) }
+  prove offset + last <= all.size
   prove every place in offset + first..offset + last { all[place].used() is none } by {
     just_that_use_is_flagged(supply, which, first, last, place - offset)
   }
