@@ -5,6 +5,7 @@ A command that turns cumulative meter readings into the consumption of each peri
     stet build -o tmp/meter-reads
     tmp/meter-reads examples/readings.csv          # a table
     tmp/meter-reads --csv examples/readings.csv    # the same periods as CSV, for billing
+    tmp/meter-reads --decisions decisions.csv readings.csv    # with flags settled, as below
 
 The first prints this, where `e` marks an estimate:
 
@@ -19,7 +20,7 @@ The first prints this, where `e` marks an estimate:
 
     7 periods, 1 flagged for review
 
-It exits with 0 if nothing is flagged, 1 if something is, 2 if the file can't be used and 3 if the output couldn't be written, or 141 if that's because a pipe was closed. Give `-` as the file to read standard input.
+It exits with 0 if nothing is flagged, 1 if something is, 2 if a file can't be used and 3 if the output couldn't be written, or 141 if that's because a pipe was closed. Give `-` as the file to read standard input.
 
 ## The file
 It's CSV with a header. Rows are sorted by date for you, and those of one date should be in the order that they happened. Columns may come in any order, and others are ignored.
@@ -56,11 +57,43 @@ A misread or an unrecorded replacement that leaves every use plausible can't be 
 | `provisional` | There's no actual reading on one side, so the outermost estimate stands in for it. The amount may change. If it's shared by days, the working says `the estimates don't fit`, and blames none of them. |
 | `review` | No explanation fits, or several do. There's no amount. |
 
-## What's proved, and what's tested
-The proofs begin with the rows once they've been read, and end with the periods before they're printed.
+## Settling a flag
+`--decisions FILE` applies an analyst's decisions to the export, and records them in the workings. It's CSV, read like the readings:
 
-**Totals.** Proved, for any readings of one physical meter, and any two actual readings with only estimates between them:
-- The use between them adds up to a total that those two readings alone decide, whatever the estimates.
+    meter,date,reading,decision,value
+    high,2026-03-01,13600,amend,12600
+    leak,2026-03-01,1900,confirm,700
+
+A row names all of that meter's actual, closing and opening readings with that date and number, as exported. They needn't be flagged. A `value` is a whole number of up to 18 digits.
+
+| `decision` | Meaning | Its note |
+|-|-|-|
+| `amend` | The reading should be `value`. | `13600 on 2026-03-01 amended to 12600` |
+| `estimate` | Use an estimate of `value` instead. | `13600 on 2026-03-01 estimated as 12600` |
+| `discard` | The reading is wrong. It takes no `value`. | `13600 on 2026-03-01 discarded` |
+| `confirm` | `value` was used up to this reading's first copy, since that physical meter's previous actual reading. | `700 confirmed up to 2026-03-01` |
+
+Each period that has the named reading, or a part of the confirmed total, ends its working with the note. Notes come once each, in the decisions' order. After any of the first three, the exported number needn't fit the dials.
+
+After `amend` or `estimate`, everything is worked out and shown as if the export had said so.
+
+A discarded reading still divides periods. It's marked `x` in the table, and has the kind `discarded` in the CSV. Totals and flags are decided without it. A total that spans it is shared by days, as `corrected` or `provisional`, and those workings don't say that estimates were off. If its physical meter has no remaining reading on one side, the use that's left uncovered is flagged with `no usable reading`.
+
+`confirm` is applied last. Its total is billed whatever the maximum or a neighboring misread suggests, and its two readings no longer contradict each other. Estimates inside it stand, or don't, as above. Extra turns join its sum, as in `300 - 100 + 2000 = 2200`, and its shares then blame no estimate.
+
+The command exits with 2, prints no periods and reports `decisions line N` for a bad header or cell, or a decision that:
+- names no reading, or both a closing and an opening one;
+- is a further decision on one reading, except that one `amend` and one `confirm` may go together;
+- discards or estimates a closing or opening reading;
+- amends or estimates to a number that doesn't fit the dials;
+- confirms where the previous actual reading is missing or has the same date;
+- confirms a total that wouldn't bring the dials from that reading to this one.
+
+## What's proved, and what's tested
+The proofs begin with the rows and the decisions once they've been read, and end with the periods before they're printed.
+
+**Totals.** Proved, for any readings of one physical meter, and any two actual readings with only estimates or discarded readings between them, unless their total is confirmed:
+- The use between them adds up to a total that those two readings alone decide, whatever lies between.
 - That total is the only amount that's within the daily maximum and brings the dials to the later reading. They're flagged just when there's no such amount, or more than one, or when both are of a date whose readings are flagged together, or when both are actual and a misread may add to their use, as below.
 - If the later reading isn't the lower, no more than their difference is billed, so an overestimate between them can't become a rollover.
 
@@ -70,25 +103,33 @@ The proofs begin with the rows once they've been read, and end with the periods 
 - No more than one day's maximum is billed between the actual readings of one date, however many readings and meters it has.
 - If they come to more, or the date's rows are found to repeat, all the use between them is flagged, and that changes no other amount. Finding a repeat is only tested.
 
-**The other side of a misread.** Proved, for any successive actual readings of one physical meter, whatever estimates lie between them:
-- If no amount is plausible on one side of a reading, the other side is never billed more than the dials advance without that reading.
+**The other side of a misread.** Proved, for any successive actual readings of one physical meter, whatever estimates or discarded readings lie between them:
+- If no amount is plausible on one side of a reading, and neither side is confirmed, the other side is never billed more than the dials advance without that reading.
 - All of that use is flagged if it's more than that advance. This check changes no other amount, and no earlier flag. Which reading the working names is only tested.
 
+**Decisions.** Proved, if the run isn't refused:
+- Each decision names a meter and one of its readings, and none takes the place of another. Gathering the readings that it's checked against is only tested.
+- An amended, estimated or discarded reading comes out the same whatever number was exported. That the number doesn't affect the order of a date's readings either is only tested.
+- Use that has only discarded readings on one side is flagged.
+- A meter's confirmed totals are just those of its decisions, each between the reading that it names and the previous actual one. Every part of such a total has an amount, the parts add up to exactly the total, and no copy of the reading gets it again. The period that a part is in can still be flagged for the other meter's part.
+
+Which decisions are refused, that good ones are accepted, and the notes are only tested.
+
 **Each period's own amount.** Proved:
-- Estimates stand just when the dials could have shown them all, at a plausible rate, while counting the total. Each amount is then what the dials counted.
-- Otherwise each amount is its share by days, less than one unit from the exact proportion. If both ends of the total are on one date, the first period gets it all.
-- No amount is negative. A meter's part of a period is within the daily maximum for its own days, or for a share, at most one unit over.
+- Estimates stand just when the dials could have shown them all, at a plausible rate and less than a turn apart, while counting the total, and no reading among them is discarded. Each amount is then what the dials counted.
+- A total with no reading inside goes whole to its one part. Otherwise each amount is its share by days, less than one unit from the exact proportion. If both ends of the total are on one date, the first period gets it all.
+- No amount is negative. Unless it's confirmed, a meter's part of a period is within the daily maximum for its own days, or for a share, at most one unit over.
 - The numbers that the working is written from come to the amounts that are billed. Putting them into words is only tested.
 
 **Rows and periods.** Proved:
-- If the rows are accepted, each name has one history, which holds just the readings that its rows give, each as many times as they give it. That a good file is accepted is only tested.
+- If the rows are accepted, each name has one history, which holds just the readings that its rows give, as its decisions revise them, each as many times as they give it. That a good file is accepted is only tested.
 - Each meter's use between neighboring readings goes into exactly one period, and a period's amount is the sum of those parts and nothing else.
 - A period runs to the next reading, across any replacements, and the next one starts from that reading.
 - A period is `review`, has no amount and is counted as flagged just when one of its parts is flagged. Otherwise it's `provisional` just when some part lacks an actual reading on one side. The other statuses follow the table above.
 - Working out the periods of a history never crashes.
 
-**Checked at run time:** that each meter's readings are in date order and fit its dials, and that a replacement's two readings have one date.
+**Checked at run time:** that each meter's readings are in date order and fit its dials, that a replacement's two readings have one date, and that a confirmed total brings the dials from one actual reading to another of a later date.
 
-**Only tested:** reading the file and refusing bad rows, that rows given twice aren't billed twice, the order of one date's rows, which meter a reading goes with, which dials and daily maximum a meter gets, the exit code and all that's printed. Generated histories are compared, from the file to the CSV, with a model that counts on the dials and gives each period's dates, readings, amount and status. They may begin or end with an estimate or a replacement, and have wrong actual readings and several rows on one date. Other tests do the printed working's sums again, compare the table with the CSV, and compare the bill with what was really used, also when rows are given twice or one is misread.
+**Only tested:** reading the file and refusing bad rows, that rows given twice aren't billed twice, the order of one date's rows, which meter a reading goes with, which dials and daily maximum a meter gets, the exit code and all that's printed. Generated histories are compared, from the file to the CSV, with a model that counts on the dials and gives each period's dates, readings, amount and status. They may begin or end with an estimate or a replacement, and have wrong actual readings and several rows on one date. The model also gives the effect, the notes and the refusals of generated decisions. Other tests do the printed working's sums again, compare the table with the CSV, and compare the bill with what was really used, also when rows are given twice or one is misread.
 
-The whole file is held in memory. A million readings take about 2 seconds and 700 MB.
+Both files are held in memory. A million readings take about 2.5 seconds and 700 MB, or 3.5 seconds and 850 MB with 600,000 decisions.
