@@ -28,6 +28,8 @@ pub fn Stretch.least_use(self) -> Units {
 
 // Returns the use in the whole turns that a confirmed total has beyond the dials' advance.
 pub fn Stretch.extra_use(self) -> Int {
+  claim if @confirmed is none { result == 0 }
+
   confirmation = @confirmed else return 0
   confirmation.total - @least_use()
 }
