@@ -1,12 +1,13 @@
 # Notes
 
 ## Open questions about the spec
-- Should a decision be refused if no period has its reading? That's a meter's only reading, the closing reading of a replacement that begins a history, or the opening reading of one that ends it. It isn't among the refusals, so it's applied, but its note appears nowhere until an export gives it a period.
-- Should a confirmed part be billed if the other meter's part of its period is flagged? For now that period has no amount, like any with a flagged part. Its working gives the confirmed part and the note.
+None.
 
 ## Rules that must always hold
+Use, totals and the daily maximum are in the dials' units.
+
 1. Nobody is billed for a turn of the dials because an estimate ran too high.
-2. The use between two actual readings adds up to the same total, whatever estimates lie between them. Nor do estimates decide whether it's flagged.
+2. The use between two actual readings adds up to the same total, whatever estimates lie between them. So does what's billed for it, after any multiplier. Nor do estimates decide whether it's flagged.
 3. An amount is given only when exactly one explanation fits. If none does, or several do, the period is flagged and has no amount. Confirmed use is exempt.
 4. No period's use is negative, and the total between one actual reading and the next is never more than the daily maximum allows, unless it's confirmed. Nor is the total among the actual readings of one date.
 5. When a meter is replaced, the customer pays for what the old and the new meter counted, and never for the jump between them.
@@ -16,16 +17,21 @@
 9. The exported number of an amended, estimated or discarded reading never affects an amount or a flag.
 10. The parts of a confirmed total add up to exactly that total, once, whatever estimates, discarded readings or copies there are.
 11. No decision is ignored silently: it's applied, and noted on each of its periods, or the run is refused.
+12. A multiplier never changes a flag or a status.
+13. A multiplier of 1 is the same as none: a period is billed its use on the dials, and its working has no step for it.
+14. A period is billed a whole number that's less than one unit from its use times the multiplier. For an `actual` period it's the nearest, with a half rounded up.
 
 ## Other rules
 - A rise is flagged too if it's over the maximum, or if there was time for a whole extra turn of the dials.
-- A flag covers every period between the two readings that are in doubt. A period with a replacement has no amount if either meter's part is flagged.
+- A flag covers every period between the two readings that are in doubt. A period with a replacement has no amount if either meter's part is flagged, even if the other part is confirmed. Its working still gives that part and its note.
 - Two actual readings contradict each other only if no amount is plausible between those two alone. A flag for several amounts, or just for their date as a whole, doesn't put the use beside them in doubt.
 - If a history starts with an estimate that's above the first actual reading, that's flagged, since nothing shows where the meter really started.
 - An amount that rests on an estimate is flagged if it's more than half a turn of the dials, since a wrong estimate would look the same.
 - If the latest estimate doesn't fit the last actual reading, all the periods since that reading are flagged.
 - Whether provisional use is billed is left to billing. It's too high if the first estimate fell short or the last one overshot, even if that estimate follows an actual reading of its own date.
 - Shares by days are whole units. The running total is rounded down, so they always add up. A rounded share may be one unit over the maximum: at 0.5 a day, a total of 1 over two one-day periods is shared as 0 and 1.
+- Rounding after a multiplier starts afresh after a flagged period, as it does at an `actual` row.
+- A `multiplier` is read like `max_daily`, by its value. So `+2`, `.5`, `4e1` and `1.5000000` are accepted.
 - A date's own allowance of one day's maximum comes on top of the days between dates. At 20 a day, a meter that counts 620 from 1 January until it's replaced on 1 February, and a new one that counts 20 that day, are billed 640.
 - Readings on the same date make a period of no days. An outermost estimate may differ from an actual reading of its own date by one day's maximum, whatever else was used that day.
 - Rows that are given twice are kept. A reading that repeats the one before it adds a period that uses nothing, and the repeats that rule 7 names are flagged if they could add to the bill.
@@ -37,6 +43,7 @@
 - Meter names are compared exactly, apart from spaces around them. Headings and kinds may be in any case.
 - A decisions file needs all five columns, even if it only discards. Either file may be standard input, but not both.
 - Bad cells in the decisions are reported first, and then those in the readings. After that, a meter's decisions are checked against its export, then its readings against its dials, and then its confirmed totals, stopping at the first of these that fails.
+- A decision is accepted even if no period has its reading, and its note then appears nowhere. That's a meter's only reading, the closing reading of a replacement that begins a history, or the opening reading of one that ends it.
 - On a replacement's date, an amended or estimated reading goes with a meter by its new number. A discarded one stays where the file has it.
 - A flag that spans a discarded reading keeps its words, even if they blame an estimate.
 - A reading that's amended to equal an earlier one of its date isn't a copy of it for `confirm`, which has to name the earlier one.
