@@ -12,6 +12,10 @@ pub type Units = Int where 0 <= it < 1_000_000_000_000_000_000
 pub type DailyUse = Decimal(3)
 pub type DailyMax = DailyUse where it >= 0
 
+// How many billed units one unit on the dials stands for.
+pub type Factor = Decimal(6)
+pub type Multiplier = Factor where 0 < it <= 100_000
+
 // A replacement's closing and opening readings are read off the dials, as an actual one is. A
 // discarded reading only marks a date, and its value is 0.
 pub type Kind = actual | estimated | closing | opening | discarded
