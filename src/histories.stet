@@ -235,7 +235,7 @@ fn supply_from(own_rows: [Row], own_decisions: [Decision]) -> Supply {
   }
 
   history = decided_meters_in(entries, setup.dials, own_decisions)
-  Supply { name, daily_max: setup.daily_max, meters: history }
+  Supply { name, daily_max: setup.daily_max, multiplier: setup.multiplier, meters: history }
 }
 
 // Returns the supplies in the order that the file first names them. It reports what first goes

@@ -12,8 +12,8 @@ const exit_bad_input: u8 = 2
 const exit_output_lost: u8 = 3
 
 // Turns cumulative meter readings into the consumption of each period. FILE is a CSV file with the
-// columns meter, kind, date, reading, opening, dials and max_daily, or - for standard input. Exits
-// with 1 if a period is flagged for review, and with 2 if a file can't be used.
+// columns meter, kind, date, reading, opening, dials, max_daily and multiplier, or - for standard
+// input. Exits with 1 if a period is flagged for review, and with 2 if a file can't be used.
 data Options {
   file: cli.FileOrDash,
   csv: Bool,  // print CSV in place of a table

@@ -2,7 +2,7 @@
 import csv
 import server/scenarios { CommandResult, run_command, write_file }
 import ./diaries { Diary, file_for, report_for }
-import ./samples { decisions_of, file_of }
+import ./samples { decisions_of, file_of, file_with_multipliers }
 
 const example: [u8] = embed "../examples/readings.csv"
 const example_report: [u8] = embed "../examples/report.txt"
@@ -175,5 +175,144 @@ test "the table marks a discarded reading, and its shares blame no estimate" wit
   with_tool(() => {
     write_file("r.csv", readings)
     expect run_command("--decisions - r.csv", input: input) == CommandResult { stdout }
+  })
+}
+
+test "each meter is billed by its own multiplier, and one of 1 adds no step" with scenarios {
+  input = file_with_multipliers([
+    "mill,meter,,,,4,20,40",
+    "mill,actual,2026-01-01,9700,,,,",
+    "mill,estimated,2026-02-01,9950,,,,",
+    "mill,actual,2026-03-01,180,,,,",
+    "high,meter,,,,4,20,10",
+    "high,actual,2026-01-01,9700,,,,",
+    "high,estimated,2026-02-01,9950,,,,",
+    "high,actual,2026-03-01,9818,,,,",
+    "house,meter,,,,4,20,",
+    "house,actual,2026-01-01,100,,,,",
+    "house,actual,2026-02-01,400,,,,",
+    "flat,meter,,,,4,20,1.000",
+    "flat,actual,2026-01-01,100,,,,",
+    "flat,actual,2026-02-01,400,,,,",
+  ])
+  stdout = """
+    meter,from,to,start,start_kind,end,end_kind,used,status,how
+    mill,2026-01-01,2026-02-01,9700,actual,9950,estimated,10000,estimated,9950 - 9700 = 250; 250 x 40 = 10000
+    mill,2026-02-01,2026-03-01,9950,estimated,180,actual,9200,estimated,10000 - 9950 + 0180 = 230 (rollover); 230 x 40 = 9200
+    high,2026-01-01,2026-02-01,9700,actual,9950,estimated,620,corrected,estimate 9950 ran 188 too high; 62 is the share for 31 of 59 days of 9818 - 9700 = 118; 62 x 10 = 620
+    high,2026-02-01,2026-03-01,9950,estimated,9818,actual,560,corrected,estimate 9950 ran 188 too high; 56 is the share for 28 of 59 days of 9818 - 9700 = 118; 56 x 10 = 560
+    house,2026-01-01,2026-02-01,100,actual,400,actual,300,actual,0400 - 0100 = 300
+    flat,2026-01-01,2026-02-01,100,actual,400,actual,300,actual,0400 - 0100 = 300
+
+    """
+  with_tool(() => {
+    expect run_command("--csv -", input: input) == CommandResult { stdout }
+  })
+}
+
+test "the working says what's billed only if the product isn't whole" with scenarios {
+  input = file_with_multipliers([
+    "gas,meter,,,,4,20,1.02264",
+    "gas,actual,2026-01-01,1000,,,,",
+    "gas,actual,2026-02-01,1300,,,,",
+    "gas,actual,2026-03-01,1400,,,,",
+    "gas,actual,2026-04-01,1400,,,,",
+    "half,meter,,,,4,20,0.50",
+    "half,actual,2026-01-01,10,,,,",
+    "half,actual,2026-02-01,15,,,,",
+  ])
+  stdout = """
+    meter  from        to          start  end   used  status  how
+    gas    2026-01-01  2026-02-01  1000   1300   307  actual  1300 - 1000 = 300; 300 x 1.02264 = 306.792, billed as 307
+    gas    2026-02-01  2026-03-01  1300   1400   102  actual  1400 - 1300 = 100; 100 x 1.02264 = 102.264, billed as 102
+    gas    2026-03-01  2026-04-01  1400   1400     0  actual  1400 - 1400 = 0; 0 x 1.02264 = 0
+    half   2026-01-01  2026-02-01  0010   0015     3  actual  0015 - 0010 = 5; 5 x 0.5 = 2.5, billed as 3
+
+    4 periods, 0 flagged for review
+
+    """
+  with_tool(() => {
+    expect run_command("-", input: input) == CommandResult { stdout }
+  })
+}
+
+test "a multiplier holds through a replacement, and adds no step to a flagged period"
+    with scenarios {
+  input = file_with_multipliers([
+    "swapped,meter,,,,4,20,2.5",
+    "swapped,actual,2026-01-01,4200,,,,",
+    "swapped,replaced,2026-01-20,4390,5,5,,",
+    "swapped,actual,2026-02-01,125,,,,",
+    "swapped,estimated,2026-03-01,401,,,,",
+    "odd,meter,,,,4,20,0.1",
+    "odd,actual,2026-01-01,4200,,,,",
+    "odd,actual,2026-02-01,125,,,,",
+  ])
+  stdout = """
+    meter,from,to,start,start_kind,end,end_kind,used,status,how
+    swapped,2026-01-01,2026-02-01,4200,actual,125,actual,775,actual,4390 - 4200 = 190; meter replaced on 2026-01-20; 00125 - 00005 = 120; 310 x 2.5 = 775
+    swapped,2026-02-01,2026-03-01,125,actual,401,estimated,690,provisional,00401 - 00125 = 276; no later actual reading; 276 x 2.5 = 690
+    odd,2026-01-01,2026-02-01,4200,actual,125,actual,,review,"nothing fits: 10000 - 4200 + 0125 = 5925 (rollover), but at most 620 is plausible in 31 days; look for a misread or an unrecorded replacement"
+
+    """
+  with_tool(() => {
+    expect run_command("--csv -", input: input) == CommandResult { exit_code: 1, stdout }
+  })
+}
+
+test "decisions are in the dials' units, and their notes follow the multiplier's step"
+    with scenarios {
+  input = file_with_multipliers([
+    "leak,meter,,,,3,10,40",
+    "leak,actual,2026-01-01,100,,,,",
+    "leak,actual,2026-02-01,300,,,,",
+    "typo,meter,,,,5,60,1.02264",
+    "typo,actual,2026-02-01,12300,,,,",
+    "typo,actual,2026-03-01,21600,,,,",
+    "wrong,meter,,,,5,60,10",
+    "wrong,actual,2026-02-01,12300,,,,",
+    "wrong,actual,2026-03-01,13600,,,,",
+    "wrong,actual,2026-04-01,12900,,,,",
+  ])
+  decided = decisions_of([
+    "leak,2026-02-01,300,confirm,2200",
+    "typo,2026-03-01,21600,amend,12600",
+    "wrong,2026-03-01,13600,discard,",
+  ])
+  stdout = """
+    meter,from,to,start,start_kind,end,end_kind,used,status,how
+    leak,2026-01-01,2026-02-01,100,actual,300,actual,88000,actual,300 - 100 + 2000 = 2200; 2200 x 40 = 88000; 2200 confirmed up to 2026-02-01
+    typo,2026-02-01,2026-03-01,12300,actual,12600,actual,307,actual,"12600 - 12300 = 300; 300 x 1.02264 = 306.792, billed as 307; 21600 on 2026-03-01 amended to 12600"
+    wrong,2026-02-01,2026-03-01,12300,actual,13600,discarded,2840,corrected,284 is the share for 28 of 59 days of 12900 - 12300 = 600; 284 x 10 = 2840; 13600 on 2026-03-01 discarded
+    wrong,2026-03-01,2026-04-01,13600,discarded,12900,actual,3160,corrected,316 is the share for 31 of 59 days of 12900 - 12300 = 600; 316 x 10 = 3160; 13600 on 2026-03-01 discarded
+
+    """
+  with_tool(() => {
+    write_file("d.csv", decided)
+    expect run_command("--csv --decisions d.csv -", input: input) == CommandResult { stdout }
+  })
+}
+
+test "the largest and smallest products are exact" with scenarios {
+  input = file_with_multipliers([
+    "most,meter,,,,18,100000000000000,100000",
+    "most,actual,2000-01-01,0,,,,",
+    "most,actual,2026-01-01,900000000000000001,,,,",
+    "long,meter,,,,18,100000000000000,99999.999999",
+    "long,actual,2000-01-01,0,,,,",
+    "long,actual,2026-01-01,900000000000000001,,,,",
+    "least,meter,,,,4,20,0.000001",
+    "least,actual,2026-01-01,100,,,,",
+    "least,actual,2026-02-01,400,,,,",
+  ])
+  stdout = """
+    meter,from,to,start,start_kind,end,end_kind,used,status,how
+    most,2000-01-01,2026-01-01,0,actual,900000000000000001,actual,90000000000000000100000,actual,900000000000000001 - 000000000000000000 = 900000000000000001; 900000000000000001 x 100000 = 90000000000000000100000
+    long,2000-01-01,2026-01-01,0,actual,900000000000000001,actual,89999999999100000100000,actual,"900000000000000001 - 000000000000000000 = 900000000000000001; 900000000000000001 x 99999.999999 = 89999999999100000099999.999999, billed as 89999999999100000100000"
+    least,2026-01-01,2026-02-01,100,actual,400,actual,0,actual,"0400 - 0100 = 300; 300 x 0.000001 = 0.0003, billed as 0"
+
+    """
+  with_tool(() => {
+    expect run_command("--csv -", input: input) == CommandResult { stdout }
   })
 }

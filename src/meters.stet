@@ -101,7 +101,7 @@ pub fn is_replaced_by(old_meter: Meter, new_meter: Meter) -> Bool {
 
 // The meters that have served one place, oldest first. The file and the report call this a meter,
 // since it keeps its name through a replacement.
-pub data Supply { name: Text, daily_max: DailyMax, meters: List<Meter> }
+pub data Supply { name: Text, daily_max: DailyMax, multiplier: Multiplier = 1, meters: List<Meter> }
   where every at in 1..meters.size { is_replaced_by(meters[at - 1], meters[at]) }
 
 pub table full_turn(dials: Dials) -> Turn {

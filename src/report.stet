@@ -1,6 +1,7 @@
 // Lays out the results, as a table to read or as CSV for billing.
 import csv
 import unicode
+import ./billing
 import ./decisions { Record }
 import ./meters { Dials, Reading, Supply, Units }
 import ./periods { Period }
@@ -11,6 +12,8 @@ pub data Statement { supply: Supply, periods: List<Period> }
 pub fn statement_of(take supply: Supply) -> Statement {
   Statement { periods: periods.periods_of(supply), supply }
 }
+
+fn Statement.billed(self) -> List<i128?> { billing.amounts(@periods, @supply.multiplier) }
 
 pub fn flagged_count(statements: [Statement]) -> Int {
   claim result
@@ -34,23 +37,27 @@ fn dial_face(reading: Reading, dials: Dials, record: Record) -> Text {
   number_of(reading, record).zero_pad(dials) + mark(reading.kind)
 }
 
-fn table_row(supply: Supply, period: Period, record: Record) -> List<Text> {
+fn table_row(supply: Supply, period: Period, billed: i128?, record: Record) -> List<Text> {
   [
     supply.name,
     "{period.start().date()}",
     "{period.end().date()}",
     dial_face(period.start(), period.gaps[0].stretch.dials, record),
     dial_face(period.end(), period.gaps[period.gaps.size - 1].stretch.dials, record),
-    period.used().map(used => "{used}") else "?",
+    billed.map(amount => "{amount}") else "?",
     period.status().name,
-    workings.describe(period, supply.daily_max, record),
+    workings.describe(supply, period, billed, record),
   ]
 }
 
 pub fn as_table(statements: [Statement], record: Record) -> Text {
   var rows: List<List<Text>> = [["meter", "from", "to", "start", "end", "used", "status", "how"]]
   for statement in statements {
-    for period in statement.periods { rows.push(table_row(statement.supply, period, record)) }
+    billed = statement.billed()
+    for at, period in statement.periods {
+      rows.push(table_row(statement.supply, period, billed[at], record))
+    }
+
     if statement.periods.is_empty() {
       rows.push([statement.supply.name, "", "", "", "", "", "", "too few readings for a period"])
     }
@@ -61,7 +68,7 @@ pub fn as_table(statements: [Statement], record: Record) -> Text {
   "{lines}\n{count}, {flagged_count(statements).with_commas()} flagged for review\n"
 }
 
-fn csv_row(supply: Supply, period: Period, record: Record) -> List<Text> {
+fn csv_row(supply: Supply, period: Period, billed: i128?, record: Record) -> List<Text> {
   [
     supply.name,
     "{period.start().date()}",
@@ -70,9 +77,9 @@ fn csv_row(supply: Supply, period: Period, record: Record) -> List<Text> {
     period.start().kind.name,
     "{number_of(period.end(), record)}",
     period.end().kind.name,
-    period.used().map(used => "{used}") else "",
+    billed.map(amount => "{amount}") else "",
     period.status().name,
-    workings.describe(period, supply.daily_max, record),
+    workings.describe(supply, period, billed, record),
   ]
 }
 
@@ -83,7 +90,10 @@ pub fn as_csv(statements: [Statement], record: Record) -> Text {
     "meter", "from", "to", "start", "start_kind", "end", "end_kind", "used", "status", "how",
   ])
   for statement in statements {
-    for period in statement.periods { writer.write_row(csv_row(statement.supply, period, record)) }
+    billed = statement.billed()
+    for at, period in statement.periods {
+      writer.write_row(csv_row(statement.supply, period, billed[at], record))
+    }
   }
 
   writer.take_text()

@@ -1,14 +1,14 @@
 // Reads the rows of the analyst's CSV file, each on its own.
 import csv
 import time
-import ./meters { DailyMax, DailyUse, Dials, Reading, Units }
+import ./meters { DailyMax, DailyUse, Dials, Factor, Multiplier, Reading, Units }
 
 // `dials` is none if the new meter has as many as the old one.
 pub data Replacement { closing: Reading, opening: Reading, dials: Dials? }
   where closing.kind == :closing, opening.kind == :opening, closing.day == opening.day
 
 pub type Event = read(Reading) | replaced(Replacement)
-pub data Setup { dials: Dials, daily_max: DailyMax }
+pub data Setup { dials: Dials, daily_max: DailyMax, multiplier: Multiplier }
 pub type Content = setup(Setup) | event(Event)
 pub data Row { line: Int, meter: Text, content: Content }
 
@@ -33,11 +33,21 @@ pub table Column | is_required: Bool | expected: Str {
   opening        | false             | "a whole number of up to 18 digits"
   dials          | true              | "a number from 1 to 18"
   max_daily      | true              | "a number from 0 up, with at most 3 decimal places"
+  multiplier     | false             | "a number above 0 and up to 100000, with at most 6 decimal places"
   decision       | true              | "amend, estimate, discard or confirm"
   value          | true              | "a whole number of up to 18 digits"
 }
 
-const columns: List<Column> = [:meter, :kind, :date, :reading, :opening, :dials, :max_daily]
+const columns: List<Column> = [
+  :meter,
+  :kind,
+  :date,
+  :reading,
+  :opening,
+  :dials,
+  :max_daily,
+  :multiplier,
+]
 
 type RowKind = meter | actual | estimated | replaced
 
@@ -47,6 +57,7 @@ table belongs_in(column: Column, kind: RowKind) -> Bool {
   :opening          | :replaced                          => true
   :dials            | :meter or :replaced                => true
   :max_daily        | :meter                             => true
+  :multiplier       | :meter                             => true
   _                 | _                                  => false
 }
 
@@ -66,6 +77,11 @@ fn parse_units(text: Str) -> Units? { Units.of(try text.parse_digits(10)) }
 fn parse_dials(text: Str) -> Dials? { Dials.of(try text.parse_digits(10)) }
 
 fn parse_daily_max(text: Str) -> DailyMax? { DailyMax.of(try DailyUse.read(text)) }
+
+fn parse_multiplier(text: Str) -> Multiplier? {
+  if text.is_empty() { return 1 }
+  Multiplier.of(try Factor.read(text))
+}
 
 fn read_cell<T>(reader: csv.Reader, column: Column, parse: fn(Str) -> T?) -> T {
   parse(cell(reader, column)) else fail bad_cell(reader, column)
@@ -119,6 +135,7 @@ fn read_row(reader: csv.Reader) -> Row {
     :meter => :setup(Setup {
       dials: read_cell(reader, :dials, parse_dials),
       daily_max: read_cell(reader, :max_daily, parse_daily_max),
+      multiplier: read_cell(reader, :multiplier, parse_multiplier),
     })
     :actual => :event(:read(read_reading(reader, :reading, :actual)))
     :estimated => :event(:read(read_reading(reader, :reading, :estimated)))

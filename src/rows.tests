@@ -1,4 +1,4 @@
-import ./samples { actual, closing, estimate, file_of, opening }
+import ./samples { actual, closing, estimate, file_of, file_with_multipliers, opening }
 
 fn problems_in(text: Str) -> List<Text> {
   _ = read_rows(text) catch e {
@@ -19,7 +19,7 @@ test "each kind of row" {
   ]))
   expect rows.map(row => "{row.line}{row.meter}") == ["2A", "3A", "5A", "6B", "7B"]
   expect rows.map(row => row.content) == [
-    :setup(Setup { dials: 5, daily_max: 0.25 }),
+    :setup(Setup { dials: 5, daily_max: 0.25, multiplier: 1 }),
     :event(:read(actual(0, 120))),
     :event(:read(estimate(1, 130))),
     :event(:replaced(Replacement {
@@ -139,4 +139,32 @@ test "empty lines above a file move each of its problems down by as many" {
 test "the readings may have columns of their own that the decisions use too" {
   text = "meter,kind,date,reading,dials,max_daily,decision,value\nA,actual,1970-01-01,5,,,keep,high"
   expect read_rows(text) == [Row { line: 2, meter: "A", content: :event(:read(actual(0, 5))) }]
+}
+
+test "a multiplier is read by its value, and is 1 if it's empty" {
+  (text, units) = each(
+    ("", 1_000_000),
+    (" 1.02264 ", 1_022_640),
+    ("0.000001", 1),
+    ("100000", 100_000_000_000),
+    ("+2", 2_000_000),
+    (".5", 500_000),
+    ("4e1", 40_000_000),
+    ("1.5000000", 1_500_000),
+  )
+  expect read_rows(file_with_multipliers(["A,meter,,,,4,20,{text}"]))[0].content
+    == :setup(Setup { dials: 4, daily_max: 20, multiplier: Factor.units(units) })
+}
+
+test "any other multiplier is refused" {
+  text = each("0", "-1", "100000.000001", "1.0226401", "0.0000001", "x40", "99999999999999999999")
+  expected = "a number above 0 and up to 100000, with at most 6 decimal places"
+  expect problems_in(file_with_multipliers(["A,meter,,,,4,20,40", "B,meter,,,,4,20,{text}"]))
+    == ["3: multiplier should be {expected}, but it's \"{text}\""]
+}
+
+test "only a meter's own row may have a multiplier, even one of 1" {
+  (kind, cells) = each(("actual", "5,"), ("estimated", "5,"), ("replaced", "5,0"))
+  expect problems_in(file_with_multipliers(["A,{kind},2026-01-01,{cells},,,{each(1, 80)}"]))
+    == ["2: multiplier should be empty when kind is {kind}"]
 }

@@ -26,6 +26,10 @@ pub fn file_of(lines: [Str]) -> Text {
   "meter,kind,date,reading,opening,dials,max_daily\n" + lines.join("\n")
 }
 
+pub fn file_with_multipliers(lines: [Str]) -> Text {
+  "meter,kind,date,reading,opening,dials,max_daily,multiplier\n" + lines.join("\n")
+}
+
 pub fn decisions_of(lines: [Str]) -> Text {
   "meter,date,reading,decision,value\n" + lines.join("\n")
 }

@@ -1,9 +1,11 @@
 // Says in words how a period's use was worked out, or why it couldn't be.
+import ./billing { million }
 import ./decisions { Decision, Record }
 import ./estimates
 import ./gaps { Gap, Stretch }
 import ./meters {
-  DailyMax, Dials, Line, Meter, Reading, Units, advance, counted, full_turn, plausible_use,
+  DailyMax, Dials, Line, Meter, Multiplier, Reading, Supply, Units, advance, counted, full_turn,
+  plausible_use,
 }
 import ./periods { Period }
 import ./verdicts { Doubt }
@@ -85,6 +87,14 @@ fn describe_gap(gap: Gap, daily_max: DailyMax) -> Text {
   text
 }
 
+fn multiplication(used: i128, multiplier: Multiplier, billed: i128) -> Text {
+  product = billing.millionths(used, multiplier)
+  (whole, fraction) = (product / million, Int(product % million))
+  exact = "{whole}.{fraction.zero_pad(6)}".without_trailing_zeros()
+  step = "{used} x {multiplier.text().without_trailing_zeros()} = {exact}"
+  if fraction == 0 { step } else { "{step}, billed as {billed}" }
+}
+
 fn note(decision: Decision) -> Text {
   match decision.action {
     :revise(:amend(value)) => "{decision.target.words()} amended to {value}"
@@ -108,12 +118,16 @@ fn decisions_behind(period: Period) -> List<Line> {
   lines
 }
 
-pub fn describe(period: Period, daily_max: DailyMax, record: Record) -> Text {
+pub fn describe(supply: Supply, period: Period, billed: i128?, record: Record) -> Text {
   var parts = List<Text>()
   if period.start().kind == :opening { parts.push("meter replaced on {period.start().date()}") }
   for gap in period.gaps {
-    parts.push(describe_gap(gap, daily_max))
+    parts.push(describe_gap(gap, supply.daily_max))
     if gap.end.kind == :closing { parts.push("meter replaced on {gap.end.date()}") }
+  }
+
+  if supply.multiplier != 1 and (period.used(), billed) is (some(used), some(amount)) {
+    parts.push(multiplication(used, supply.multiplier, amount))
   }
 
   for line in decisions_behind(period) { parts.push(note(record.at(line))) }

@@ -5,7 +5,7 @@ import ./samples { actual, closing, estimate, opening }
 fn workings_of(histories: List<List<Reading>>) -> List<Text> {
   fitted = histories.map(readings => Meter { dials: 3, readings })
   supply = Supply { name: "A", daily_max: 10, meters: fitted }
-  periods.periods_of(supply).map(period => describe(period, 10, Record([])))
+  periods.periods_of(supply).map(period => describe(supply, period, period.used(), Record([])))
 }
 
 test "a rise and a rollover" {
