@@ -5,7 +5,7 @@ import ./decisions { Decision, Record }
 import ./histories
 import ./meters { Kind }
 import ./report
-import ./samples { file_of }
+import ./samples { file_of, file_with_multipliers }
 
 // Small dials make rollovers and ambiguity common.
 pub type Face = Int where 0 <= it <= 99
@@ -101,6 +101,14 @@ pub fn file_for(diaries: [Diary]) -> Text {
 pub fn file_with_rows(diary: Diary, rows: [Row]) -> Text {
   lines = [setup_line("0", diary)] + rows.map(row => line_of("0", row))
   file_of(lines.map(line => line[..]))
+}
+
+// Gives this multiplier to every supply in a file.
+pub fn with_multiplier(text: Str, millionths: Int) -> Text {
+  multiplier = "{millionths / 1_000_000}.{(millionths % 1_000_000).zero_pad(6)}"
+  lines = text.lines()[1..]
+    .map(line => if line.contains(",meter,") { "{line},{multiplier}" } else { "{line}," })
+  file_with_multipliers(lines.map(line => line[..]))
 }
 
 // Returns the rows of the CSV report, without its header.

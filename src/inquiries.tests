@@ -2,7 +2,9 @@
 // report with the model. What a decision does, and when it's refused, is written from README.md.
 import random { Rng }
 import ./decisions
-import ./diaries { Diary, Row, Sighting, Step, date_of, file_with_rows, report_for }
+import ./diaries {
+  Diary, Row, Sighting, Step, date_of, file_with_rows, report_for, with_multiplier,
+}
 import ./period_model { expected_periods, noted_decisions, sightings_in_order }
 import ./rows { BadFile }
 import ./samples { decisions_of }
@@ -16,7 +18,7 @@ fn Finding.names(self, sighting: Sighting) -> Bool {
   sighting.is_read() and sighting.day == @day and sighting.face == @face
 }
 
-fn Finding.note(self) -> Text {
+pub fn Finding.note(self) -> Text {
   match @verb {
     :amend => "{@face} on {date_of(@day)} amended to {@value}"
     :estimate => "{@face} on {date_of(@day)} estimated as {@value}"
@@ -144,14 +146,17 @@ pub fn Inquiry.new(seed: u64) -> Inquiry {
   inquiry
 }
 
-pub fn Inquiry.report(self) -> List<List<Text>> {
+// Without `millionths`, the export has no column for a multiplier.
+pub fn Inquiry.report(self, millionths: Int? = none) -> List<List<Text>> {
   lines = @findings.map(finding => {
     value = if finding.verb == :discard { "" } else { "{finding.value}" }
     "0,{date_of(finding.day)},{finding.face},{finding.verb.name},{value}"
   })
 
   decided = decisions.read_decisions(decisions_of(lines.map(line => line[..])))
-  report_for(file_with_rows(@diary, @exported), decided)
+  var export = file_with_rows(@diary, @exported)
+  if millionths is some(given) { export = with_multiplier(export, given) }
+  report_for(export, decided)
 }
 
 test "every period and its notes match the model" (seed: u64) {

@@ -222,12 +222,28 @@ pub fn noted_decisions(tenths: Int, rows: [Row]) -> List<List<Int>> {
   )
 }
 
-// Returns each period's cells, apart from its working.
-pub fn expected_periods(name: Int, tenths: Int, rows: [Row]) -> List<List<Text>> {
-  var periods = List<List<Text>>()
+// Returns each period's cells, apart from its working. `millionths` is the multiplier.
+pub fn expected_periods(
+  name: Int,
+  tenths: Int,
+  rows: [Row],
+  millionths: Int = 1_000_000,
+) -> List<List<Text>> {
+  var periods = List<List<Text>>(), owed = 0
   for own in parts_by_period(tenths, rows) {
     (start, end) = (own[0].start, own[own.size - 1].end)
     status = own.map(each => each.status).max_by(each => Int(each)) else panic("it has a part")
+
+    // A unit is billed for as long as half of one is owed. What's left over, either way, is
+    // forgotten at an actual reading or a flag.
+    var billed = 0
+    owed += own.sum(each => each.used) * millionths
+    while owed >= 500_000 {
+      billed += 1
+      owed -= 1_000_000
+    }
+
+    if end.is_read() or status == :review { owed = 0 }
     periods.push([
       "{name}",
       date_of(start.day),
@@ -236,7 +252,7 @@ pub fn expected_periods(name: Int, tenths: Int, rows: [Row]) -> List<List<Text>>
       start.kind.name,
       "{end.face}",
       end.kind.name,
-      if status == :review { "" } else { "{own.sum(each => each.used)}" },
+      if status == :review { "" } else { "{billed}" },
       status.name,
     ])
   }
