@@ -29,11 +29,39 @@ expect_total() {
   expect_equal "$total" "$1"
 }
 
+# Gives every meter in in.csv the multiplier $1.
+multiply() {
+  awk -F, -v by="$1" '{ print $0 "," (NR == 1 ? "multiplier" : $2 == "meter" ? by : "") }' \
+    in.csv > multiplied.csv
+  mv multiplied.csv in.csv
+}
+
 # Many meters.
 history 20000 13 3
 expect_total $((20000 * 12 * 70))
 "$PROGRAM" - < in.csv > out.txt
 expect_equal "$(tail -n 1 out.txt)" "240,000 periods, 0 flagged for review"
+
+# Each total of 210 comes to 214.7544. Its three periods would be billed 216 if rounded apart.
+multiply 1.02264
+expect_total $((20000 * 4 * 215))
+
+# One period in which 100,000 meters each count all that 18 dials can show.
+awk 'BEGIN {
+  print "meter,kind,date,reading,opening,dials,max_daily"
+  print "M,meter,,,,18,1"
+  print "M,actual,0999-12-15,0,,,"
+  print "meter,date,reading,decision,value" > "decisions.csv"
+  for (i = 0; i < 100000; i++) {
+    closing = sprintf("%04d-%02d-15,999999999999999999", 1000 + int(i / 12), i % 12 + 1)
+    print "M,replaced," closing ",0,,"
+    print "M," closing ",confirm,999999999999999999" > "decisions.csv"
+  }
+}' > in.csv
+multiply 99999.999999
+"$PROGRAM" --csv --decisions decisions.csv in.csv > out.csv
+expect_equal "$(tail -n 1 out.csv | cut -d, -f8)" 9999999999899999990000000000
+expect_equal "$(grep -c ' = 9999999999899999990000000000\.1, billed as ' out.csv)" 1
 
 # One long history.
 history 1 100001 4
