@@ -94,6 +94,13 @@ spec fn is_within_limit(
   }
 }
 
+// Says whether no amount is read off the dials from a discarded reading.
+pub spec fn are_read_from_usable(gaps: [Gap]) -> Bool {
+  every gap in gaps {
+    gap.outcome is not :as_read(_) or gap.start.kind != :discarded
+  }
+}
+
 // Says whether `gaps` have between them just what was judged for their stretch.
 spec fn agree_with(gaps: [Gap], verdict: Verdict) -> Bool {
   match verdict {
@@ -195,6 +202,8 @@ fn settle_stretch(meter: Meter, daily_max: DailyMax, readings: [Reading]) -> Lis
     gap.stretch.confirmed is not none or is_within_limit(gap.outcome, daily_max, gap.start, gap.end)
   }
 
+  claim are_read_from_usable(result)
+
   turn = full_turn(meter.dials)
   stretch = Stretch {
     dials: meter.dials,
@@ -277,6 +286,8 @@ pub fn settle(meter: Meter, daily_max: DailyMax) -> List<Gap> {
   claim every gap in result {
     gap.stretch.confirmed is not none or is_within_limit(gap.outcome, daily_max, gap.start, gap.end)
   }
+
+  claim are_read_from_usable(result)
 
   readings = meter.readings
   first_usable = readings.find_where(reading => reading.is_usable())

@@ -102,6 +102,7 @@ fn gaps_of(supply: Supply) -> List<Gap> {
     supply,
   )
   claim follow_on(result)
+  claim gaps.are_read_from_usable(result)
   claim every day: time.DayNumber {
     dates.billed_within(result, day) * 1000 <= supply.daily_max.units
   }
@@ -128,6 +129,11 @@ pub fn periods_of(supply: Supply) -> List<Period> {
   // A period runs to the next reading, across replacements, and the next period starts from there.
   claim end_at_readings(result)
   claim every at in 1..result.size { result[at].start() == result[at - 1].end() }
+
+  // An actual period never starts at a discarded reading, so its bill is rounded on its own.
+  claim every period in result {
+    if period.status() == :actual { period.start().is_actual() }
+  }
 
   // However many readings and meters a date has, it's billed no more than one day's maximum.
   claim every day: time.DayNumber {
