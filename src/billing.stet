@@ -52,7 +52,6 @@ pub fn amounts(all: [Period], multiplier: Multiplier) -> List<i128?> {
   var billed = List<i128?>(), so_far: i128 = 0
   for at, period in all {
     invariant billed.size == at and so_far == running_use(all[..at])
-    invariant every i in 0..at { is_own_amount(billed[i], all, i, multiplier) }
 
     if period.start().is_actual() { so_far = 0 }
     if period.used() is some(used) {

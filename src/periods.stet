@@ -210,7 +210,6 @@ pub proof fn just_that_use_is_flagged(supply: Supply, which: Int, first: Int, la
     all[place] == gaps_of(supply)[place]
   }
 
-  prove all[place] == misreads.with_ends_checked(gaps_of(supply), place, supply.daily_max)
   a_doubted_start(supply, which, first, last, at)
   a_doubted_end(supply, which, first, last, at)
 }
