@@ -36,7 +36,7 @@ Each row names its `meter`, which keeps that name through a replacement.
 
 | `kind` | Its other cells |
 |-|-|
-| `meter` | `dials`, from 1 to 18, and `max_daily`, the most that's plausibly used in a day, with up to 3 decimal places. Each meter has one such row. |
+| `meter` | `dials`, from 1 to 18, and `max_daily`, the most that's plausibly used in a day, with up to 3 decimal places. It may have a `multiplier`, as below. Each meter has one such row. |
 | `actual`, `estimated` | `date`, and `reading`, a whole number. |
 | `replaced` | `date`, the old meter's closing `reading`, the new meter's `opening` reading, and `dials` if the new meter has a different number. |
 
@@ -56,6 +56,15 @@ A misread or an unrecorded replacement that leaves every use plausible can't be 
 | `corrected` | An estimate didn't fit, so the total is shared by days among all the periods between the two actual readings. |
 | `provisional` | There's no actual reading on one side, so the outermost estimate stands in for it. The amount may change. If it's shared by days, the working says `the estimates don't fit`, and blames none of them. |
 | `review` | No explanation fits, or several do. There's no amount. |
+
+## Billing by a multiplier
+The optional column `multiplier` says how many billed units one unit on the dials stands for. It's filled only on a `meter` row, with a number above 0 and up to 100000 that has at most 6 decimal places, and it holds through replacements. Missing or empty means 1.
+
+`used` is the period's use on the dials times the multiplier, as a whole number. Readings, `max_daily`, the numbers in decisions and the rest of the working stay in the dials' units. Unless the multiplier is 1, a period that has an amount adds a step to its working, before any decisions' notes:
+
+    1300 - 1000 = 300; 300 x 1.02264 = 306.792, billed as 307
+
+An `actual` period is billed the nearest whole number, with a half rounded up. So is all the use from one `actual` row to the next, whatever estimates, discarded readings or replacements lie between. Each of its periods is billed what it adds to the rounded running total, which is less than one unit from its own product, but not always the nearest. At 0.5, three periods that each use 5 are billed 3, 2 and 3, since 7.5 is billed as 8.
 
 ## Settling a flag
 `--decisions FILE` applies an analyst's decisions to the export, and records them in the workings. It's CSV, read like the readings:
@@ -90,7 +99,7 @@ The command exits with 2, prints no periods and reports `decisions line N` for a
 - confirms a total that wouldn't bring the dials from that reading to this one.
 
 ## What's proved, and what's tested
-The proofs begin with the rows and the decisions once they've been read, and end with the periods before they're printed.
+The proofs begin with the rows and the decisions once they've been read, and end with the periods before they're printed. Amounts are in the dials' units, except under "The multiplier".
 
 **Totals.** Proved, for any readings of one physical meter, and any two actual readings with only estimates or discarded readings between them, unless their total is confirmed:
 - The use between them adds up to a total that those two readings alone decide, whatever lies between.
@@ -128,8 +137,16 @@ Which decisions are refused, that good ones are accepted, and the notes are only
 - A period is `review`, has no amount and is counted as flagged just when one of its parts is flagged. Otherwise it's `provisional` just when some part lacks an actual reading on one side. The other statuses follow the table above.
 - Working out the periods of a history never crashes.
 
+**The multiplier.** Proved:
+- A history has the same periods, flags, statuses and use on the dials at any multiplier.
+- A period is billed just when it isn't flagged. That amount isn't negative, and is less than one unit from the exact product. At a multiplier of 1, it's the use on the dials.
+- An `actual` period is billed the nearest whole number, with a half rounded up.
+- If none of the periods from one `actual` row to the next is flagged, they're together billed the nearest whole number to their total use times the multiplier. So estimates don't change that sum.
+
+Reading the column, the working's step, and that a multiplier of 1 prints the same as none are only tested.
+
 **Checked at run time:** that each meter's readings are in date order and fit its dials, that a replacement's two readings have one date, and that a confirmed total brings the dials from one actual reading to another of a later date.
 
-**Only tested:** reading the file and refusing bad rows, that rows given twice aren't billed twice, the order of one date's rows, which meter a reading goes with, which dials and daily maximum a meter gets, the exit code and all that's printed. Generated histories are compared, from the file to the CSV, with a model that counts on the dials and gives each period's dates, readings, amount and status. They may begin or end with an estimate or a replacement, and have wrong actual readings and several rows on one date. The model also gives the effect, the notes and the refusals of generated decisions. Other tests do the printed working's sums again, compare the table with the CSV, and compare the bill with what was really used, also when rows are given twice or one is misread.
+**Only tested:** reading the file and refusing bad rows, that rows given twice aren't billed twice, the order of one date's rows, which meter a reading goes with, which dials, daily maximum and multiplier a meter gets, the exit code and all that's printed. Generated histories are compared, from the file to the CSV, with a model that counts on the dials and gives each period's dates, readings, amount and status. They may begin or end with an estimate or a replacement, and have wrong actual readings and several rows on one date. The model also gives the effect, the notes and the refusals of generated decisions, and the amounts at generated multipliers. Other tests do the printed working's sums again, compare the table with the CSV, and compare the bill with what was really used, also when rows are given twice or one is misread.
 
 Both files are held in memory. A million readings take about 2.5 seconds and 700 MB, or 3.5 seconds and 850 MB with 600,000 decisions.
