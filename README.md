@@ -99,21 +99,31 @@ The command exits with 2, prints no periods and reports `decisions line N` for a
 - confirms a total that wouldn't bring the dials from that reading to this one.
 
 ## What's proved, and what's tested
-The proofs begin with the rows and the decisions once they've been read, and end with the periods before they're printed. Amounts are in the dials' units, except under "The multiplier".
+The proofs begin with the rows and the decisions once they've been read, and end with the periods before they're printed. Amounts are in the dials' units, except under "The multiplier". A history is all the readings under one name. A period has one part for each physical meter that served during it.
+
+The proofs take the order of one date's rows as given, and which physical meter each reading goes with. They count a row that's given twice as two readings. So they don't rule out a wrong bill from repeated rows, and REVIEWS.md has two: the jump between two meters is billed, and so is the other side of a misread.
 
 **Totals.** Proved, for any readings of one physical meter, and any two actual readings with only estimates or discarded readings between them, unless their total is confirmed:
 - The use between them adds up to a total that those two readings alone decide, whatever lies between.
-- That total is the only amount that's within the daily maximum and brings the dials to the later reading. They're flagged just when there's no such amount, or more than one, or when both are of a date whose readings are flagged together, or when both are actual and a misread may add to their use, as below.
+- That total is the only amount that's within the daily maximum and brings the dials to the later reading.
+- The use is flagged if there's no such amount, or more than one. Otherwise only the two checks below can flag it: of one date's readings, and of a misread.
 - If the later reading isn't the lower, no more than their difference is billed, so an overestimate between them can't become a rollover.
 
-**A history that begins or ends with an estimate.** The same is proved with the outermost estimate in place of the missing actual reading, except that two more cases are always flagged: a drop from the first estimate, and more than half a turn. So a first estimate that ran too high by less than half a turn never adds to the bill, and a last one adds no more than its own excess. A first estimate that ran too low does add to it, as does one that's half a turn too high or more, which looks the same.
+**A history that begins or ends with an estimate.** The same is proved with the outermost estimate in place of the missing actual reading, and also:
+- Two more cases are always flagged: a drop from the first estimate, and use of more than half a turn.
+- A first estimate that ran too high by less than half a turn never adds to the total.
+- A last estimate that ran too high adds no more than its own excess.
+
+A first estimate that ran too low does add to the total. So can an estimate at either end that's wrong by half a turn or more.
 
 **One date's readings.** Proved:
 - No more than one day's maximum is billed between the actual readings of one date, however many readings and meters it has.
-- If they come to more, or the date's rows are found to repeat, all the use between them is flagged, and that changes no other amount. Finding a repeat is only tested.
+- If they come to more, all the use between them is flagged. But the proof counts only the use that isn't flagged already. So at 20 a day, readings of 100, 110 and 140 are still billed the first 10.
+- All that use is also flagged if the date's rows are found to repeat. Finding a repeat is only tested.
+- This check changes no other amount.
 
 **The other side of a misread.** Proved, for any successive actual readings of one physical meter, whatever estimates or discarded readings lie between them:
-- If no amount is plausible on one side of a reading, and neither side is confirmed, the other side is never billed more than the dials advance without that reading.
+- If no amount is plausible on one side of a reading, and neither side is confirmed, the other side is never billed more than the dials advance without that reading. If the reading is given twice, its other side reaches only to its copy, so this doesn't protect the use beyond.
 - All of that use is flagged if it's more than that advance. This check changes no other amount, and no earlier flag. Which reading the working names is only tested.
 
 **Decisions.** Proved, if the run isn't refused:
@@ -126,7 +136,7 @@ Which decisions are refused, that good ones are accepted, and the notes are only
 
 **Each period's own amount.** Proved:
 - Estimates stand just when the dials could have shown them all, at a plausible rate and less than a turn apart, while counting the total, and no reading among them is discarded. Each amount is then what the dials counted.
-- A total with no reading inside goes whole to its one part. Otherwise each amount is its share by days, less than one unit from the exact proportion. If both ends of the total are on one date, the first period gets it all.
+- Otherwise each amount is its share by days, less than one unit from the exact proportion. If the total has no reading inside, or both its ends are on one date, the first period gets it all.
 - No amount is negative. Unless it's confirmed, a meter's part of a period is within the daily maximum for its own days, or for a share, at most one unit over.
 - The numbers that the working is written from come to the amounts that are billed. Putting them into words is only tested.
 
@@ -135,7 +145,7 @@ Which decisions are refused, that good ones are accepted, and the notes are only
 - Each meter's use between neighboring readings goes into exactly one period, and a period's amount is the sum of those parts and nothing else.
 - A period runs to the next reading, across any replacements, and the next one starts from that reading.
 - A period is `review`, has no amount and is counted as flagged just when one of its parts is flagged. Otherwise it's `provisional` just when some part lacks an actual reading on one side. The other statuses follow the table above.
-- Working out the periods of a history never crashes.
+- Working out a history's periods, and their use on the dials, never crashes.
 
 **The multiplier.** Proved:
 - A history has the same periods, flags, statuses and use on the dials at any multiplier.
@@ -147,6 +157,8 @@ Reading the column, the working's step, and that a multiplier of 1 prints the sa
 
 **Checked at run time:** that each meter's readings are in date order and fit its dials, that a replacement's two readings have one date, and that a confirmed total brings the dials from one actual reading to another of a later date.
 
-**Only tested:** reading the file and refusing bad rows, that rows given twice aren't billed twice, the order of one date's rows, which meter a reading goes with, which dials, daily maximum and multiplier a meter gets, the exit code and all that's printed. Generated histories are compared, from the file to the CSV, with a model that counts on the dials and gives each period's dates, readings, amount and status. They may begin or end with an estimate or a replacement, and have wrong actual readings and several rows on one date. The model also gives the effect, the notes and the refusals of generated decisions, and the amounts at generated multipliers. Other tests do the printed working's sums again, compare the table with the CSV, and compare the bill with what was really used, also when rows are given twice or one is misread.
+**Only tested:** reading the file and refusing bad rows, that rows given twice aren't billed twice, the order of one date's rows, which meter a reading goes with, which dials, daily maximum and multiplier a meter gets, the exit code and all that's printed.
+
+Generated histories are compared, from the file to the CSV, with a model that counts on the dials and gives each period's dates, readings, amount and status. They may begin or end with an estimate or a replacement, and have wrong actual readings and several rows on one date. The model also gives the effect, the notes and the refusals of generated decisions, and the amounts at generated multipliers. Other tests do the printed working's sums again, compare the table with the CSV, and compare the bill with what was really used, also when rows are given twice or one is misread.
 
 Both files are held in memory. A million readings take about 2.5 seconds and 700 MB, or 3.5 seconds and 850 MB with 600,000 decisions.
