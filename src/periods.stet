@@ -253,6 +253,23 @@ pub proof fn a_contradicted_reading_adds_nothing(
   a_misread_leaves_nothing(supply, which, middle, last)
 }
 
+// Unless it's confirmed, a drop is never billed as more than half a turn, whatever kind of readings
+// show it and whatever lies between them.
+pub proof fn no_drop_costs_most_of_a_turn(supply: Supply, which: Int, first: Int, last: Int) {
+  require 0 <= which < supply.meters.size
+
+  spec meter = supply.meters[which]
+
+  require gaps.bound_a_stretch(meter.readings, first, last), not meter.is_confirmed(first, last)
+  require meter.readings[last].value < meter.readings[first].value
+
+  spec all = periods_of(supply).flat_map(period => period.gaps)
+  spec offset = gaps_before(supply, which)
+  claim 2 * gaps.billed(all[offset + first..offset + last]) <= full_turn(meter.dials)
+
+  at_most_the_advance(supply, which, first, last)
+}
+
 // Nobody is billed for use that has only discarded readings on one side.
 pub proof fn uncovered_use_is_flagged(supply: Supply, which: Int, at: Int) {
   require 0 <= which < supply.meters.size
