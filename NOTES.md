@@ -20,11 +20,13 @@ Use, totals and the daily maximum are in the dials' units.
 12. A multiplier never changes a flag or a status.
 13. A multiplier of 1 is the same as none: a period is billed its use on the dials, and its working has no step for it.
 14. A period is billed a whole number that's less than one unit from its use times the multiplier. For an `actual` period it's the nearest, with a half rounded up.
+15. No drop is billed as more than half a turn of the dials, unless it's confirmed.
 
 ## Other rules
 - A rise is flagged too if it's over the maximum, or if there was time for a whole extra turn of the dials.
 - A flag covers every period between the two readings that are in doubt. A period with a replacement has no amount if either meter's part is flagged, even if the other part is confirmed. Its working still gives that part and its note.
-- Two actual readings contradict each other only if no amount is plausible between those two alone. A flag for several amounts, or just for their date as a whole, doesn't put the use beside them in doubt.
+- Two actual readings contradict each other only if no amount is plausible between those two alone. A flag for several amounts, for a large rollover, or just for their date as a whole, doesn't put the use beside them in doubt.
+- A rollover that's flagged for being more than half a turn still counts toward its date's total.
 - If a history starts with an estimate that's above the first actual reading, that's flagged, since nothing shows where the meter really started.
 - An amount that rests on an estimate is flagged if it's more than half a turn of the dials, since a wrong estimate would look the same.
 - If the latest estimate doesn't fit the last actual reading, all the periods since that reading are flagged.

@@ -77,6 +77,11 @@ fn audit(how: Str, tenths: Int) -> Audit {
         _ = checked_sum(words[2..])
         found.is_doubted = true
       }
+      ["several", "fit:", .., "or", "a", "reading", "or", "its", "date", "is", "wrong"] => {
+        sum = checked_sum(words[2..])
+        expect sum.end < sum.start and 2 * sum.used > sum.turn
+        found.is_doubted = true
+      }
       ["several", "fit:", .., "or", reading, "on", _, "is", "a", "misread"] => {
         sum = checked_sum(words[2..])
         expect number(reading) == sum.start or number(reading) == sum.end

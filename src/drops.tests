@@ -48,3 +48,34 @@ test "a rollover of more than half a turn is billed once it's confirmed" {
     "mill,2026-01-01,2026-07-01,4400,actual,2400,actual,8000,actual,10000 - 4400 + 2400 = 8000 (rollover); 8000 confirmed up to 2026-07-01",
   ]
 }
+
+test "closing and opening readings count as actual, and the jump between them isn't a drop" {
+  readings = [
+    "A,meter,,,,4,60",
+    "A,actual,2026-01-01,4400,,,",
+    "A,replaced,2026-07-01,4399,4398,,",
+    "A,actual,2027-01-01,4397,,,",
+  ]
+  expect settled(readings, []) == [
+    `A,2026-01-01,2027-01-01,4400,actual,4397,actual,,review,"several fit: 10000 - 4400 + 4399 = 9999 (rollover), or a reading or its date is wrong; meter replaced on 2026-07-01; several fit: 10000 - 4398 + 4397 = 9999 (rollover), or a reading or its date is wrong"`,
+  ]
+}
+
+test "a misread's flag comes first, and a large rollover still counts toward its date's total" {
+  readings = [
+    "misread,meter,,,,4,60",
+    "misread,actual,2026-01-01,4400,,,",
+    "misread,actual,2026-07-01,4000,,,",
+    "misread,actual,2026-07-02,4500,,,",
+    "day,meter,,,,2,70",
+    "day,actual,2026-01-01,50,,,",
+    "day,actual,2026-01-01,10,,,",
+    "day,actual,2026-01-01,30,,,",
+  ]
+  expect settled(readings, []) == [
+    `misread,2026-01-01,2026-07-01,4400,actual,4000,actual,,review,"several fit: 10000 - 4400 + 4000 = 9600 (rollover), or 4000 on 2026-07-01 is a misread"`,
+    `misread,2026-07-01,2026-07-02,4000,actual,4500,actual,,review,"nothing fits: 4500 - 4000 = 500, but at most 60 is plausible in 1 day; look for a misread or an unrecorded replacement"`,
+    `day,2026-01-01,2026-01-01,50,actual,10,actual,,review,"nothing fits: 100 - 50 + 10 = 60 (rollover), but in all, 2026-01-01 has more than the 70 that's plausible"`,
+    `day,2026-01-01,2026-01-01,10,actual,30,actual,,review,"nothing fits: 30 - 10 = 20, but in all, 2026-01-01 has more than the 70 that's plausible"`,
+  ]
+}

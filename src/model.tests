@@ -36,10 +36,12 @@ fn Pair.is_implausible(self) -> Bool { clicks(@from, @to, @faces) * 10 > @tenths
 
 fn clicks(from: Int, to: Int, faces: Int) -> Int { (to + faces - from) % faces }
 
-// Returns the use of the pair at `at`, unless leaving out a contradicted reading would lessen it.
+// Returns the use of the pair at `at`, unless it's a rollover of more than half a turn, or leaving
+// out a contradicted reading would lessen it.
 fn use_of(pairs: [Pair], at: Int) -> Int? {
   Pair { meter, from, to, faces, tenths_allowed } = pairs[at]
   used = try only_explanation(from, to, faces, tenths_allowed)
+  if to < from and used > faces / 2 { return none }
   for other in [at - 1, at + 1] {
     neighbor = pairs.get(other) else continue
     if neighbor.meter != meter or not neighbor.is_implausible() { continue }

@@ -160,6 +160,10 @@ fn rests_on_misread(tenths: Int, all: [Sighting], first: Int, last: Int) -> Bool
     and clicks(start, after) < clicks(start, end)
 }
 
+fn is_large_drop(start: Sighting, end: Sighting) -> Bool {
+  end.confirmation is none and end.face < start.face and clicks(start, end) > start.faces / 2
+}
+
 fn parts_of(tenths: Int, rows: [Row]) -> List<Part> {
   var all = sightings_in_order(rows)
 
@@ -193,6 +197,7 @@ fn parts_of(tenths: Int, rows: [Row]) -> List<Part> {
     }
 
     if rests_on_misread(tenths, all, first, last) { part.status = :review }
+    if is_large_drop(all[first], all[last]) { part.status = :review }
     parts.push(part)
   }
 

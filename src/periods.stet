@@ -3,6 +3,7 @@ part proofs/periods
 
 import time
 import ./dates
+import ./drops
 import ./gaps { Gap }
 import ./meters { Reading, Supply, counted, full_turn, is_plausible }
 import ./misreads
@@ -119,11 +120,11 @@ fn gaps_of(supply: Supply) -> List<Gap> {
 }
 
 pub fn periods_of(supply: Supply) -> List<Period> {
-  // Each of those gaps is billed once, unless a misread may add to it, and nothing else is.
-  claim misreads.are_checked(
+  // Each of those gaps is billed once, unless a misread may add to it or it's in a large rollover,
+  // and nothing else is.
+  claim drops.are_checked(
     result.flat_map(period => period.gaps),
-    gaps_of(supply),
-    supply.daily_max,
+    misreads.check(gaps_of(supply), supply.daily_max),
   )
 
   // A period runs to the next reading, across replacements, and the next period starts from there.
@@ -144,7 +145,7 @@ pub fn periods_of(supply: Supply) -> List<Period> {
   // So no share is ever negative, which would break its type.
   claim never panics
 
-  join_at_replacements(misreads.check(gaps_of(supply), supply.daily_max))
+  join_at_replacements(drops.check(misreads.check(gaps_of(supply), supply.daily_max)))
 }
 
 // Returns how many gaps come before those of the meter at `which`.
@@ -196,16 +197,31 @@ spec fn rests_on_misread(supply: Supply, which: Int, first: Int, last: Int) -> B
     and (is_less_without_start or is_less_without_end)
 }
 
-// Each gap of such use is flagged. Any other gap stays as it was, and so does an earlier flag.
+// Says whether the later of these actual readings is the lower, and the rollover between them is
+// more than half a turn and isn't confirmed.
+spec fn is_large_drop(meter: meters.Meter, first: Int, last: Int) -> Bool {
+  require 0 <= first < last < meter.readings.size
+
+  (start, end) = (meter.readings[first], meter.readings[last])
+  start.is_actual()
+    and end.is_actual()
+    and not meter.is_confirmed(first, last)
+    and 0 < 2 * (start.value - end.value) < full_turn(meter.dials)
+}
+
+// Each gap of use that rests on a misread is flagged for that, or else for a large drop. Any other
+// gap stays as it was, and so does an earlier flag.
 pub proof fn just_that_use_is_flagged(supply: Supply, which: Int, first: Int, last: Int, at: Int) {
   require 0 <= which < supply.meters.size
   require gaps.bound_a_stretch(supply.meters[which].readings, first, last), first <= at < last
 
   spec place = gaps_before(supply, which) + at
   spec all = periods_of(supply).flat_map(period => period.gaps)
-  claim if rests_on_misread(supply, which, first, last)
-      and gaps_of(supply)[place].used() is not none {
+  spec had_amount = gaps_of(supply)[place].used() is not none
+  claim if had_amount and rests_on_misread(supply, which, first, last) {
     all[place].outcome is :flagged(:start_misread | :end_misread)
+  } else if had_amount and is_large_drop(supply.meters[which], first, last) {
+    all[place].outcome == :flagged(:rollover_or_slip)
   } else {
     all[place] == gaps_of(supply)[place]
   }

@@ -7,6 +7,7 @@ pub type Doubt =
   | several_fit        // The least advance is plausible, and so is a whole turn more.
   | overestimate       // The start is an estimate that ran too high, by an unknown amount.
   | rollover_or_error  // The dials went forward, or else an estimate at one end is wrong.
+  | rollover_or_slip   // The dials went most of the way round, or a reading or its date is wrong.
   | given_twice        // The date's rows repeat, so they may count the same use twice.
   | too_much_in_a_day  // The date's readings together show more use than is plausible.
   | start_misread      // The reading before contradicts the start, which may add to the use.
@@ -77,9 +78,10 @@ pub fn judge(turn: Turn, daily_max: DailyMax, start: Reading, end: Reading) -> V
       and explains(counted(turn, start, end) + turn, turn, daily_max, start, end)
   }
 
-  // It takes more than two readings to show these.
+  // These are left to the checks that see more than two readings, or come after those.
   claim result is not :flagged(
-    :given_twice | :too_much_in_a_day | :start_misread | :end_misread | :no_usable_reading
+    :rollover_or_slip | :given_twice | :too_much_in_a_day | :start_misread | :end_misread
+      | :no_usable_reading
   )
 
   least = advance(turn, start.value, end.value)
