@@ -2,7 +2,7 @@ import ./decisions { Record }
 import ./diaries { Diary, Face, Step, file_with_rows, report_for }
 import ./histories
 import ./report
-import ./samples { file_of }
+import ./samples { file_of, settled }
 
 // Returns the lines of the CSV report, without its header.
 fn printed(lines: [Str]) -> List<Text> {
@@ -132,6 +132,46 @@ test "an opening reading counts as actual, and a date's flags keep their words" 
       `day,2026-01-01,2026-01-01,115,actual,130,actual,,review,"nothing fits: 0130 - 0115 = 15, but in all, 2026-01-01 has more than the 20 that's plausible"`,
       `day,2026-01-01,2026-01-01,130,actual,120,actual,,review,"nothing fits: 10000 - 0130 + 0120 = 9990 (rollover), but in all, 2026-01-01 has more than the 20 that's plausible"`,
     ]
+}
+
+test "a misread that's given again flags the same use, in the same words" {
+  readings = [
+    "high,meter,,,,5,60",
+    "high,actual,2026-02-01,12300,,,",
+    "high,actual,2026-03-01,13600,,,",
+    "high,actual,2026-03-01,13600,,,",
+    "high,actual,2026-04-01,12900,,,",
+    "low,meter,,,,5,60",
+    "low,actual,2026-02-01,12300,,,",
+    "low,actual,2026-03-01,11600,,,",
+    "low,actual,2026-03-01,11600,,,",
+    "low,actual,2026-03-01,11600,,,",
+    "low,actual,2026-04-01,12900,,,",
+  ]
+  expect settled(readings, []) == [
+    `high,2026-02-01,2026-03-01,12300,actual,13600,actual,,review,"several fit: 13600 - 12300 = 1300, or 13600 on 2026-03-01 is a misread"`,
+    "high,2026-03-01,2026-03-01,13600,actual,13600,actual,0,actual,13600 - 13600 = 0",
+    `high,2026-03-01,2026-04-01,13600,actual,12900,actual,,review,"nothing fits: 100000 - 13600 + 12900 = 99300 (rollover), but at most 1860 is plausible in 31 days; look for a misread or an unrecorded replacement"`,
+    `low,2026-02-01,2026-03-01,12300,actual,11600,actual,,review,"nothing fits: 100000 - 12300 + 11600 = 99300 (rollover), but at most 1680 is plausible in 28 days; look for a misread or an unrecorded replacement"`,
+    "low,2026-03-01,2026-03-01,11600,actual,11600,actual,0,actual,11600 - 11600 = 0",
+    "low,2026-03-01,2026-03-01,11600,actual,11600,actual,0,actual,11600 - 11600 = 0",
+    `low,2026-03-01,2026-04-01,11600,actual,12900,actual,,review,"several fit: 12900 - 11600 = 1300, or 11600 on 2026-03-01 is a misread"`,
+  ]
+}
+
+test "a total that's confirmed up to a misread's copies is billed" {
+  readings = [
+    "high,meter,,,,5,60",
+    "high,actual,2026-02-01,12300,,,",
+    "high,actual,2026-03-01,13600,,,",
+    "high,actual,2026-03-01,13600,,,",
+    "high,actual,2026-04-01,12900,,,",
+  ]
+  expect settled(readings, ["high,2026-03-01,13600,confirm,1300"]) == [
+    "high,2026-02-01,2026-03-01,12300,actual,13600,actual,1300,actual,13600 - 12300 = 1300; 1300 confirmed up to 2026-03-01",
+    "high,2026-03-01,2026-03-01,13600,actual,13600,actual,0,actual,13600 - 13600 = 0",
+    `high,2026-03-01,2026-04-01,13600,actual,12900,actual,,review,"nothing fits: 100000 - 13600 + 12900 = 99300 (rollover), but at most 1860 is plausible in 31 days; look for a misread or an unrecorded replacement"`,
+  ]
 }
 
 // Returns a history of plausible use between two actual readings, with a date for each row.
