@@ -222,3 +222,20 @@ test "the exported number of a revised reading affects no amount or flag" (seed:
   expect garbled.report().map(period => copy period[7..9])
     == inquiry.report().map(period => copy period[7..9])
 }
+
+fn without_periods_between_copies(periods: [List<Text>]) -> List<List<Text>> {
+  periods.filter(period => period[1] != period[2] or period[3..5] != period[5..7])
+}
+
+// This knows nothing of the rules either. A copy is no new evidence, whether the reading is right,
+// wrong, amended or confirmed.
+test "giving an actual reading twice in a row changes no other period, nor its words" (seed: u64) {
+  inquiry = Inquiry(seed)
+  expected = without_periods_between_copies(inquiry.report())
+  for at, row in inquiry.exported {
+    if inquiry.decided[at][0].kind != :actual { continue }
+    var repeated = copy inquiry
+    repeated.exported.insert(at, row)
+    expect without_periods_between_copies(repeated.report()) == expected
+  }
+}
