@@ -13,7 +13,7 @@ Use, totals and the daily maximum are in the dials' units.
 5. When a meter is replaced, the customer pays for what the old and the new meter counted, and never for the jump between them.
 6. No reading is dropped silently. Each period starts where the one before it ended, and a row that can't be understood refuses the file, with its line.
 7. Nobody is billed twice because a run of rows is repeated straight after itself, as when two exports overlap. Nor because an actual reading is given again elsewhere, unless it's of a replacement's date.
-8. Use between actual readings is never billed if leaving out one that its other neighbor contradicts would make it less. Confirmed use is exempt, and its two readings don't contradict each other.
+8. Use between actual readings is never billed if leaving out one that its other neighbor contradicts would make it less. Copies that follow each other count as one reading. Confirmed use is exempt, and its two readings don't contradict each other.
 9. The exported number of an amended, estimated or discarded reading never affects an amount or a flag.
 10. The parts of a confirmed total add up to exactly that total, once, whatever estimates, discarded readings or copies there are.
 11. No decision is ignored silently: it's applied, and noted on each of its periods, or the run is refused.

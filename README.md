@@ -45,7 +45,7 @@ Only actual readings decide a total, and closing and opening readings count as a
 
 The actual readings of one date are also judged together. All the use between them is flagged if it comes to more than one day's maximum, or if the date's rows seem to have been given twice. But on a replacement's date, a stray copy of a reading can pass for a reading of the other meter, and is flagged only if that makes the use implausible.
 
-If no amount is plausible between two successive actual readings of one physical meter, either may be a misread. So the use on the other side of each is flagged too, if the dials advance less than that use when the reading is left out. With 12300, 13600 and 12900, they advance 600 without the 13600, so the first period says `several fit: 13600 - 12300 = 1300, or 13600 on 2026-03-01 is a misread`. If both ends of some use are in doubt, the earlier is named. This flag spreads no further, never touches use that lacks an actual reading on one side, and leaves any other flag as it is, since dates are judged first.
+If no amount is plausible between two successive actual readings of one physical meter, either may be a misread. So the use on the other side of each is flagged too, if the dials advance less than that use when the reading is left out. With 12300, 13600 and 12900, they advance 600 without the 13600, so the first period says `several fit: 13600 - 12300 = 1300, or 13600 on 2026-03-01 is a misread`. Copies of a reading that follow each other count as one, and the period between them uses 0. If both ends of some use are in doubt, the earlier is named. This flag spreads no further, never touches use that lacks an actual reading on one side, and leaves any other flag as it is, since dates are judged first.
 
 If an actual reading is lower than the previous one of its physical meter, and the rollover comes to more than half a turn, that use is flagged: `several fit: 10000 - 4400 + 4399 = 9999 (rollover), or a reading or its date is wrong`. So a real rollover this large needs confirming. Exactly half a turn stands, and so does a rise. This flag comes last, so it leaves any other as it is, and it puts no neighboring use in doubt.
 

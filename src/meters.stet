@@ -45,6 +45,11 @@ pub fn Reading.is_actual(self) -> Bool {
   @kind is :actual | :closing | :opening
 }
 
+// An amended reading is a copy of another just as if the export had said so.
+pub fn Reading.is_copy_of(self, other: Reading) -> Bool {
+  @day == other.day and @value == other.value and @kind == other.kind
+}
+
 pub fn is_in_date_order(readings: [Reading]) -> Bool {
   every at in 1..readings.size { readings[at - 1].day <= readings[at].day }
 }

@@ -1,5 +1,5 @@
 // Flags the use beside two actual readings that contradict each other. Either of them may be a
-// misread, which would make the use on its other side too high.
+// misread, which would make the use on its other side too high. A reading's copies count as one.
 import ./gaps { Gap, Stretch }
 import ./meters { DailyMax, Reading, full_turn, plausible_use }
 
@@ -22,30 +22,33 @@ fn exceeds_advance(own: Stretch, start: Reading, end: Reading) -> Bool {
 // Stretches of different meters share no reading, since one closes and the other opens.
 pub fn may_start_at_misread(own: Stretch, before: Stretch?, daily_max: DailyMax) -> Bool {
   before is some(other)
-    and other.end == own.start
+    and other.end.is_copy_of(own.start)
     and is_contradiction(other, daily_max)
     and exceeds_advance(own, other.start, own.end)
 }
 
 pub fn may_end_at_misread(own: Stretch, after: Stretch?, daily_max: DailyMax) -> Bool {
   after is some(other)
-    and other.start == own.end
+    and other.start.is_copy_of(own.end)
     and is_contradiction(other, daily_max)
     and exceeds_advance(own, own.start, other.end)
 }
 
-// Returns the stretch before that of the gap at `at`, which may be another meter's.
+// Returns the stretch before that of the gap at `at`, past any copies. It may be another meter's.
 pub spec fn stretch_before(all: [Gap], at: Int) -> Stretch? {
   require 0 <= at <= all.size
 
-  all[..at].last_where(gap => gap.end.is_actual())?.stretch
+  all[..at].last_where(gap => gap.end.is_actual() and not gap.stretch.is_between_copies())?.stretch
 }
 
-// Returns the first stretch that starts at an actual reading, from the gap at `at` on.
+// Returns the first stretch that starts at an actual reading, from the gap at `at` on, past any
+// copies.
 pub spec fn stretch_from(all: [Gap], at: Int) -> Stretch? {
   require 0 <= at <= all.size
 
-  all[at..].first_where(gap => gap.start.is_actual())?.stretch
+  all[at..].first_where(
+    gap => gap.start.is_actual() and not gap.stretch.is_between_copies()
+  )?.stretch
 }
 
 spec fn with_start_checked(all: [Gap], at: Int, daily_max: DailyMax) -> Gap {
@@ -94,7 +97,7 @@ pub fn check(take all: List<Gap>, daily_max: DailyMax) -> List<Gap> {
       gap.outcome = :flagged(:start_misread)
     }
 
-    if gap.end.is_actual() { before = gap.stretch }
+    if gap.end.is_actual() and not gap.stretch.is_between_copies() { before = gap.stretch }
   }
 
   var after: Stretch? = none
@@ -108,7 +111,7 @@ pub fn check(take all: List<Gap>, daily_max: DailyMax) -> List<Gap> {
       gap.outcome = :flagged(:end_misread)
     }
 
-    if gap.start.is_actual() { after = gap.stretch }
+    if gap.start.is_actual() and not gap.stretch.is_between_copies() { after = gap.stretch }
   }
 
   all

@@ -174,6 +174,31 @@ test "a total that's confirmed up to a misread's copies is billed" {
   ]
 }
 
+test "copies are found across an estimate or an amendment, but not across dates or meters" {
+  readings = [
+    "amended,meter,,,,5,60",
+    "amended,actual,2026-02-01,12300,,,",
+    "amended,actual,2026-03-01,13600,,,",
+    "amended,estimated,2026-03-01,12600,,,",
+    "amended,actual,2026-03-01,31600,,,",
+    "amended,actual,2026-04-01,12900,,,",
+    "later,meter,,,,5,60",
+    "later,actual,2026-02-01,12300,,,",
+    "later,actual,2026-03-01,13600,,,",
+    "later,actual,2026-03-02,13600,,,",
+    "later,actual,2026-04-01,12900,,,",
+    "swapped,meter,,,,5,60",
+    "swapped,actual,2026-02-01,12300,,,",
+    "swapped,actual,2026-03-01,13600,,,",
+    "swapped,replaced,2026-03-01,13600,13600,,",
+    "swapped,actual,2026-03-01,13600,,,",
+    "swapped,actual,2026-04-01,12900,,,",
+  ]
+  periods = settled(readings, ["amended,2026-03-01,31600,amend,13600"])
+  expect periods.map(period => copy period.split(',').list()[7])
+    == ["", "0", "0", "", "1300", "0", "", "1300", "0", ""]
+}
+
 // Returns a history of plausible use between two actual readings, with a date for each row.
 fn made_ordinary(diary: Diary) -> Diary {
   steps = diary.steps.first_items(10).map(step => {

@@ -140,21 +140,37 @@ fn clicks(start: Sighting, end: Sighting) -> Int {
   count
 }
 
-// Says whether leaving out an end that its other neighbor contradicts would make the use less.
+// Returns a sighting's copies among these, which lead away from it, and the next one that was read.
+fn copies_and_neighbor(own: Sighting, beyond: [Sighting]) -> (List<Sighting>, Sighting?) {
+  var copies: List<Sighting> = [own]
+  for other in beyond {
+    if not other.is_read() { continue }
+    if (other.day, other.face, other.kind) != (own.day, own.face, :actual) {
+      return (copies, other)
+    }
+
+    copies.push(other)
+  }
+
+  (copies, none)
+}
+
+// Says whether leaving out an end that its other neighbor contradicts, along with its copies, would
+// make the use less.
 fn rests_on_misread(tenths: Int, all: [Sighting], first: Int, last: Int) -> Bool {
   (start, end) = (all[first], all[last])
   if start.kind == :estimated or end.kind == :estimated { return false }
   if end.confirmation is not none { return false }
   if start.kind != :opening
-      and start.confirmation is none
-      and all[..first].last_where(each => each.is_read()) is some(before)
+      and copies_and_neighbor(start, all[..first].reversed()) is (copies, some(before))
+      and copies.all(each => each.confirmation is none)
       and explanations(tenths, before, start).is_empty()
       and clicks(before, end) < clicks(start, end) {
     return true
   }
 
   end.kind != :closing
-    and all[last + 1..].first_where(each => each.is_read()) is some(after)
+    and copies_and_neighbor(end, all[last + 1..]) is (_, some(after))
     and after.confirmation is none
     and explanations(tenths, end, after).is_empty()
     and clicks(start, after) < clicks(start, end)
