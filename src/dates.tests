@@ -1,6 +1,6 @@
 import ./decisions
 import ./diaries { report_for }
-import ./samples { decisions_of, file_of }
+import ./samples { decisions_of, file_of, settled }
 
 // The meter has four dials, and at most 20 is used in a day.
 fn results(lines: [Str], decided: [Str] = []) -> List<Text> {
@@ -129,4 +129,83 @@ test "a total that's confirmed up to a date leaves that date's own flags" {
   ]
   expect results(lines, ["A,2026-02-01,900,confirm,800"])
     == ["800 actual", "review", "review", "review"]
+}
+
+test "use at an actual row of a repeated replacement's date is flagged, on either side" {
+  readings = [
+    "below,meter,,,,4,20",
+    "below,actual,2026-01-01,9700,,,",
+    "below,replaced,2026-01-31,9820,0,,",
+    "below,replaced,2026-01-31,9820,0,,",
+    "below,actual,2026-01-31,9820,,,",
+    "below,actual,2026-01-31,9820,,,",
+    "below,actual,2026-03-01,150,,,",
+    "above,meter,,,,4,20",
+    "above,actual,2026-01-01,9700,,,",
+    "above,actual,2026-01-31,0,,,",
+    "above,actual,2026-01-31,0,,,",
+    "above,replaced,2026-01-31,9820,0,,",
+    "above,replaced,2026-01-31,9820,0,,",
+    "above,actual,2026-03-01,150,,,",
+    "short,meter,,,,4,20",
+    "short,actual,2026-01-01,20,,,",
+    "short,replaced,2026-01-31,100,0,,",
+    "short,replaced,2026-01-31,100,0,,",
+    "short,actual,2026-01-31,100,,,",
+    "short,actual,2026-03-01,150,,,",
+  ]
+  expect settled(readings, []) == [
+    `below,2026-01-01,2026-01-31,9700,actual,9820,actual,,review,"9820 - 9700 = 120; meter replaced on 2026-01-31; rows of 2026-01-31 seem to be given twice, and show 9820 - 0000 = 9820; meter replaced on 2026-01-31; rows of 2026-01-31 seem to be given twice, and show 9820 - 0000 = 9820"`,
+    `below,2026-01-31,2026-01-31,9820,actual,9820,actual,,review,"rows of 2026-01-31 seem to be given twice, and show 9820 - 9820 = 0"`,
+    `below,2026-01-31,2026-03-01,9820,actual,150,actual,,review,"rows of 2026-01-31 seem to be given twice, and show 10000 - 9820 + 0150 = 330 (rollover)"`,
+    `above,2026-01-01,2026-01-31,9700,actual,0,actual,,review,"rows of 2026-01-31 seem to be given twice, and show 10000 - 9700 + 0000 = 300 (rollover)"`,
+    `above,2026-01-31,2026-01-31,0,actual,0,actual,,review,"rows of 2026-01-31 seem to be given twice, and show 0000 - 0000 = 0"`,
+    `above,2026-01-31,2026-03-01,0,actual,150,actual,,review,"rows of 2026-01-31 seem to be given twice, and show 9820 - 0000 = 9820; meter replaced on 2026-01-31; rows of 2026-01-31 seem to be given twice, and show 9820 - 0000 = 9820; meter replaced on 2026-01-31; 0150 - 0000 = 150"`,
+    `short,2026-01-01,2026-01-31,20,actual,100,actual,,review,"0100 - 0020 = 80; meter replaced on 2026-01-31; rows of 2026-01-31 seem to be given twice, and show 0100 - 0000 = 100; meter replaced on 2026-01-31; rows of 2026-01-31 seem to be given twice, and show 0100 - 0000 = 100"`,
+    `short,2026-01-31,2026-03-01,100,actual,150,actual,,review,"rows of 2026-01-31 seem to be given twice, and show 0150 - 0100 = 50"`,
+  ]
+}
+
+test "provisional use is flagged there too, but not at a repeated date with no replacement" {
+  readings = [
+    "run,meter,,,,4,20",
+    "run,actual,2026-01-01,9700,,,",
+    "run,replaced,2026-01-31,9820,0,,",
+    "run,actual,2026-01-31,9820,,,",
+    "run,replaced,2026-01-31,9820,0,,",
+    "run,actual,2026-01-31,9820,,,",
+    "run,estimated,2026-03-01,150,,,",
+    "unswapped,meter,,,,4,20",
+    "unswapped,actual,2026-01-01,100,,,",
+    "unswapped,actual,2026-01-31,200,,,",
+    "unswapped,actual,2026-01-31,205,,,",
+    "unswapped,actual,2026-01-31,200,,,",
+    "unswapped,actual,2026-01-31,205,,,",
+    "unswapped,actual,2026-03-01,400,,,",
+  ]
+  expect settled(readings, []) == [
+    `run,2026-01-01,2026-01-31,9700,actual,9820,actual,,review,"9820 - 9700 = 120; meter replaced on 2026-01-31; rows of 2026-01-31 seem to be given twice, and show 9820 - 0000 = 9820"`,
+    `run,2026-01-31,2026-01-31,9820,actual,9820,actual,,review,"rows of 2026-01-31 seem to be given twice, and show 9820 - 9820 = 0; meter replaced on 2026-01-31; rows of 2026-01-31 seem to be given twice, and show 9820 - 0000 = 9820"`,
+    `run,2026-01-31,2026-03-01,9820,actual,150,estimated,,review,"rows of 2026-01-31 seem to be given twice, and show 10000 - 9820 + 0150 = 330 (rollover); no later actual reading"`,
+    "unswapped,2026-01-01,2026-01-31,100,actual,200,actual,100,actual,0200 - 0100 = 100",
+    `unswapped,2026-01-31,2026-01-31,200,actual,205,actual,,review,"rows of 2026-01-31 seem to be given twice, and show 0205 - 0200 = 5"`,
+    `unswapped,2026-01-31,2026-01-31,205,actual,200,actual,,review,"rows of 2026-01-31 seem to be given twice, and show 10000 - 0205 + 0200 = 9995 (rollover)"`,
+    `unswapped,2026-01-31,2026-01-31,200,actual,205,actual,,review,"rows of 2026-01-31 seem to be given twice, and show 0205 - 0200 = 5"`,
+    "unswapped,2026-01-31,2026-03-01,205,actual,400,actual,195,actual,0400 - 0205 = 195",
+  ]
+}
+
+test "confirmed use is billed, even from an actual row of a repeated replacement's date" {
+  readings = [
+    "swap,meter,,,,4,20",
+    "swap,actual,2026-01-01,20,,,",
+    "swap,replaced,2026-01-31,100,0,,",
+    "swap,replaced,2026-01-31,100,0,,",
+    "swap,actual,2026-01-31,5,,,",
+    "swap,actual,2026-03-01,150,,,",
+  ]
+  expect settled(readings, ["swap,2026-03-01,150,confirm,145"]) == [
+    `swap,2026-01-01,2026-01-31,20,actual,5,actual,,review,"0100 - 0020 = 80; meter replaced on 2026-01-31; rows of 2026-01-31 seem to be given twice, and show 0100 - 0000 = 100; meter replaced on 2026-01-31; rows of 2026-01-31 seem to be given twice, and show 0005 - 0000 = 5"`,
+    "swap,2026-01-31,2026-03-01,5,actual,150,actual,145,actual,0150 - 0005 = 145; 145 confirmed up to 2026-03-01",
+  ]
 }
