@@ -1,5 +1,5 @@
 import ./decisions
-import ./diaries { report_for }
+import ./diaries { Face, report_for }
 import ./samples { decisions_of, file_of, settled }
 
 // The meter has four dials, and at most 20 is used in a day.
@@ -208,4 +208,49 @@ test "confirmed use is billed, even from an actual row of a repeated replacement
     `swap,2026-01-01,2026-01-31,20,actual,5,actual,,review,"0100 - 0020 = 80; meter replaced on 2026-01-31; rows of 2026-01-31 seem to be given twice, and show 0100 - 0000 = 100; meter replaced on 2026-01-31; rows of 2026-01-31 seem to be given twice, and show 0005 - 0000 = 5"`,
     "swap,2026-01-31,2026-03-01,5,actual,150,actual,145,actual,0150 - 0005 = 145; 145 confirmed up to 2026-03-01",
   ]
+}
+
+// The rows that a replacement's date may have. The meters are each read twice, 3 units apart.
+type Entry = old_meter | at_closing | replacement | at_opening | new_meter
+
+// This knows nothing of the rule, only what went through the meters. It judges each period on its
+// own, since in a total the flagged ones would leave room for a wrong one.
+test "however a repeated replacement's date is listed, each amount is what was really used" (
+  closing: Face,
+  opening: Face,
+  listed: List<Entry>,
+  places: (u8, u8),
+  ends_with_estimate: Bool,
+) {
+  // Without a jump, nothing shows that the replacement is given twice.
+  if closing == opening { return }
+
+  var entries = copy listed
+  for place in [places.0, places.1] { entries.insert(place % (entries.size + 1), :replacement) }
+
+  // Each reading is listed with all that's been used up to it.
+  var lines: List<Text> = ["A,meter,,,,2,9", "A,actual,2026-01-01,{(closing + 80) % 100},,,"]
+  var used_by: List<Int> = [0]
+  for entry in entries {
+    (face, so_far) = match entry {
+      :old_meter => (closing + 97, 17)
+      :at_closing => (closing + 0, 20)
+      :at_opening => (opening + 0, 20)
+      :new_meter => (opening + 3, 23)
+      :replacement => {
+        lines.push("A,replaced,2026-01-11,{closing},{opening},,")
+        continue
+      }
+    }
+
+    lines.push("A,actual,2026-01-11,{face % 100},,,")
+    used_by.push(so_far)
+  }
+
+  kind = if ends_with_estimate { "estimated" } else { "actual" }
+  lines.push("A,{kind},2026-01-21,{(opening + 25) % 100},,,")
+  used_by.push(45)
+  for at, period in report_for(file_of(lines.map(line => line[..]))) {
+    expect period[7] == "" or period[7] == "{used_by[at + 1] - used_by[at]}"
+  }
 }
