@@ -12,7 +12,7 @@ Use, totals and the daily maximum are in the dials' units.
 4. No period's use is negative, and the total between one actual reading and the next is never more than the daily maximum allows, unless it's confirmed. Nor is the total among the actual readings of one date.
 5. When a meter is replaced, the customer pays for what the old and the new meter counted, and never for the jump between them.
 6. No reading is dropped silently. Each period starts where the one before it ended, and a row that can't be understood refuses the file, with its line.
-7. Nobody is billed twice because a run of rows is repeated straight after itself, as when two exports overlap. Nor because an actual reading is given again elsewhere, unless it's of a replacement's date.
+7. Nobody is billed twice because a run of rows is repeated straight after itself, as when two exports overlap. Nor because an actual reading is given again elsewhere.
 8. Use between actual readings is never billed if leaving out one that its other neighbor contradicts would make it less. Copies that follow each other count as one reading. Confirmed use is exempt, and its two readings don't contradict each other.
 9. The exported number of an amended, estimated or discarded reading never affects an amount or a flag.
 10. The parts of a confirmed total add up to exactly that total, once, whatever estimates, discarded readings or copies there are.
@@ -38,6 +38,7 @@ Use, totals and the daily maximum are in the dials' units.
 - Readings on the same date make a period of no days. An outermost estimate may differ from an actual reading of its own date by one day's maximum, whatever else was used that day.
 - Rows that are given twice are kept. A reading that repeats the one before it adds a period that uses nothing, and the repeats that rule 7 names are flagged if they could add to the bill.
 - A date's rows count as given twice if an actual reading comes back after a different one, or if the same two different readings follow each other twice. A replacement's closing and opening readings are such a pair.
+- The flag for a repeated replacement's date takes the place of any other on that use, such as `nothing fits`, apart from `no usable reading`. Use that begins or ends at a closing or an opening reading of that date doesn't get it for that alone.
 - Rows of one date count in the file's order. But on a day with one replacement, a reading that equals just the closing or just the opening reading goes with that meter. Each meter's readings of that day still count in the file's order.
 - A history that begins or ends with a replacement has a period that begins or ends on that date.
 - A meter with too few readings for a period gets a line in the table, and none in the CSV.

@@ -43,7 +43,11 @@ Each row names its `meter`, which keeps that name through a replacement.
 ## How use is worked out
 Only actual readings decide a total, and closing and opening readings count as actual. Between two of them, the use could be their difference plus any number of full turns of the dials. If exactly one such amount is between 0 and `max_daily` times the days, that's the total. Estimates only decide how it's divided.
 
-The actual readings of one date are also judged together. All the use between them is flagged if it comes to more than one day's maximum, or if the date's rows seem to have been given twice. But on a replacement's date, a stray copy of a reading can pass for a reading of the other meter, and is flagged only if that makes the use implausible.
+The actual readings of one date are also judged together. All the use between them is flagged if it comes to more than one day's maximum, or if the date's rows seem to have been given twice.
+
+If a replacement's date has rows that seem to be given twice, nothing shows which meter its `actual` rows belong to. So all use that begins or ends at one of them is flagged too, unless it's confirmed: `rows of 2026-01-31 seem to be given twice, and show 10000 - 9820 + 0150 = 330 (rollover)`. If both ends are such rows, the earlier date is named.
+
+A limit remains. If nothing seems to be given twice, a reading that's listed on the wrong side of its date's replacement passes for one of the other meter, and only the other checks can flag it. An old meter's 10 below its replacement from 12 to 0 bills 22 for 12. Copies of one reading in a row don't seem to be given twice, and nor do those of a replacement that closes and opens at the same number.
 
 If no amount is plausible between two successive actual readings of one physical meter, either may be a misread. So the use on the other side of each is flagged too, if the dials advance less than that use when the reading is left out. With 12300, 13600 and 12900, they advance 600 without the 13600, so the first period says `several fit: 13600 - 12300 = 1300, or 13600 on 2026-03-01 is a misread`. Copies of a reading that follow each other count as one, and the period between them uses 0. If both ends of some use are in doubt, the earlier is named. This flag spreads no further, never touches use that lacks an actual reading on one side, and leaves any other flag as it is, since dates are judged first.
 

@@ -210,6 +210,40 @@ test "confirmed use is billed, even from an actual row of a repeated replacement
   ]
 }
 
+test "the flag names the earlier date that has an actual row, and comes before any other" {
+  readings = [
+    "A,meter,,,,4,60",
+    "A,replaced,2026-01-01,100,0,,",
+    "A,replaced,2026-01-01,100,0,,",
+    "A,actual,2026-02-01,9000,,,",
+    "A,replaced,2026-02-01,300,0,,",
+    "A,replaced,2026-02-01,300,0,,",
+    "A,actual,2026-02-01,5,,,",
+    "A,estimated,2026-05-01,2,,,",
+    "A,actual,2026-08-01,4,,,",
+    "A,replaced,2026-08-01,5,0,,",
+    "A,replaced,2026-08-01,5,0,,",
+  ]
+  periods = report_for(file_of(readings))
+  expect periods[0][9].ends_with(
+    "; rows of 2026-02-01 seem to be given twice, and show 9000 - 0000 = 9000"
+  )
+  expect periods[each(2, 3)][9]
+    == "rows of 2026-02-01 seem to be given twice, and show 10000 - 0005 + 0004 = 9999 (rollover)"
+}
+
+test "use up to a discarded reading keeps its words, since it has no sum to show" {
+  readings = [
+    "A,meter,,,,4,20",
+    "A,replaced,2026-01-31,100,0,,",
+    "A,replaced,2026-01-31,100,0,,",
+    "A,actual,2026-01-31,5,,,",
+    "A,actual,2026-03-01,150,,,",
+  ]
+  expect settled(readings, ["A,2026-03-01,150,discard,"])[1]
+    == "A,2026-01-31,2026-03-01,5,actual,150,discarded,,review,no usable reading; 150 on 2026-03-01 discarded"
+}
+
 // The rows that a replacement's date may have. The meters are each read twice, 3 units apart.
 type Entry = old_meter | at_closing | replacement | at_opening | new_meter
 
@@ -253,4 +287,12 @@ test "however a repeated replacement's date is listed, each amount is what was r
   for at, period in report_for(file_of(lines.map(line => line[..]))) {
     expect period[7] == "" or period[7] == "{used_by[at + 1] - used_by[at]}"
   }
+}
+
+test "a row on the wrong side of its replacement is billed if nothing seems to be given twice" {
+  (first, replacement) = ("A,actual,2026-01-01,0,,,", "A,replaced,2026-01-31,12,0,,")
+  late = "A,actual,2026-01-31,10,,,"
+  expect results([first, replacement, late]) == ["22 actual"]
+  expect results([first, replacement, late, late]) == ["22 actual", "0 actual"]
+  expect results([first, late, replacement, late]) == ["review", "review"]
 }

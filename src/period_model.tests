@@ -123,6 +123,11 @@ fn has_repeat(actuals: [Sighting]) -> Bool {
   changes.any(change => changes.count(other => other == change) > 1)
 }
 
+fn may_be_of_either_meter(all: [Sighting], own: Sighting) -> Bool {
+  actuals = actuals_on(all, own.day)
+  own.kind == :actual and actuals.any(each => each.kind == :closing) and has_repeat(actuals)
+}
+
 fn use_among(tenths: Int, actuals: [Sighting]) -> Int {
   var used = 0
   for at in 1..actuals.size {
@@ -209,6 +214,11 @@ fn parts_of(tenths: Int, rows: [Row]) -> List<Part> {
     if actuals.has(all[first])
         and actuals.has(all[last])
         and (has_repeat(actuals) or use_among(tenths, actuals) > tenths / 10) {
+      part.status = :review
+    }
+
+    if all[last].confirmation is none
+        and (may_be_of_either_meter(all, all[first]) or may_be_of_either_meter(all, all[last])) {
       part.status = :review
     }
 
@@ -349,17 +359,23 @@ test "nobody is billed for more than that when any run of rows is given twice" (
   }
 }
 
-// On a replacement's date, the copy could be a true reading of the other meter.
 test "nobody is billed for more than that when an actual reading is given again anywhere" (
   diary: Diary,
 ) {
   all = diary.rows()
   for row in all {
+    if row[0].kind != :actual { continue }
     is_replaced_that_day = all.any(other => other.size == 2 and other[0].day == row[0].day)
-    if row[0].kind != :actual or is_replaced_that_day { continue }
     for at in 0..=all.size {
-      expect billed_for(file_with_rows(diary, all[..at] + [row] + all[at..]))
-        <= most_billable(diary)
+      // A copy on the wrong side of its date's replacement may be too long for that meter.
+      text = file_with_rows(diary, all[..at] + [row] + all[at..])
+      billed = billed_for(text) catch BadFile(file) {
+        expect is_replaced_that_day
+          and file.problems.all(problem => problem.message.ends_with("doesn't fit on 1 dial"))
+        continue
+      }
+
+      expect billed <= most_billable(diary)
     }
   }
 }

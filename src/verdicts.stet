@@ -1,18 +1,19 @@
 // Decides how much was used between two readings of one meter, or why that can't be known.
+import time { DayNumber }
 import ./meters { DailyMax, Reading, Turn, Units, advance, counted, plausible_use }
 
 // Why there's no amount.
 pub type Doubt =
-  | nothing_fits       // Even the least advance of the dials is more than is plausible.
-  | several_fit        // The least advance is plausible, and so is a whole turn more.
-  | overestimate       // The start is an estimate that ran too high, by an unknown amount.
-  | rollover_or_error  // The dials went forward, or else an estimate at one end is wrong.
-  | rollover_or_slip   // The dials went most of the way round, or a reading or its date is wrong.
-  | given_twice        // The date's rows repeat, so they may count the same use twice.
-  | too_much_in_a_day  // The date's readings together show more use than is plausible.
-  | start_misread      // The reading before contradicts the start, which may add to the use.
-  | end_misread        // The reading after contradicts the end, which may add to the use.
-  | no_usable_reading  // On one side, the meter has only discarded readings.
+  | nothing_fits            // Even the least advance of the dials is more than is plausible.
+  | several_fit             // The least advance is plausible, and so is a whole turn more.
+  | overestimate            // The start is an estimate that ran too high, by an unknown amount.
+  | rollover_or_error       // The dials went forward, or else an estimate at one end is wrong.
+  | rollover_or_slip        // The dials went most of a turn, or a reading or its date is wrong.
+  | given_twice(DayNumber)  // That date's rows repeat, so they may count use twice, or a jump.
+  | too_much_in_a_day       // The date's readings together show more use than is plausible.
+  | start_misread           // The reading before contradicts the start, which may add to the use.
+  | end_misread             // The reading after contradicts the end, which may add to the use.
+  | no_usable_reading       // On one side, the meter has only discarded readings.
 
 pub type Verdict = used(Units) | flagged(Doubt)
 
@@ -80,7 +81,11 @@ pub fn judge(turn: Turn, daily_max: DailyMax, start: Reading, end: Reading) -> V
 
   // These are left to the checks that see more than two readings, or come after those.
   claim result is not :flagged(
-    :rollover_or_slip | :given_twice | :too_much_in_a_day | :start_misread | :end_misread
+    :rollover_or_slip
+      | :given_twice(_)
+      | :too_much_in_a_day
+      | :start_misread
+      | :end_misread
       | :no_usable_reading
   )
 

@@ -1,4 +1,5 @@
 // Says in words how a period's use was worked out, or why it couldn't be.
+import time
 import ./billing { million }
 import ./decisions { Decision, Record }
 import ./estimates
@@ -64,7 +65,8 @@ fn reason_for_review(doubt: Doubt, stretch: Stretch, daily_max: DailyMax) -> Tex
     :overestimate => "estimate {start.value.zero_pad(dials)} ran too high, by an unknown amount"
     :rollover_or_error => "several fit: {least}, or an estimate is wrong"
     :rollover_or_slip => "several fit: {least}, or a reading or its date is wrong"
-    :given_twice => "rows of {start.date()} seem to be given twice, and show {least}"
+    :given_twice(day) =>
+      "rows of {time.Date.from_day_number(day)} seem to be given twice, and show {least}"
     :too_much_in_a_day =>
       "nothing fits: {least}, but in all, {start.date()} has more than the {most} that's plausible"
     :start_misread | :end_misread => {
