@@ -316,3 +316,38 @@ test "the largest and smallest products are exact" with scenarios {
     expect run_command("--csv -", input: input) == CommandResult { stdout }
   })
 }
+
+test "empty rows are skipped in both files, above and below the header" with scenarios {
+  readings = """
+    ,,,,,,
+    \u{20}
+    meter,kind,date,reading,opening,dials,max_daily
+    m,meter,,,,4,20
+    \t
+    m,actual,2026-01-01,100,,,
+    ,,
+    m,actual,2026-02-01,4000,,,
+    , ,,,,,,,,
+    \u{20}
+
+    """
+  input = ",,,,\nmeter,date,reading,decision,value\n \nm,2026-02-01,4000,amend,400\n,\n"
+  stdout = """
+    meter,from,to,start,start_kind,end,end_kind,used,status,how
+    m,2026-01-01,2026-02-01,100,actual,400,actual,300,actual,0400 - 0100 = 300; 4000 on 2026-02-01 amended to 400
+
+    """
+  with_tool(() => {
+    write_file("r.csv", readings)
+    expect run_command("--csv --decisions - r.csv", input: input) == CommandResult { stdout }
+  })
+}
+
+test "a short row still refuses the file, on a line that counts the empty rows" with scenarios {
+  input = ",,,,,,\n"
+    + file_of(["m,meter,,,,4,20", " ", ",,", "m,actual,2026-01-01,100,,,", "m,actual,2026-02-01"])
+  stderr = "meter-reads: line 7: a row has a different number of cells than the header\n"
+  with_tool(() => {
+    expect run_command("--csv -", input: input) == CommandResult { exit_code: 2, stderr }
+  })
+}
