@@ -85,6 +85,37 @@ test "a file with no header at all is reported on line 1" {
 
 test "a row of empty cells is skipped" { expect read_rows(file_of([",,,, ,,"])).is_empty() }
 
+type Blank = empty | space | tab | quoted
+
+fn empty_row(cells: [Blank]) -> Text {
+  cells.map(blank => ["", " ", "\t", `" "`][Int(blank)]).join(",")
+}
+
+// An empty line is known to be skipped, and to count toward line numbers.
+test "any empty rows, anywhere in a good or a bad file, are just like empty lines" (
+  inserted: List<(u8, List<Blank>)>,
+) {
+  header = file_of([]).trim()
+  var with_rows: List<Text> = each(
+    [header, "A,meter,,,,4,20", "A,actual,2026-01-01,5,,,"],
+    [header, "A,guess,2026-01-01,5,,,", "A,actual", "A,meter,,,,0,20"],
+    [header, ",,,,,,,A"],
+    ["meter,kind", "A,meter"],
+    ["meter,Meter"],
+    [],
+  )
+  var with_lines = copy with_rows
+  for (place, cells) in inserted {
+    at = place % (with_rows.size + 1)
+    with_rows.insert(at, empty_row(cells))
+    with_lines.insert(at, "")
+  }
+
+  (text, plain) = (with_rows.join("\n"), with_lines.join("\n"))
+  expect problems_in(text) == problems_in(plain)
+  if problems_in(plain).is_empty() { expect read_rows(text) == read_rows(plain) }
+}
+
 test "a row with any one cell filled isn't skipped" {
   var cells = List.filled(7, "")
   cells[each(0..7)] = "1"
