@@ -42,7 +42,7 @@ Use, totals and the daily maximum are in the dials' units.
 - Rows of one date count in the file's order. But on a day with one replacement, a reading that equals just the closing or just the opening reading goes with that meter. Each meter's readings of that day still count in the file's order.
 - A history that begins or ends with a replacement has a period that begins or ends on that date.
 - A meter with too few readings for a period gets a line in the table, and none in the CSV.
-- One bad row refuses the whole file, so that a partial result is never billed. That includes a reading too long for its dials, and a filled cell that the row's kind doesn't use. Empty rows are skipped, but count toward line numbers, also above the header. A file with no header is reported on line 1.
+- One bad row refuses the whole file, so that a partial result is never billed. That includes a reading too long for its dials, and a filled cell that the row's kind doesn't use. A file with no header is reported on line 1.
 - Meter names are compared exactly, apart from spaces around them. Headings and kinds may be in any case.
 - A decisions file needs all five columns, even if it only discards. Either file may be standard input, but not both.
 - Bad cells in the decisions are reported first, and then those in the readings. After that, a meter's decisions are checked against its export, then its readings against its dials, and then its confirmed totals, stopping at the first of these that fails.

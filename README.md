@@ -23,7 +23,7 @@ The first prints this, where `e` marks an estimate:
 It exits with 0 if nothing is flagged, 1 if something is, 2 if a file can't be used and 3 if the output couldn't be written, or 141 if that's because a pipe was closed. Give `-` as the file to read standard input.
 
 ## The file
-It's CSV with a header. Rows are sorted by date for you, and those of one date should be in the order that they happened. Columns may come in any order, and others are ignored.
+It's CSV with a header. Rows are sorted by date for you, and those of one date should be in the order that they happened. Columns may come in any order, and others are ignored. A row whose cells are all empty or blank is skipped, however many it has, above or below the header, but counts toward line numbers. Any other row needs as many cells as the header.
 
     meter,kind,date,reading,opening,dials,max_daily
     swapped,meter,,,,4,20

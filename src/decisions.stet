@@ -1,8 +1,8 @@
 // Reads the analyst's decisions, each on its own.
-import csv
 import time
 import ./meters { Line, Units }
 import ./rows { BadFile, Column, Problem }
+import ./sheets
 
 // It names every actual, closing and opening reading with this date and number, as exported.
 pub data Target { day: time.DayNumber, number: Units }
@@ -33,19 +33,19 @@ pub fn refusal(line: Int, reason: Str) -> Problem {
 
 const columns: List<Column> = [:meter, :date, :reading, :decision, :value]
 
-fn read_decision(reader: csv.Reader) -> Decision {
+fn read_decision(reader: sheets.Reader) -> Decision {
   meter = rows.read_name(reader)
   target = Target { day: rows.read_day(reader), number: rows.read_units(reader, :reading) }
   action: Action = match rows.cell(reader, :decision).lower_ascii() {
     "amend" => :revise(:amend(rows.read_units(reader, :value)))
     "estimate" => :revise(:estimate(rows.read_units(reader, :value)))
     "discard" if rows.cell(reader, :value).is_empty() => :revise(:discard)
-    "discard" => fail refusal(reader.line, "value should be empty when decision is discard")
+    "discard" => fail refusal(reader.line(), "value should be empty when decision is discard")
     "confirm" => :confirm(rows.read_units(reader, :value))
     else => fail rows.bad_cell(reader, :decision)
   }
 
-  Decision { line: reader.line, meter, target, action }
+  Decision { line: reader.line(), meter, target, action }
 }
 
 pub fn read_decisions(text: Str) -> List<Decision> {

@@ -2,6 +2,7 @@
 import csv
 import time
 import ./meters { DailyMax, DailyUse, Dials, Factor, Multiplier, Reading, Units }
+import ./sheets
 
 // `dials` is none if the new meter has as many as the old one.
 pub data Replacement { closing: Reading, opening: Reading, dials: Dials? }
@@ -61,15 +62,15 @@ table belongs_in(column: Column, kind: RowKind) -> Bool {
   _                 | _                                  => false
 }
 
-pub fn cell(reader: csv.Reader, column: Column) -> Str {
+pub fn cell(reader: sheets.Reader, column: Column) -> Str {
   text = reader.get(column.name) else return ""  // An optional column may be missing.
   text.trim()
 }
 
-pub fn bad_cell(reader: csv.Reader, column: Column) -> Problem {
+pub fn bad_cell(reader: sheets.Reader, column: Column) -> Problem {
   text = cell(reader, column)
   found = if text.is_empty() { "it's empty" } else { "it's \"{text}\"" }
-  Problem { line: reader.line, message: "{column.name} should be {column.expected}, but {found}" }
+  Problem { line: reader.line(), message: "{column.name} should be {column.expected}, but {found}" }
 }
 
 fn parse_units(text: Str) -> Units? { Units.of(try text.parse_digits(10)) }
@@ -83,29 +84,29 @@ fn parse_multiplier(text: Str) -> Multiplier? {
   Multiplier.of(try Factor.read(text))
 }
 
-fn read_cell<T>(reader: csv.Reader, column: Column, parse: fn(Str) -> T?) -> T {
+fn read_cell<T>(reader: sheets.Reader, column: Column, parse: fn(Str) -> T?) -> T {
   parse(cell(reader, column)) else fail bad_cell(reader, column)
 }
 
-pub fn read_name(reader: csv.Reader) -> Text {
+pub fn read_name(reader: sheets.Reader) -> Text {
   name = cell(reader, :meter)
   if name.is_empty() { fail bad_cell(reader, :meter) }
   name
 }
 
-pub fn read_day(reader: csv.Reader) -> time.DayNumber {
+pub fn read_day(reader: sheets.Reader) -> time.DayNumber {
   read_cell(reader, :date, text => time.Date.parse(text)).day_number()
 }
 
-pub fn read_units(reader: csv.Reader, column: Column) -> Units {
+pub fn read_units(reader: sheets.Reader, column: Column) -> Units {
   read_cell(reader, column, parse_units)
 }
 
-fn read_reading(reader: csv.Reader, column: Column, kind: meters.Kind) -> Reading {
+fn read_reading(reader: sheets.Reader, column: Column, kind: meters.Kind) -> Reading {
   Reading { day: read_day(reader), value: read_units(reader, column), kind }
 }
 
-fn read_replacement(reader: csv.Reader) -> Replacement {
+fn read_replacement(reader: sheets.Reader) -> Replacement {
   Replacement {
     closing: read_reading(reader, :reading, :closing),
     opening: read_reading(reader, :opening, :opening),
@@ -117,7 +118,7 @@ fn read_replacement(reader: csv.Reader) -> Replacement {
   }
 }
 
-fn read_row(reader: csv.Reader) -> Row {
+fn read_row(reader: sheets.Reader) -> Row {
   meter = read_name(reader)
   kind = read_cell(reader, :kind, text => RowKind.from_name(text.lower_ascii()))
 
@@ -125,7 +126,7 @@ fn read_row(reader: csv.Reader) -> Row {
   for column in columns {
     if not belongs_in(column, kind) and not cell(reader, column).is_empty() {
       fail Problem {
-        line: reader.line,
+        line: reader.line(),
         message: "{column.name} should be empty when kind is {kind.name}",
       }
     }
@@ -142,17 +143,18 @@ fn read_row(reader: csv.Reader) -> Row {
     :replaced => :event(:replaced(read_replacement(reader)))
   }
 
-  Row { line: reader.line, meter, content }
+  Row { line: reader.line(), meter, content }
 }
 
-fn read_header(text: Str, wanted: [Column]) -> csv.Reader {
-  var reader = csv.named_reader(text, ',')
-  reader.rename_columns(name => name.trim().lower_ascii())
-  missing = wanted.filter(column => column.is_required and not reader.names.has(column.name))
+fn read_header(text: Str, wanted: [Column]) -> sheets.Reader {
+  reader = sheets.Reader(text)
+  missing = wanted.filter(column => column.is_required and not reader.has(column.name))
   if not missing.is_empty() {
     names = missing.map(column => column.name).join(", ")
     fail BadFile {
-      problems: [Problem { line: reader.line, message: "the header lacks these columns: {names}" }],
+      problems: [
+        Problem { line: reader.line(), message: "the header lacks these columns: {names}" },
+      ],
     }
   }
 
@@ -163,13 +165,12 @@ fn read_header(text: Str, wanted: [Column]) -> csv.Reader {
 pub fn read_table<T: Owned>(
   text: Str,
   wanted: [Column],
-  read_one: fn(csv.Reader) -> T fails Problem,
+  read_one: fn(sheets.Reader) -> T fails Problem,
 ) -> List<T> {
   var rows = List<T>(), problems = List<Problem>()
   {
     var reader = read_header(text, wanted)
     while reader.next() {
-      if reader.row.all(value => value.is_blank()) { continue }  // A spreadsheet's empty row.
       rows.push(read_one(reader)) catch Problem(problem) { problems.push(problem) }
     }
   } catch csv.ParseError(e) {
