@@ -1,5 +1,5 @@
 import ./meters { Meter, Supply }
-import ./samples { actual, closing, estimate, opening }
+import ./samples { actual, closing, estimate, opening, settled }
 
 // Each meter has three dials, and at most 10 is used in a day.
 fn workings_of(histories: List<List<Reading>>) -> List<Text> {
@@ -79,4 +79,19 @@ test "each provisional share says once that the estimates don't fit, however man
       "the estimates don't fit; 10 is the share for 10 of 40 days of 050 - 010 = 40; no earlier actual reading; meter replaced on 1970-02-10; the estimates don't fit; 10 is the share for 10 of 20 days of 020 - 000 = 20; no later actual reading",
       "the estimates don't fit; 10 is the share for 10 of 20 days of 020 - 000 = 20; no later actual reading",
     ]
+}
+
+test "a drop between two estimates blames neither, but an actual reading shows the first wrong" {
+  readings = [
+    "guessed,meter,,,,3,5",
+    "guessed,estimated,2026-01-01,600,,,",
+    "guessed,estimated,2026-02-01,500,,,",
+    "read,meter,,,,3,5",
+    "read,estimated,2026-01-01,600,,,",
+    "read,actual,2026-02-01,500,,,",
+  ]
+  expect settled(readings, []) == [
+    `guessed,2026-01-01,2026-02-01,600,estimated,500,estimated,,review,"nothing fits: 1000 - 600 + 500 = 900 (rollover), but at most 155 is plausible in 31 days; look for a misread or an unrecorded replacement; no earlier actual reading; no later actual reading"`,
+    `read,2026-01-01,2026-02-01,600,estimated,500,actual,,review,"estimate 600 ran too high, by an unknown amount; no earlier actual reading"`,
+  ]
 }
