@@ -1,6 +1,6 @@
 // Checks the printed working as an analyst would, by doing its sums again and comparing them with
 // the rest of the row.
-import ./diaries { Days, Diary, Face, date_of, file_for, report_for }
+import ./diaries { Days, Diary, Face, Step, TenthsPerDay, date_of, file_for, report_for }
 import ./inquiries { Inquiry }
 import ./samples { file_of }
 
@@ -147,6 +147,17 @@ test "a share blames an estimate only if there's an actual reading on both sides
         expect part[..at].all(clause => clause.starts_with("estimate "))
       }
     }
+  }
+}
+
+test "no working says that an estimate was off, unless its meter has an actual reading" (
+  tenths: TenthsPerDay,
+  estimates: List<(Days, Face)>,
+) {
+  steps = estimates.first_items(12)
+    .map(((days, face)) => Step { wait: :days(days), used: 0, visit: :estimate(face) })
+  for period in report_for(file_for([Diary { tenths, first_face: 0, steps }])) {
+    expect not period[9].contains(" ran ")
   }
 }
 

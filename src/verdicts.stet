@@ -74,6 +74,11 @@ pub fn judge(turn: Turn, daily_max: DailyMax, start: Reading, end: Reading) -> V
     every used: Int { not explains(used, turn, daily_max, start, end) }
   }
 
+  // It takes an actual reading to show that an estimate was wrong.
+  claim if result is :flagged(:overestimate) {
+    start.kind == :estimated and end.kind != :estimated and end.value < start.value
+  }
+
   claim if result is :flagged(:several_fit) {
     explains(counted(turn, start, end), turn, daily_max, start, end)
       and explains(counted(turn, start, end) + turn, turn, daily_max, start, end)
