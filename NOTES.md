@@ -28,6 +28,7 @@ Use, totals and the daily maximum are in the dials' units.
 - Two actual readings contradict each other only if no amount is plausible between those two alone. A flag for several amounts, for a large rollover, or just for their date as a whole, doesn't put the use beside them in doubt.
 - A rollover that's flagged for being more than half a turn still counts toward its date's total.
 - If a history starts with an estimate that's above the first actual reading, that's flagged, since nothing shows where the meter really started.
+- A drop between two estimates blames neither. It gets the usual `nothing fits`, or `several fit` if a rollover is plausible.
 - An amount that rests on an estimate is flagged if it's more than half a turn of the dials, since a wrong estimate would look the same.
 - If the latest estimate doesn't fit the last actual reading, all the periods since that reading are flagged.
 - Whether provisional use is billed is left to billing. It's too high if the first estimate fell short or the last one overshot, even if that estimate follows an actual reading of its own date.

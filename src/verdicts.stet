@@ -97,7 +97,8 @@ pub fn judge(turn: Turn, daily_max: DailyMax, start: Reading, end: Reading) -> V
   least = advance(turn, start.value, end.value)
   most = plausible_use(daily_max, start, end)
   if start.is_estimate() and end.value < start.value {
-    return :flagged(if least <= most { :rollover_or_error } else { :overestimate })
+    if least <= most { return :flagged(:rollover_or_error) }
+    return :flagged(if end.is_estimate() { :nothing_fits } else { :overestimate })
   }
 
   if least > most { return :flagged(:nothing_fits) }
