@@ -70,7 +70,7 @@ pub spec fn may_be_of_either_meter(reading: Reading, supply: Supply) -> Bool {
     and has_replacement(supply, reading.day)
 }
 
-spec fn may_be_a_jump(stretch: Stretch, supply: Supply) -> Bool {
+pub spec fn may_be_a_jump(stretch: Stretch, supply: Supply) -> Bool {
   stretch.confirmed is none
     and stretch.start.kind != :discarded
     and stretch.end.kind != :discarded

@@ -3,7 +3,7 @@
 import ./gaps { Gap, Stretch }
 import ./meters { full_turn }
 
-fn is_large_rollover(stretch: Stretch) -> Bool {
+pub fn is_large_rollover(stretch: Stretch) -> Bool {
   stretch.is_between_actuals()
     and stretch.confirmed is none
     and stretch.end.value < stretch.start.value

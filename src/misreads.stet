@@ -117,9 +117,24 @@ pub fn check(take all: List<Gap>, daily_max: DailyMax) -> List<Gap> {
   all
 }
 
-pub proof fn the_previous_stretch(all: [Gap], previous: Int, to: Int) {
-  require 0 <= previous < to <= all.size, all[previous].end.is_actual()
-  require every at in previous + 1..to { not all[at].end.is_actual() }
+pub proof fn no_stretch_ends_between(all: [Gap], from: Int, to: Int) {
+  require 0 <= from <= to <= all.size
+  require every at in from..to {
+    not all[at].end.is_actual() or all[at].stretch.is_between_copies()
+  }
 
-  claim stretch_before(all, to) == all[previous].stretch
+  claim stretch_before(all, to) == stretch_before(all, from)
+
+  if from < to { no_stretch_ends_between(all, from, to - 1) }
+}
+
+pub proof fn no_stretch_starts_between(all: [Gap], from: Int, to: Int) {
+  require 0 <= from <= to <= all.size
+  require every at in from..to {
+    not all[at].start.is_actual() or all[at].stretch.is_between_copies()
+  }
+
+  claim stretch_from(all, from) == stretch_from(all, to)
+
+  if from < to { no_stretch_starts_between(all, from + 1, to) }
 }

@@ -173,28 +173,64 @@ spec fn is_contradicted(supply: Supply, which: Int, first: Int, last: Int) -> Bo
     )
 }
 
+// Says whether these are one actual reading, or two `actual` rows with the same date and number and
+// no different one between them.
+spec fn are_copies(readings: [Reading], first: Int, last: Int) -> Bool {
+  0 <= first <= last < readings.size
+    and readings[first].is_actual()
+    and readings[last].is_actual()
+    and (first == last or every at in first..last + 1 {
+      not readings[at].is_actual()
+        or readings[at].kind == :actual
+          and readings[at].day == readings[first].day
+          and readings[at].value == readings[first].value
+    })
+}
+
+// Says whether the reading at `first` is contradicted by the one before its copies, and the dials
+// advance less to the reading at `last` without them.
+spec fn is_less_without_start(supply: Supply, which: Int, first: Int, last: Int) -> Bool {
+  require 0 <= which < supply.meters.size, 0 <= first < last < supply.meters[which].readings.size
+
+  readings = supply.meters[which].readings
+  turn = full_turn(supply.meters[which].dials)
+  any earlier in 0..first {
+    any twin in earlier + 1..first + 1 {
+      are_copies(readings, twin, first)
+        and is_contradicted(supply, which, earlier, twin)
+        and counted(turn, readings[earlier], readings[last])
+          < counted(turn, readings[first], readings[last])
+    }
+  }
+}
+
+// Says the same of the reading at `last`, and the one after its copies.
+spec fn is_less_without_end(supply: Supply, which: Int, first: Int, last: Int) -> Bool {
+  require 0 <= which < supply.meters.size, 0 <= first < last < supply.meters[which].readings.size
+
+  readings = supply.meters[which].readings
+  turn = full_turn(supply.meters[which].dials)
+  any later in last + 1..readings.size {
+    any twin in last..later {
+      are_copies(readings, last, twin)
+        and is_contradicted(supply, which, twin, later)
+        and counted(turn, readings[first], readings[later])
+          < counted(turn, readings[first], readings[last])
+    }
+  }
+}
+
 // Says whether the dials advance less than the use between these actual readings, when one of them
 // that its other neighbor contradicts is left out. Confirmed use is exempt.
 spec fn rests_on_misread(supply: Supply, which: Int, first: Int, last: Int) -> Bool {
   require 0 <= which < supply.meters.size, 0 <= first < last < supply.meters[which].readings.size
 
   readings = supply.meters[which].readings
-  turn = full_turn(supply.meters[which].dials)
-  used = counted(turn, readings[first], readings[last])
-  is_less_without_start = any earlier in 0..first {
-    is_contradicted(supply, which, earlier, first)
-      and counted(turn, readings[earlier], readings[last]) < used
-  }
-
-  is_less_without_end = any later in last + 1..readings.size {
-    is_contradicted(supply, which, last, later)
-      and counted(turn, readings[first], readings[later]) < used
-  }
-
   readings[first].is_actual()
     and readings[last].is_actual()
     and not supply.meters[which].is_confirmed(first, last)
-    and (is_less_without_start or is_less_without_end)
+    and (is_less_without_start(supply, which, first, last)
+      or is_less_without_end(supply, which, first, last))
 }
 
 // Says whether the later of these actual readings is the lower, and the rollover between them is
@@ -226,18 +262,32 @@ pub proof fn just_that_use_is_flagged(supply: Supply, which: Int, first: Int, la
     all[place] == gaps_of(supply)[place]
   }
 
+  gaps_of_one_stretch(supply, which, first, last)
   a_doubted_start(supply, which, first, last, at)
   a_doubted_end(supply, which, first, last, at)
+
+  // The check for misreads comes first, and the one for drops takes its result.
+  spec checked = misreads.check(gaps_of(supply), supply.daily_max)
+  prove checked[place] == misreads.with_ends_checked(gaps_of(supply), place, supply.daily_max)
+  prove if had_amount and rests_on_misread(supply, which, first, last) {
+    checked[place].outcome is :flagged(:start_misread | :end_misread)
+  } else {
+    checked[place] == gaps_of(supply)[place]
+  }
+
+  prove drops.is_large_rollover(checked[place].stretch)
+    == is_large_drop(supply.meters[which], first, last)
 }
 
-// Take three successive actual readings of one meter, with no confirmed use between them. If no
-// amount is plausible on one side of the middle one, the other side is never billed more than the
-// dials advance without that reading.
+// Take three successive actual readings of one meter, with no confirmed use between them. The
+// middle one may be given again, up to `last_copy`. If no amount is plausible on one side of it,
+// the other side is never billed more than the dials advance without that reading.
 pub proof fn a_contradicted_reading_adds_nothing(
   supply: Supply,
   which: Int,
   first: Int,
   middle: Int,
+  last_copy: Int,
   last: Int,
 ) {
   require 0 <= which < supply.meters.size
@@ -246,9 +296,10 @@ pub proof fn a_contradicted_reading_adds_nothing(
   spec turn = full_turn(supply.meters[which].dials)
 
   require gaps.bound_a_stretch(readings, first, middle), readings[first].is_actual()
-  require gaps.bound_a_stretch(readings, middle, last), readings[last].is_actual()
+  require are_copies(readings, middle, last_copy)
+  require gaps.bound_a_stretch(readings, last_copy, last), readings[last].is_actual()
   require not supply.meters[which].is_confirmed(first, middle)
-  require not supply.meters[which].is_confirmed(middle, last)
+  require not supply.meters[which].is_confirmed(last_copy, last)
 
   spec start = readings[first]
   spec shared = readings[middle]
@@ -260,13 +311,13 @@ pub proof fn a_contradicted_reading_adds_nothing(
   }
 
   claim if not is_plausible(counted(turn, start, shared), supply.daily_max, start, shared) {
-    gaps.billed(all[offset + middle..offset + last]) <= counted(turn, start, end)
+    gaps.billed(all[offset + last_copy..offset + last]) <= counted(turn, start, end)
   }
 
   at_most_the_advance(supply, which, first, middle)
-  a_misread_leaves_nothing(supply, which, first, middle)
-  at_most_the_advance(supply, which, middle, last)
-  a_misread_leaves_nothing(supply, which, middle, last)
+  a_doubt_leaves_nothing(supply, which, first, middle)
+  at_most_the_advance(supply, which, last_copy, last)
+  a_doubt_leaves_nothing(supply, which, last_copy, last)
 }
 
 // Unless it's confirmed, a drop is never billed as more than half a turn, whatever kind of readings
@@ -284,6 +335,38 @@ pub proof fn no_drop_costs_most_of_a_turn(supply: Supply, which: Int, first: Int
   claim 2 * gaps.billed(all[offset + first..offset + last]) <= full_turn(meter.dials)
 
   at_most_the_advance(supply, which, first, last)
+  a_doubt_leaves_nothing(supply, which, first, last)
+
+  // A stretch with an estimate or a discarded reading at one end has its own limit.
+  if not meter.readings[first].is_actual() or not meter.readings[last].is_actual() {
+    gaps.an_outermost_estimate_is_doubted(meter, supply.daily_max, first, last)
+    prove 2 * gaps.billed(gaps.settle(meter, supply.daily_max)[first..last])
+      <= full_turn(meter.dials)
+    at_most_as_settled(supply, which, first, last)
+  }
+}
+
+// Nobody is billed for unconfirmed use that begins or ends at a row which may be either meter's.
+pub proof fn use_at_a_repeated_replacement_is_flagged(
+  supply: Supply,
+  which: Int,
+  first: Int,
+  last: Int,
+  at: Int,
+) {
+  require 0 <= which < supply.meters.size
+
+  spec meter = supply.meters[which]
+
+  require gaps.bound_a_stretch(meter.readings, first, last), not meter.is_confirmed(first, last)
+  require dates.may_be_of_either_meter(meter.readings[first], supply)
+    or dates.may_be_of_either_meter(meter.readings[last], supply)
+  require first <= at < last
+
+  spec all = periods_of(supply).flat_map(period => period.gaps)
+  claim all[gaps_before(supply, which) + at].used() is none
+
+  gaps_of_one_meter(supply, which)
 }
 
 // Nobody is billed for use that has only discarded readings on one side.
@@ -333,7 +416,7 @@ pub proof fn a_confirmed_total_is_billed(
   gaps.discards_move_no_bound(meter.readings, first, last)
   gaps_of_one_meter(supply, which)
 
-  // Neither a date's check nor the one for misreads touches these gaps.
+  // None of the later checks touches these gaps.
   spec settled = gaps.settle(meter, supply.daily_max)
   prove every at in first..last {
     settled[at].stretch.confirmed == confirmation and settled[at].stretch.only_day() is none

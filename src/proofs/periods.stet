@@ -11,49 +11,75 @@ proof fn gaps_of_one_meter(supply: Supply, which: Int) {
   claim offset + settled.size <= all.size
   claim every at, gap in settled {
     all[offset + at] == Gap { ..gap, outcome: all[offset + at].outcome }
-      and (all[offset + at].used() is none and gap.stretch.only_day() is not none
-        or all[offset + at] == gap)
+      and if dates.may_be_a_jump(gap.stretch, supply) {
+        all[offset + at].used() is none
+      } else {
+        all[offset + at].used() is none and gap.stretch.only_day() is not none
+          or all[offset + at] == gap
+      }
   }
 
   prove supply.meters
     == supply.meters[..which] + [supply.meters[which]] + supply.meters[which + 1..]
 }
 
-// The stretches that are found beside each other are those of successive actual readings.
-proof fn neighbors_are_found(supply: Supply, which: Int, first: Int, middle: Int, last: Int) {
+// Looking for a stretch passes over a reading's copies, in either direction.
+proof fn copies_are_passed(supply: Supply, which: Int, first: Int, last: Int) {
   require 0 <= which < supply.meters.size
 
-  spec meter = supply.meters[which]
+  spec readings = supply.meters[which].readings
 
-  require gaps.bound_a_stretch(meter.readings, first, middle)
-  require gaps.bound_a_stretch(meter.readings, middle, last), meter.readings[middle].is_actual()
+  require are_copies(readings, first, last)
+  decreases last
 
   spec offset = gaps_before(supply, which)
   spec all = gaps_of(supply)
   claim offset + last <= all.size
+  claim misreads.stretch_before(all, offset + last) == misreads.stretch_before(all, offset + first)
+  claim misreads.stretch_from(all, offset + first) == misreads.stretch_from(all, offset + last)
 
-  spec earlier = all[offset + middle - 1].stretch
-  spec later = all[offset + middle].stretch
-  claim every at in offset + first..offset + middle {
-    all[at].stretch.runs(meter, meter.readings[first], meter.readings[middle])
-      and misreads.stretch_from(all, at + 1) == later
+  gaps_of_one_meter(supply, which)
+  if first == last { return }
+  spec previous = start_of_stretch(readings, last)
+  prove first <= previous and readings[previous].is_actual()
+  copies_are_passed(supply, which, first, previous)
+  gaps_of_one_stretch(supply, which, previous, last)
+  misreads.no_stretch_ends_between(all, offset + previous, offset + last)
+  misreads.no_stretch_starts_between(all, offset + previous, offset + last)
+}
+
+// All of a stretch's gaps find the same stretches beside it.
+proof fn gaps_of_one_stretch(supply: Supply, which: Int, first: Int, last: Int) {
+  require 0 <= which < supply.meters.size
+
+  spec meter = supply.meters[which]
+
+  require gaps.bound_a_stretch(meter.readings, first, last)
+
+  spec offset = gaps_before(supply, which)
+  spec all = gaps_of(supply)
+  claim offset + last <= all.size
+  claim all[offset + first].start == meter.readings[first]
+  claim all[offset + last - 1].end == meter.readings[last]
+  claim every at in offset + first..offset + last {
+    all[at].stretch.runs(meter, meter.readings[first], meter.readings[last])
   }
 
-  claim every at in offset + middle..offset + last {
-    all[at].stretch.runs(meter, meter.readings[middle], meter.readings[last])
-      and misreads.stretch_before(all, at) == earlier
+  claim every at in offset + first..offset + last {
+    misreads.stretch_before(all, at) == misreads.stretch_before(all, offset + first)
+  } by {
+    misreads.no_stretch_ends_between(all, offset + first, at)
+  }
+
+  claim every at in offset + first..offset + last {
+    misreads.stretch_from(all, at + 1) == misreads.stretch_from(all, offset + last)
+  } by {
+    misreads.no_stretch_starts_between(all, at + 1, offset + last)
   }
 
   gaps_of_one_meter(supply, which)
-
-  prove every at in offset + first + 1..offset + middle { not all[at].start.is_actual() }
-  prove every at in offset + first..offset + middle { misreads.stretch_from(all, at + 1) == later }
-
-  prove every at in offset + middle..offset + last {
-    misreads.stretch_before(all, at) == earlier
-  } by {
-    misreads.the_previous_stretch(all, offset + middle - 1, at)
-  }
+  prove every at in offset + first..offset + last - 1 { not all[at].end.is_actual() }
+  prove every at in offset + first + 1..offset + last { not all[at].start.is_actual() }
 }
 
 proof fn billed_no_more(lesser: [Gap], greater: [Gap]) {
@@ -63,21 +89,40 @@ proof fn billed_no_more(lesser: [Gap], greater: [Gap]) {
   claim gaps.billed(lesser) <= gaps.billed(greater)
 }
 
-proof fn a_misread_leaves_nothing(supply: Supply, which: Int, first: Int, last: Int) {
+proof fn a_doubt_leaves_nothing(supply: Supply, which: Int, first: Int, last: Int) {
   require 0 <= which < supply.meters.size
   require gaps.bound_a_stretch(supply.meters[which].readings, first, last)
 
   spec all = periods_of(supply).flat_map(period => period.gaps)
   spec offset = gaps_before(supply, which)
-  claim if rests_on_misread(supply, which, first, last) {
-    gaps.billed(all[offset + first..offset + last]) == 0
-  }
+  spec is_doubted =
+    rests_on_misread(supply, which, first, last) or is_large_drop(supply.meters[which], first, last)
+  claim if is_doubted { gaps.billed(all[offset + first..offset + last]) == 0 }
 
-  if not rests_on_misread(supply, which, first, last) { return }
+  if not is_doubted { return }
   prove offset + last <= all.size
   prove every place in offset + first..offset + last { all[place].used() is none } by {
     just_that_use_is_flagged(supply, which, first, last, place - offset)
   }
+}
+
+// The checks only take amounts away.
+proof fn at_most_as_settled(supply: Supply, which: Int, first: Int, last: Int) {
+  require 0 <= which < supply.meters.size, 0 <= first < last < supply.meters[which].readings.size
+
+  spec settled = gaps.settle(supply.meters[which], supply.daily_max)
+  spec all = periods_of(supply).flat_map(period => period.gaps)
+  spec offset = gaps_before(supply, which)
+  claim offset + last <= all.size
+  claim gaps.billed(all[offset + first..offset + last]) <= gaps.billed(settled[first..last])
+
+  gaps_of_one_meter(supply, which)
+  prove every at, gap in gaps_of(supply) { all[at].used() is none or all[at] == gap }
+  prove every at in first..last {
+    all[offset + at].used() is none or all[offset + at] == settled[at]
+  }
+
+  billed_no_more(all[offset + first..offset + last], settled[first..last])
 }
 
 proof fn at_most_the_advance(supply: Supply, which: Int, first: Int, last: Int) {
@@ -92,10 +137,7 @@ proof fn at_most_the_advance(supply: Supply, which: Int, first: Int, last: Int) 
   claim gaps.billed(all[offset + first..offset + last])
     <= counted(full_turn(meter.dials), meter.readings[first], meter.readings[last])
 
-  gaps_of_one_meter(supply, which)
-  spec settled = gaps.settle(meter, supply.daily_max)
-
-  billed_no_more(all[offset + first..offset + last], settled[first..last])
+  at_most_as_settled(supply, which, first, last)
   settled_at_most_the_advance(meter, supply.daily_max, first, last)
 }
 
@@ -184,12 +226,37 @@ spec fn end_of_stretch(readings: [Reading], first: Int) -> Int {
   if gaps.is_bound(readings, first + 1) { first + 1 } else { end_of_stretch(readings, first + 1) }
 }
 
+spec fn first_copy(readings: [Reading], at: Int) -> Int {
+  require 0 <= at < readings.size, readings[at].is_actual()
+  decreases at
+
+  claim are_copies(readings, result, at)
+  claim result == 0 or not are_copies(readings, start_of_stretch(readings, result), result)
+
+  if at == 0 or not are_copies(readings, start_of_stretch(readings, at), at) { return at }
+  first_copy(readings, start_of_stretch(readings, at))
+}
+
+spec fn last_copy_of(readings: [Reading], at: Int) -> Int {
+  require 0 <= at < readings.size, readings[at].is_actual()
+  decreases readings.size - at
+
+  claim are_copies(readings, at, result)
+  claim result == readings.size - 1
+    or not are_copies(readings, result, end_of_stretch(readings, result))
+
+  if at == readings.size - 1 or not are_copies(readings, at, end_of_stretch(readings, at)) {
+    return at
+  }
+
+  last_copy_of(readings, end_of_stretch(readings, at))
+}
+
 // A gap's start is doubted just when the meter's own readings say so.
 proof fn a_doubted_start(supply: Supply, which: Int, first: Int, last: Int, at: Int) {
   require 0 <= which < supply.meters.size
 
   spec readings = supply.meters[which].readings
-  spec turn = full_turn(supply.meters[which].dials)
 
   require gaps.bound_a_stretch(readings, first, last), first <= at < last
 
@@ -202,19 +269,36 @@ proof fn a_doubted_start(supply: Supply, which: Int, first: Int, last: Int, at: 
   )
     == (readings[last].is_actual()
       and not supply.meters[which].is_confirmed(first, last)
-      and first > 0
-      and is_contradicted(supply, which, start_of_stretch(readings, first), first)
-      and counted(turn, readings[start_of_stretch(readings, first)], readings[last])
-        < counted(turn, readings[first], readings[last]))
+      and is_less_without_start(supply, which, first, last))
 
-  gaps_of_one_meter(supply, which)
+  gaps_of_one_stretch(supply, which, first, last)
   if not readings[first].is_actual() { return }
-  if first > 0 {
-    neighbors_are_found(supply, which, start_of_stretch(readings, first), first, last)
+  spec twin = first_copy(readings, first)
+  copies_are_passed(supply, which, twin, first)
+
+  // Copies don't contradict each other, so only the first can be contradicted from before.
+  prove every earlier in 0..first {
+    every other in earlier + 1..first + 1 {
+      if are_copies(readings, other, first) and is_contradicted(supply, which, earlier, other) {
+        other == twin and earlier == start_of_stretch(readings, twin)
+      }
+    }
+  }
+
+  if twin > 0 {
+    spec previous = start_of_stretch(readings, twin)
+    spec before = all[offset + twin - 1].stretch
+    gaps_of_one_stretch(supply, which, previous, twin)
+    prove misreads.stretch_before(all, offset + twin) == before
+    spec turn = full_turn(supply.meters[which].dials)
+    prove if misreads.may_start_at_misread(all[offset + at].stretch, before, supply.daily_max) {
+      are_copies(readings, twin, first)
+        and is_contradicted(supply, which, previous, twin)
+        and counted(turn, readings[previous], readings[last])
+          < counted(turn, readings[first], readings[last])
+    }
   } else {
     a_meter_follows_a_closing(supply, which)
-    prove all[offset + at].stretch.start == readings[0]
-    prove every i in offset..offset + at { not all[i].end.is_actual() }
   }
 }
 
@@ -223,7 +307,6 @@ proof fn a_doubted_end(supply: Supply, which: Int, first: Int, last: Int, at: In
   require 0 <= which < supply.meters.size
 
   spec readings = supply.meters[which].readings
-  spec turn = full_turn(supply.meters[which].dials)
 
   require gaps.bound_a_stretch(readings, first, last), first <= at < last
 
@@ -236,19 +319,26 @@ proof fn a_doubted_end(supply: Supply, which: Int, first: Int, last: Int, at: In
   )
     == (readings[first].is_actual()
       and not supply.meters[which].is_confirmed(first, last)
-      and last < readings.size - 1
-      and is_contradicted(supply, which, last, end_of_stretch(readings, last))
-      and counted(turn, readings[first], readings[end_of_stretch(readings, last)])
-        < counted(turn, readings[first], readings[last]))
+      and is_less_without_end(supply, which, first, last))
 
-  gaps_of_one_meter(supply, which)
+  gaps_of_one_stretch(supply, which, first, last)
   if not readings[last].is_actual() { return }
-  if last < readings.size - 1 {
-    neighbors_are_found(supply, which, first, last, end_of_stretch(readings, last))
+  spec twin = last_copy_of(readings, last)
+  copies_are_passed(supply, which, last, twin)
+  prove every later in last + 1..readings.size {
+    every other in last..later {
+      if are_copies(readings, last, other) and is_contradicted(supply, which, other, later) {
+        other == twin and later == end_of_stretch(readings, twin)
+      }
+    }
+  }
+
+  if twin < readings.size - 1 {
+    gaps_of_one_stretch(supply, which, twin, end_of_stretch(readings, twin))
+    prove misreads.stretch_from(all, offset + twin) == all[offset + twin].stretch
   } else {
+    one_meter_further(supply, which)
     an_opening_follows_a_meter(supply, which)
-    prove all[offset + at].stretch.end == readings[last]
-    prove every i in offset + at + 1..offset + last { not all[i].start.is_actual() }
   }
 }
 
