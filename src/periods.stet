@@ -423,7 +423,6 @@ pub proof fn a_confirmed_total_is_billed(
   }
 
   prove every at in first..last { all[offset + at] == settled[at] }
-  prove all[offset + first..offset + last] == settled[first..last]
 }
 
 // It's billed once: whatever copies there are, only one of a supply's stretches can have a total

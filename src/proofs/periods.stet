@@ -38,10 +38,8 @@ proof fn copies_are_passed(supply: Supply, which: Int, first: Int, last: Int) {
   claim misreads.stretch_before(all, offset + last) == misreads.stretch_before(all, offset + first)
   claim misreads.stretch_from(all, offset + first) == misreads.stretch_from(all, offset + last)
 
-  gaps_of_one_meter(supply, which)
   if first == last { return }
   spec previous = start_of_stretch(readings, last)
-  prove first <= previous and readings[previous].is_actual()
   copies_are_passed(supply, which, first, previous)
   gaps_of_one_stretch(supply, which, previous, last)
   misreads.no_stretch_ends_between(all, offset + previous, offset + last)
@@ -78,8 +76,6 @@ proof fn gaps_of_one_stretch(supply: Supply, which: Int, first: Int, last: Int) 
   }
 
   gaps_of_one_meter(supply, which)
-  prove every at in offset + first..offset + last - 1 { not all[at].end.is_actual() }
-  prove every at in offset + first + 1..offset + last { not all[at].start.is_actual() }
 }
 
 proof fn billed_no_more(lesser: [Gap], greater: [Gap]) {
