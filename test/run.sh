@@ -89,6 +89,28 @@ code=0
 expect_equal "$code" 1
 expect_equal "$(grep -c '13600 on 2026-03-01 is a misread' out.csv)" 100001
 
+# A misread with many copies, a replacement's date that's given many times and a small drop across
+# many estimates, all among empty rows.
+awk 'BEGIN {
+  for (i = 0; i < 100000; i++) print ",,,,,,,,"
+  print "meter,kind,date,reading,opening,dials,max_daily"
+  print "M,meter,,,,5,60\nM,actual,2026-02-01,12300,,,\nM,actual,2026-04-01,12900,,,"
+  print "S,meter,,,,4,20\nS,actual,2026-01-01,9700,,,\nS,actual,2026-03-01,150,,,"
+  print "D,meter,,,,4,60\nD,actual,2026-01-01,4400,,,\nD,actual,2026-07-01,4399,,,"
+  for (i = 0; i < 100000; i++) {
+    print "M,actual,2026-03-01,13600,,,\n "
+    print "S,replaced,2026-01-31,9820,0,,\nS,actual,2026-01-31,9820,,,\n,,"
+    print "D,estimated,2026-04-01,4400,,,"
+  }
+}' > in.csv
+code=0
+"$PROGRAM" --csv in.csv > out.csv || code=$?
+expect_equal "$code" 1
+expect_equal "$(awk -F, 'NR > 1 { total += $8 } END { print total }' out.csv)" 0
+expect_equal "$(grep -c '13600 on 2026-03-01 is a misread' out.csv)" 1
+expect_equal "$(grep -c 'rows of 2026-01-31 seem to be given twice' out.csv)" 100001
+expect_equal "$(grep -c 'a reading or its date is wrong' out.csv)" 100001
+
 # A decision on every reading but each meter's first and last. One in three is discarded, and the
 # others are amended to the same number and confirmed with an extra turn.
 decide() {
