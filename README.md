@@ -107,16 +107,17 @@ The command exits with 2, prints no periods and reports `decisions line N` for a
 ## What's proved, and what's tested
 The proofs begin with the rows and the decisions once they've been read, and end with the periods before they're printed. Amounts are in the dials' units, except under "The multiplier". A history is all the readings under one name. A period has one part for each physical meter that served during it.
 
-The proofs take the order of one date's rows as given, and which physical meter each reading goes with. They count a row that's given twice as two readings. So they don't rule out a wrong bill from repeated rows, and REVIEWS.md has two: the jump between two meters is billed, and so is the other side of a misread.
+The proofs take the order of one date's rows as given, and which physical meter each reading goes with. Except where they speak of copies, they count a row that's given twice as two readings. So they don't rule out every wrong bill from repeated rows.
 
 **Totals.** Proved, for any readings of one physical meter, and any two actual readings with only estimates or discarded readings between them, unless their total is confirmed:
 - The use between them adds up to a total that those two readings alone decide, whatever lies between.
 - That total is the only amount that's within the daily maximum and brings the dials to the later reading.
-- The use is flagged if there's no such amount, or more than one. Otherwise only the two checks below can flag it: of one date's readings, and of a misread.
+- The use is flagged if there's no such amount, or more than one. Otherwise only the three checks below can flag it: of one date's readings, of a misread and of a large rollover.
 - If the later reading isn't the lower, no more than their difference is billed, so an overestimate between them can't become a rollover.
 
 **A history that begins or ends with an estimate.** The same is proved with the outermost estimate in place of the missing actual reading, and also:
 - Two more cases are always flagged: a drop from the first estimate, and use of more than half a turn.
+- A first estimate is judged to have run too high only against a lower actual reading, and never against another estimate. That the working says the same is only tested.
 - A first estimate that ran too high by less than half a turn never adds to the total.
 - A last estimate that ran too high adds no more than its own excess.
 
@@ -126,11 +127,16 @@ A first estimate that ran too low does add to the total. So can an estimate at e
 - No more than one day's maximum is billed between the actual readings of one date, however many readings and meters it has.
 - If they come to more, all the use between them is flagged. But the proof counts only the use that isn't flagged already. So at 20 a day, readings of 100, 110 and 140 are still billed the first 10.
 - All that use is also flagged if the date's rows are found to repeat. Finding a repeat is only tested.
+- If that date has a replacement, so is all unconfirmed use that begins or ends at one of its `actual` rows. Which date the working names is only tested.
 - This check changes no other amount.
 
 **The other side of a misread.** Proved, for any successive actual readings of one physical meter, whatever estimates or discarded readings lie between them:
-- If no amount is plausible on one side of a reading, and neither side is confirmed, the other side is never billed more than the dials advance without that reading. If the reading is given twice, its other side reaches only to its copy, so this doesn't protect the use beyond.
+- If no amount is plausible on one side of a reading, and neither side is confirmed, the other side is never billed more than the dials advance without that reading. That holds however many copies of the reading follow each other.
 - All of that use is flagged if it's more than that advance. This check changes no other amount, and no earlier flag. Which reading the working names is only tested.
+
+**A large rollover.** Proved, for any successive actual readings of one physical meter, whatever estimates or discarded readings lie between them:
+- If the later is the lower, no more than half a turn is billed between them, unless it's confirmed.
+- All of that use is flagged if the rollover is more than half a turn and isn't confirmed. This check changes no other amount, and no earlier flag.
 
 **Decisions.** Proved, if the run isn't refused:
 - Each decision names a meter and one of its readings, and none takes the place of another. Gathering the readings that it's checked against is only tested.
@@ -163,8 +169,8 @@ Reading the column, the working's step, and that a multiplier of 1 prints the sa
 
 **Checked at run time:** that each meter's readings are in date order and fit its dials, that a replacement's two readings have one date, and that a confirmed total brings the dials from one actual reading to another of a later date.
 
-**Only tested:** reading the file and refusing bad rows, that rows given twice aren't billed twice, the order of one date's rows, which meter a reading goes with, which dials, daily maximum and multiplier a meter gets, the exit code and all that's printed.
+**Only tested:** reading the file, skipping empty rows and refusing bad ones, that rows given twice aren't billed twice, the order of one date's rows, which meter a reading goes with, which dials, daily maximum and multiplier a meter gets, the exit code and all that's printed.
 
-Generated histories are compared, from the file to the CSV, with a model that counts on the dials and gives each period's dates, readings, amount and status. They may begin or end with an estimate or a replacement, and have wrong actual readings and several rows on one date. The model also gives the effect, the notes and the refusals of generated decisions, and the amounts at generated multipliers. Other tests do the printed working's sums again, compare the table with the CSV, and compare the bill with what was really used, also when rows are given twice or one is misread.
+Generated histories are compared, from the file to the CSV, with a model that counts on the dials and gives each period's dates, readings, amount and status. They may begin or end with an estimate or a replacement, and have wrong actual readings and several rows on one date. The model also gives the effect, the notes and the refusals of generated decisions, and the amounts at generated multipliers. Other tests do the printed working's sums again, compare the table with the CSV, and compare the bill with what was really used, also when rows are given twice or one is misread. Another gives each actual reading twice, and expects the same periods and words.
 
 Both files are held in memory. A million readings take about 2.5 seconds and 700 MB, or 3.5 seconds and 850 MB with 600,000 decisions.

@@ -1,5 +1,7 @@
 # Reviews
 
+Bugs 1, 2, 4 and 7 below are fixed, and a small drop is no longer billed as nearly a full turn. Bugs 3, 5 and 6 are still open.
+
 ## 2027-01-06, of b443d7c
 Four bugs, all seen on the built program. None is in the multiplier.
 
