@@ -4,23 +4,21 @@
 None.
 
 ## Rules that must always hold
-Use, totals and the daily maximum are in the dials' units.
+Use, totals and the daily maximum are in the dials' units. Confirmed use is exempt from rules 3, 8 and 13, and from rule 4's maximum.
 
 1. Nobody is billed for a turn of the dials because an estimate ran too high.
 2. The use between two actual readings adds up to the same total, whatever estimates lie between them. So does what's billed for it, after any multiplier. Nor do estimates decide whether it's flagged.
-3. An amount is given only when exactly one explanation fits. If none does, or several do, the period is flagged and has no amount. Confirmed use is exempt.
-4. No period's use is negative, and the total between one actual reading and the next is never more than the daily maximum allows, unless it's confirmed. Nor is the total among the actual readings of one date.
-5. When a meter is replaced, the customer pays for what the old and the new meter counted, and never for the jump between them.
-6. No reading is dropped silently. Each period starts where the one before it ended, and a row that can't be understood refuses the file, with its line.
+3. An amount is given only when exactly one explanation fits. If none does, or several do, the period is flagged and has no amount.
+4. No period's use is negative. The total that's billed from one actual reading to the next is never more than the daily maximum allows, and nor is that among the actual readings of one date.
+5. When a meter is replaced, the customer pays for what the old and the new meter counted, and never for the jump between them. The exception is a history that begins or ends on a replacement's date. There, a reading that equals the other meter's closing or opening reading is taken for that meter's, and up to a day's maximum can be lost without a flag.
+6. No reading is dropped silently. Each period starts where the one before it ended, and a row that can't be understood refuses the whole file, with its line.
 7. Nobody is billed twice because a run of rows is repeated straight after itself, as when two exports overlap. Nor because an actual reading is given again elsewhere.
-8. Use between actual readings is never billed if leaving out one that its other neighbor contradicts would make it less. Copies that follow each other count as one reading. Confirmed use is exempt, and its two readings don't contradict each other.
+8. Use between actual readings is never billed if leaving out one that its other neighbor contradicts would make it less. Copies that follow each other count as one reading, and the two readings of a confirmed total don't contradict each other.
 9. The exported number of an amended, estimated or discarded reading never affects an amount or a flag.
 10. The parts of a confirmed total add up to exactly that total, once, whatever estimates, discarded readings or copies there are.
 11. No decision is ignored silently: it's applied, and noted on each of its periods, or the run is refused.
-12. A multiplier never changes a flag or a status.
-13. A multiplier of 1 is the same as none: a period is billed its use on the dials, and its working has no step for it.
-14. A period is billed a whole number that's less than one unit from its use times the multiplier. For an `actual` period it's the nearest, with a half rounded up.
-15. No drop is billed as more than half a turn of the dials, unless it's confirmed.
+12. A multiplier only scales the amounts, and never changes a flag or a status. A period is billed a whole number that's less than one unit from its use times the multiplier, and for an `actual` period it's the nearest, with a half rounded up. A multiplier of 1 is the same as none, and adds no step to the working.
+13. No drop is billed as more than half a turn of the dials.
 
 ## Other rules
 - A rise is flagged too if it's over the maximum, or if there was time for a whole extra turn of the dials.
@@ -43,7 +41,7 @@ Use, totals and the daily maximum are in the dials' units.
 - Rows of one date count in the file's order. But on a day with one replacement, a reading that equals just the closing or just the opening reading goes with that meter. Each meter's readings of that day still count in the file's order.
 - A history that begins or ends with a replacement has a period that begins or ends on that date.
 - A meter with too few readings for a period gets a line in the table, and none in the CSV.
-- One bad row refuses the whole file, so that a partial result is never billed. That includes a reading too long for its dials, and a filled cell that the row's kind doesn't use. A file with no header is reported on line 1.
+- A reading that's too long for its dials refuses the file, and so does a filled cell that the row's kind doesn't use. A file with no header is reported on line 1.
 - Meter names are compared exactly, apart from spaces around them. Headings and kinds may be in any case.
 - A decisions file needs all five columns, even if it only discards. Either file may be standard input, but not both.
 - Bad cells in the decisions are reported first, and then those in the readings. After that, a meter's decisions are checked against its export, then its readings against its dials, and then its confirmed totals, stopping at the first of these that fails.
