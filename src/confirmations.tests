@@ -144,3 +144,20 @@ test "a period has no amount if its other meter's part is flagged" {
     "A,2026-01-01,2026-01-21,100,actual,50,discarded,,review,700 - 100 = 600; meter replaced on 2026-01-11; no usable reading; 600 confirmed up to 2026-01-11; 50 on 2026-01-21 discarded",
   ]
 }
+
+test "a reading that's amended to equal an earlier one isn't its copy for a total" {
+  readings = [
+    "copy,meter,,,,5,60",
+    "copy,actual,2026-02-01,12300,,,",
+    "copy,actual,2026-03-01,13600,,,",
+    "copy,actual,2026-03-01,31600,,,",
+    "copy,actual,2026-04-01,12900,,,",
+  ]
+  decided = [
+    "copy,2026-03-01,31600,amend,13600",
+    "copy,2026-03-01,31600,confirm,1300",
+  ]
+  expect settled(readings, decided) == [
+    "decisions line 3: the previous actual reading of that physical meter is missing or has the same date",
+  ]
+}

@@ -296,3 +296,28 @@ test "a row on the wrong side of its replacement is billed if nothing seems to b
   expect results([first, replacement, late, late]) == ["22 actual", "0 actual"]
   expect results([first, late, replacement, late]) == ["review", "review"]
 }
+
+test "a reading that's amended to equal another is a repeat or a copy, as if exported so" {
+  readings = [
+    "twice,meter,,,,4,20",
+    "twice,actual,2026-01-01,9700,,,",
+    "twice,replaced,2026-01-20,15,0,,",
+    "twice,replaced,2026-01-20,51,0,,",
+    "twice,actual,2026-02-01,120,,,",
+    "copy,meter,,,,5,60",
+    "copy,actual,2026-02-01,12300,,,",
+    "copy,actual,2026-03-01,13600,,,",
+    "copy,actual,2026-03-01,31600,,,",
+    "copy,actual,2026-04-01,12900,,,",
+  ]
+  decided = [
+    "twice,2026-01-20,51,amend,15",
+    "copy,2026-03-01,31600,amend,13600",
+  ]
+  expect settled(readings, decided) == [
+    `twice,2026-01-01,2026-02-01,9700,actual,120,actual,,review,"10000 - 9700 + 0015 = 315 (rollover); meter replaced on 2026-01-20; rows of 2026-01-20 seem to be given twice, and show 0015 - 0000 = 15; meter replaced on 2026-01-20; 0120 - 0000 = 120; 51 on 2026-01-20 amended to 15"`,
+    `copy,2026-02-01,2026-03-01,12300,actual,13600,actual,,review,"several fit: 13600 - 12300 = 1300, or 13600 on 2026-03-01 is a misread"`,
+    "copy,2026-03-01,2026-03-01,13600,actual,13600,actual,0,actual,13600 - 13600 = 0; 31600 on 2026-03-01 amended to 13600",
+    `copy,2026-03-01,2026-04-01,13600,actual,12900,actual,,review,"nothing fits: 100000 - 13600 + 12900 = 99300 (rollover), but at most 1860 is plausible in 31 days; look for a misread or an unrecorded replacement; 31600 on 2026-03-01 amended to 13600"`,
+  ]
+}

@@ -1,4 +1,4 @@
-import ./samples { actual, closing, estimate, file_of, opening }
+import ./samples { actual, closing, estimate, file_of, opening, settled }
 
 fn values_by_meter(lines: [Str]) -> List<List<Int>> {
   supplies = read_supplies(file_of(lines))
@@ -123,4 +123,26 @@ test "each supply's problem is reported, in the order of the lines" {
       Problem { source: :readings, line: 10, message: "10 doesn't fit on 1 dial" },
     ],
   }
+}
+
+test "a replacement may begin or end a history, or be out of order on its date" {
+  readings = [
+    "ends,meter,,,,4,20",
+    "ends,replaced,2026-01-01,700,5,5,",
+    "ends,actual,2026-02-01,305,,,",
+    "ends,replaced,2026-03-01,555,0,,",
+    "order,meter,,,,4,20",
+    "order,actual,2026-01-01,9700,,,",
+    "order,actual,2026-01-31,0,,,",
+    "order,replaced,2026-01-31,9820,0,,",
+    "order,actual,2026-01-31,9820,,,",
+    "order,actual,2026-03-01,150,,,",
+  ]
+  expect settled(readings, []) == [
+    "ends,2026-01-01,2026-02-01,5,opening,305,actual,300,actual,meter replaced on 2026-01-01; 00305 - 00005 = 300",
+    "ends,2026-02-01,2026-03-01,305,actual,555,closing,250,actual,00555 - 00305 = 250; meter replaced on 2026-03-01",
+    "order,2026-01-01,2026-01-31,9700,actual,9820,actual,120,actual,9820 - 9700 = 120",
+    "order,2026-01-31,2026-01-31,9820,actual,0,actual,0,actual,9820 - 9820 = 0; meter replaced on 2026-01-31; 0000 - 0000 = 0",
+    "order,2026-01-31,2026-03-01,0,actual,150,actual,150,actual,0150 - 0000 = 150",
+  ]
 }

@@ -351,3 +351,72 @@ test "a short row still refuses the file, on a line that counts the empty rows" 
     expect run_command("--csv -", input: input) == CommandResult { exit_code: 2, stderr }
   })
 }
+
+test "the table gives each way that several explanations can fit" with scenarios {
+  input = file_of([
+    "slow,meter,,,,3,10",
+    "slow,actual,2026-01-01,100,,,",
+    "slow,actual,2026-04-21,200,,,",
+    "first,meter,,,,3,10",
+    "first,estimated,2026-01-01,900,,,",
+    "first,actual,2026-01-31,50,,,",
+    "last,meter,,,,3,20",
+    "last,actual,2026-01-01,100,,,",
+    "last,estimated,2026-01-31,601,,,",
+    "new,meter,,,,3,10",
+    "new,actual,2026-01-01,0,,,",
+  ])
+  stdout = """
+    meter  from        to          start  end   used  status  how
+    slow   2026-01-01  2026-04-21  100    200      ?  review  several fit: 200 - 100 = 100, or 1100 with one more rollover; at most 1100 is plausible in 110 days
+    first  2026-01-01  2026-01-31  900e   050      ?  review  several fit: 1000 - 900 + 050 = 150 (rollover), or an estimate is wrong; no earlier actual reading
+    last   2026-01-01  2026-01-31  100    601e     ?  review  several fit: 601 - 100 = 501, or an estimate is wrong; no later actual reading
+    new                                                       too few readings for a period
+
+    3 periods, 3 flagged for review
+
+    """
+  with_tool(() => {
+    expect run_command("-", input: input) == CommandResult { exit_code: 1, stdout }
+  })
+}
+
+test "the running total is rounded across estimates, and afresh after a flag" with scenarios {
+  input = file_with_multipliers([
+    "half,meter,,,,3,10,0.5",
+    "half,actual,2026-01-01,0,,,,",
+    "half,estimated,2026-01-11,5,,,,",
+    "half,estimated,2026-01-21,10,,,,",
+    "half,actual,2026-01-31,15,,,,",
+    "afresh,meter,,,,3,10,0.5",
+    "afresh,actual,2026-01-01,0,,,,",
+    "afresh,estimated,2026-01-11,5,,,,",
+    "afresh,replaced,2026-01-21,7,0,,,",
+    "afresh,replaced,2026-01-31,900,0,,,",
+    "afresh,estimated,2026-02-10,2,,,,",
+    "afresh,actual,2026-02-20,7,,,,",
+  ])
+  stdout = """
+    meter,from,to,start,start_kind,end,end_kind,used,status,how
+    half,2026-01-01,2026-01-11,0,actual,5,estimated,3,estimated,"005 - 000 = 5; 5 x 0.5 = 2.5, billed as 3"
+    half,2026-01-11,2026-01-21,5,estimated,10,estimated,2,estimated,"010 - 005 = 5; 5 x 0.5 = 2.5, billed as 2"
+    half,2026-01-21,2026-01-31,10,estimated,15,actual,3,estimated,"015 - 010 = 5; 5 x 0.5 = 2.5, billed as 3"
+    afresh,2026-01-01,2026-01-11,0,actual,5,estimated,3,estimated,"005 - 000 = 5; 5 x 0.5 = 2.5, billed as 3"
+    afresh,2026-01-11,2026-02-10,5,estimated,2,estimated,,review,"007 - 005 = 2; meter replaced on 2026-01-21; nothing fits: 900 - 000 = 900, but at most 100 is plausible in 10 days; look for a misread or an unrecorded replacement; meter replaced on 2026-01-31; 002 - 000 = 2"
+    afresh,2026-02-10,2026-02-20,2,estimated,7,actual,3,estimated,"007 - 002 = 5; 5 x 0.5 = 2.5, billed as 3"
+
+    """
+  with_tool(() => {
+    expect run_command("--csv -", input: input) == CommandResult { exit_code: 1, stdout }
+  })
+}
+
+test "a problem in the decisions is reported before any in the readings" with scenarios {
+  input = "\nmeter,date,reading,decision\nm,2026-01-01,100,discard\n"
+  stderr = "meter-reads: decisions line 2: the header lacks these columns: value\n"
+  with_tool(() => {
+    write_file("r.csv", file_of(["m,meter,,,,4,20", "m,actual,2026-02-30,100,,,"]))
+    expect run_command("--csv --decisions - r.csv", input: input)
+      == CommandResult { exit_code: 2, stderr }
+  })
+}

@@ -95,3 +95,22 @@ test "a drop between two estimates blames neither, but an actual reading shows t
     `read,2026-01-01,2026-02-01,600,estimated,500,actual,,review,"estimate 600 ran too high, by an unknown amount; no earlier actual reading"`,
   ]
 }
+
+test "an estimate that's below the start, or among readings of one date, is corrected" {
+  readings = [
+    "low,meter,,,,4,20",
+    "low,actual,2026-01-01,5020,,,",
+    "low,estimated,2026-02-01,4990,,,",
+    "low,actual,2026-03-01,5138,,,",
+    "day,meter,,,,4,20",
+    "day,actual,2026-01-01,100,,,",
+    "day,estimated,2026-01-01,900,,,",
+    "day,actual,2026-01-01,110,,,",
+  ]
+  expect settled(readings, []) == [
+    "low,2026-01-01,2026-02-01,5020,actual,4990,estimated,62,corrected,estimate 4990 ran 92 too low; 62 is the share for 31 of 59 days of 5138 - 5020 = 118",
+    "low,2026-02-01,2026-03-01,4990,estimated,5138,actual,56,corrected,estimate 4990 ran 92 too low; 56 is the share for 28 of 59 days of 5138 - 5020 = 118",
+    "day,2026-01-01,2026-01-01,100,actual,900,estimated,10,corrected,estimate 0900 ran 790 too high; 10 is the share for 0 of 0 days of 0110 - 0100 = 10",
+    "day,2026-01-01,2026-01-01,900,estimated,110,actual,0,corrected,estimate 0900 ran 790 too high; 0 is the share for 0 of 0 days of 0110 - 0100 = 10",
+  ]
+}
