@@ -98,7 +98,21 @@ test "a total has to bring the dials from the previous reading as amended" {
     == ["decisions line 3: 700 wouldn't bring the dials from 1250 to 1900"]
 }
 
+// The estimate has to be off, or no working would blame it anyway. An even rate would give 150.
 test "shares of a total with extra turns blame no estimate" {
+  readings = [
+    "turns,meter,,,,3,10",
+    "turns,actual,2026-01-01,100,,,",
+    "turns,estimated,2026-01-11,130,,,",
+    "turns,actual,2026-01-21,200,,,",
+  ]
+  expect settled(readings, ["turns,2026-01-21,200,confirm,1100"]) == [
+    "turns,2026-01-01,2026-01-11,100,actual,130,estimated,550,corrected,550 is the share for 10 of 20 days of 200 - 100 + 1000 = 1100; 1100 confirmed up to 2026-01-21",
+    "turns,2026-01-11,2026-01-21,130,estimated,200,actual,550,corrected,550 is the share for 10 of 20 days of 200 - 100 + 1000 = 1100; 1100 confirmed up to 2026-01-21",
+  ]
+}
+
+test "the largest total is shared without overflow" {
   readings = [
     "A,meter,,,,3,10", "A,actual,2026-01-01,100,,,", "A,estimated,2026-01-11,150,,,",
     "A,actual,2026-01-21,200,,,",
