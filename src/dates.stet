@@ -126,6 +126,8 @@ pub spec fn are_checked(checked: [Gap], settled: [Gap], supply: Supply) -> Bool 
 // `settled` has the gaps of all the supply's meters.
 pub fn check(settled: [Gap], supply: Supply) -> List<Gap> {
   claim are_checked(result, settled, supply)
+  claim if gaps.are_read_from_usable(settled) { gaps.are_read_from_usable(result) }
+  claim every day: DayNumber { billed_within(result, day) * 1000 <= supply.daily_max.units }
 
   repeated = repeated_days(supply)
   replaced = with_replacement(repeated, supply)

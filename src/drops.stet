@@ -21,7 +21,6 @@ pub spec fn are_checked(checked: [Gap], all: [Gap]) -> Bool {
   }
 }
 
-// This comes after the other checks, so that their flags stand and a date's total counts the drop.
 pub fn check(take all: List<Gap>) -> List<Gap> {
   claim are_checked(result, old all)
 

@@ -82,8 +82,8 @@ pub spec fn are_checked(checked: [Gap], all: [Gap], daily_max: DailyMax) -> Bool
     and every at in 0..all.size { checked[at] == with_ends_checked(all, at, daily_max) }
 }
 
-// `all` has the gaps of all a supply's meters. A gap keeps the first flag that it gets, so starts
-// are checked before ends, to name the earlier reading.
+// `all` has the gaps of all a supply's meters. Starts are checked before ends, so that the earlier
+// reading is named if both are in doubt.
 pub fn check(take all: List<Gap>, daily_max: DailyMax) -> List<Gap> {
   claim are_checked(result, old all, daily_max)
 

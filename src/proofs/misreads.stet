@@ -11,7 +11,7 @@ proof fn copies_are_passed(supply: Supply, which: Int, first: Int, last: Int) {
   decreases last
 
   spec offset = gaps_before(supply, which)
-  spec all = gaps_of(supply)
+  spec all = dates.check(settle_meters(supply), supply)
   claim offset + last <= all.size
   claim misreads.stretch_before(all, offset + last) == misreads.stretch_before(all, offset + first)
   claim misreads.stretch_from(all, offset + first) == misreads.stretch_from(all, offset + last)
@@ -29,7 +29,7 @@ proof fn a_meter_follows_a_closing(supply: Supply, which: Int) {
   require 0 <= which < supply.meters.size
 
   spec offset = gaps_before(supply, which)
-  spec all = gaps_of(supply)
+  spec all = dates.check(settle_meters(supply), supply)
   claim offset == 0
     or which > 0
       and offset <= all.size
@@ -55,7 +55,7 @@ proof fn an_opening_follows_a_meter(supply: Supply, which: Int) {
   require 0 <= which < supply.meters.size
 
   spec next = gaps_before(supply, which + 1)
-  spec all = gaps_of(supply)
+  spec all = dates.check(settle_meters(supply), supply)
   claim next == all.size
     or which + 1 < supply.meters.size
       and next < all.size
@@ -112,7 +112,7 @@ proof fn a_doubted_start(supply: Supply, which: Int, first: Int, last: Int, at: 
 
   require gaps.bound_a_stretch(readings, first, last), first <= at < last
 
-  spec all = gaps_of(supply)
+  spec all = dates.check(settle_meters(supply), supply)
   spec offset = gaps_before(supply, which)
   claim misreads.may_start_at_misread(
     all[offset + at].stretch,
@@ -162,7 +162,7 @@ proof fn a_doubted_end(supply: Supply, which: Int, first: Int, last: Int, at: In
 
   require gaps.bound_a_stretch(readings, first, last), first <= at < last
 
-  spec all = gaps_of(supply)
+  spec all = dates.check(settle_meters(supply), supply)
   spec offset = gaps_before(supply, which)
   claim misreads.may_end_at_misread(
     all[offset + at].stretch,

@@ -8,7 +8,7 @@ proof fn gaps_of_one_meter(supply: Supply, which: Int) {
 
   spec settled = gaps.settle(supply.meters[which], supply.daily_max)
   spec offset = gaps_before(supply, which)
-  spec all = gaps_of(supply)
+  spec all = dates.check(settle_meters(supply), supply)
   claim offset + settled.size <= all.size
   claim every at, gap in settled {
     all[offset + at] == Gap { ..gap, outcome: all[offset + at].outcome }
@@ -33,7 +33,7 @@ proof fn gaps_of_one_stretch(supply: Supply, which: Int, first: Int, last: Int) 
   require gaps.bound_a_stretch(meter.readings, first, last)
 
   spec offset = gaps_before(supply, which)
-  spec all = gaps_of(supply)
+  spec all = dates.check(settle_meters(supply), supply)
   claim offset + last <= all.size
   claim all[offset + first].start == meter.readings[first]
   claim all[offset + last - 1].end == meter.readings[last]
@@ -91,7 +91,8 @@ proof fn at_most_as_settled(supply: Supply, which: Int, first: Int, last: Int) {
   claim gaps.billed(all[offset + first..offset + last]) <= gaps.billed(settled[first..last])
 
   gaps_of_one_meter(supply, which)
-  prove every at, gap in gaps_of(supply) { all[at].used() is none or all[at] == gap }
+  spec by_date = dates.check(settle_meters(supply), supply)
+  prove every at, gap in by_date { all[at].used() is none or all[at] == gap }
   prove every at in first..last {
     all[offset + at].used() is none or all[offset + at] == settled[at]
   }

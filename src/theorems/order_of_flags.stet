@@ -15,13 +15,14 @@ pub proof fn just_misread_use_and_large_drops_are_flagged(
 
   spec place = gaps_before(supply, which) + at
   spec all = periods_of(supply).flat_map(period => period.gaps)
-  spec had_amount = gaps_of(supply)[place].used() is not none
+  spec by_date = dates.check(settle_meters(supply), supply)
+  spec had_amount = by_date[place].used() is not none
   claim if had_amount and rests_on_misread(supply, which, first, last) {
     all[place].outcome is :flagged(:start_misread | :end_misread)
   } else if had_amount and is_large_drop(supply.meters[which], first, last) {
     all[place].outcome == :flagged(:rollover_or_slip)
   } else {
-    all[place] == gaps_of(supply)[place]
+    all[place] == by_date[place]
   }
 
   gaps_of_one_stretch(supply, which, first, last)
@@ -29,12 +30,12 @@ pub proof fn just_misread_use_and_large_drops_are_flagged(
   a_doubted_end(supply, which, first, last, at)
 
   // The check for misreads comes first, and the one for drops takes its result.
-  spec checked = misreads.check(gaps_of(supply), supply.daily_max)
-  prove checked[place] == misreads.with_ends_checked(gaps_of(supply), place, supply.daily_max)
+  spec checked = misreads.check(by_date, supply.daily_max)
+  prove checked[place] == misreads.with_ends_checked(by_date, place, supply.daily_max)
   prove if had_amount and rests_on_misread(supply, which, first, last) {
     checked[place].outcome is :flagged(:start_misread | :end_misread)
   } else {
-    checked[place] == gaps_of(supply)[place]
+    checked[place] == by_date[place]
   }
 
   prove drops.is_large_rollover(checked[place].stretch)
