@@ -1,18 +1,15 @@
 // Finds the two readings that each confirmed total lies between, once the others are revised.
 import ./decisions { refusal }
-import ./meters { Confirmation, Meter, Reading, full_turn }
+import ./meters { ConfirmKey, Confirmation, Meter, Reading, full_turn }
 import ./rows { BadFile, Problem }
 
-// A confirmed total, and the `key_of` the reading that it runs up to.
-pub data Total { up_to: Reading, confirmation: Confirmation }
-
-// A decision names closing and opening readings along with actual ones.
-fn key_of(reading: Reading) -> Reading { Reading { ..reading, kind: :actual } }
+// A confirmed total, and the reading that it runs up to.
+pub data Total { up_to: ConfirmKey, confirmation: Confirmation }
 
 pub spec fn has_total(history: [Meter], total: Total) -> Bool {
   any meter in history {
     any (_, end), confirmation in meter.confirmed {
-      total == Total { up_to: key_of(end), confirmation }
+      total == Total { up_to: end.confirm_key(), confirmation }
     }
   }
 }
@@ -35,15 +32,15 @@ pub spec fn are_in_place(
 // Only a date's first actual reading can follow one of an earlier date, so no copy gets a total.
 fn placed_on(
   readings: [Reading],
-  wanted: Map<Reading, Confirmation>,
+  wanted: Map<ConfirmKey, Confirmation>,
 ) -> Map<(Reading, Reading), Confirmation> {
   claim are_in_place(result, readings)
-  claim every (_, end), confirmation in result { wanted.get(key_of(end)) == confirmation }
+  claim every (_, end), confirmation in result { wanted.get(end.confirm_key()) == confirmation }
 
   var placed = Map<(Reading, Reading), Confirmation>()
   for last, end in readings {
     if not end.is_actual() { continue }
-    confirmation = wanted.get(key_of(end)) else continue
+    confirmation = wanted.get(end.confirm_key()) else continue
     first = readings[..last].find_last_where(reading => reading.is_actual()) else continue
     if readings[first].day < end.day { placed[(readings[first], end)] = confirmation }
   }
@@ -51,13 +48,15 @@ fn placed_on(
   placed
 }
 
-fn with_totals(meter: Meter, wanted: Map<Reading, Confirmation>) -> Meter {
+fn with_totals(meter: Meter, wanted: Map<ConfirmKey, Confirmation>) -> Meter {
   claim if succeeds {
     result.readings == meter.readings and are_in_place(result.confirmed, result.readings)
   }
 
   claim if succeeds {
-    every (_, end), confirmation in result.confirmed { wanted.get(key_of(end)) == confirmation }
+    every (_, end), confirmation in result.confirmed {
+      wanted.get(end.confirm_key()) == confirmation
+    }
   }
 
   confirmed = placed_on(meter.readings, wanted)
@@ -87,11 +86,12 @@ fn totals_in(history: [Meter]) -> Set<Total> {
       invariant every total: Total {
         totals.has(total)
           == (has_total(history[..at], total) or any ends, each in meter.confirmed {
-            not _rest.has(ends) and total == Total { up_to: key_of(ends.1), confirmation: each }
+            not _rest.has(ends)
+              and total == Total { up_to: ends.1.confirm_key(), confirmation: each }
           })
       }
 
-      totals.add(Total { up_to: key_of(end), confirmation })
+      totals.add(Total { up_to: end.confirm_key(), confirmation })
     }
   }
 
@@ -118,7 +118,9 @@ pub fn confirm(history: [Meter], totals: [Total]) -> List<Meter> {
   var confirmed = List<Meter>()
   for meter in history {
     invariant every done in confirmed {
-      every (_, end), confirmation in done.confirmed { wanted.get(key_of(end)) == confirmation }
+      every (_, end), confirmation in done.confirmed {
+        wanted.get(end.confirm_key()) == confirmation
+      }
     }
 
     confirmed.push(with_totals(meter, wanted))

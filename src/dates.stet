@@ -2,15 +2,15 @@
 // even though the date as a whole doesn't.
 import time { DayNumber }
 import ./gaps { Gap, Stretch }
-import ./meters { Reading, Supply, plausible_use }
+import ./meters { CopyKey, Reading, Supply, plausible_use }
 
 // Says whether the dials go from one reading to a different one twice, as they do from a closing to
 // an opening reading when a replacement is given twice.
 fn repeats_a_step(readings: [Reading]) -> Bool {
-  var steps = Set<(Reading, Reading)>()
+  var steps = Set<(CopyKey, CopyKey)>()
   for at in 1..readings.size {
     (from, to) = (readings[at - 1], readings[at])
-    if from.value != to.value and not steps.add((from, to)) { return true }
+    if from.value != to.value and not steps.add((from.copy_key(), to.copy_key())) { return true }
   }
 
   false
@@ -19,10 +19,13 @@ fn repeats_a_step(readings: [Reading]) -> Bool {
 // Says whether a reading comes back after a different one. That leaves out closing and opening
 // readings, since most new meters open at 0.
 fn repeats_a_reading(readings: [Reading]) -> Bool {
-  var earlier = Set<Reading>()
+  var earlier = Set<CopyKey>()
   for run in readings.chunks_by(reading => reading.value) {
-    if run.any(reading => reading.kind == :actual and earlier.has(reading)) { return true }
-    earlier.extend(run)
+    if run.any(reading => reading.is_actual_row() and earlier.has(reading.copy_key())) {
+      return true
+    }
+
+    for reading in run { earlier.add(reading.copy_key()) }
   }
 
   false
@@ -30,12 +33,7 @@ fn repeats_a_reading(readings: [Reading]) -> Bool {
 
 // Returns the dates whose rows seem to be given twice.
 fn repeated_days(supply: Supply) -> Set<DayNumber> {
-  var actuals =
-    supply.meters.flat_map(meter => meter.readings.filter(reading => reading.is_actual()))
-
-  // An amended reading repeats another just as if the export had said so.
-  for edit reading in actuals { reading.revised_on = meters.unrevised }
-
+  actuals = supply.meters.flat_map(meter => meter.readings.filter(reading => reading.is_actual()))
   var days = Set<DayNumber>()
   for readings in actuals.chunks_by(reading => reading.day) {
     if repeats_a_step(readings) or repeats_a_reading(readings) { days.add(readings[0].day) }
@@ -83,8 +81,8 @@ pub spec fn may_be_a_jump(stretch: Stretch, supply: Supply) -> Bool {
 fn day_of_actual_end(stretch: Stretch, days: Set<DayNumber>) -> DayNumber? {
   Stretch { start, end, confirmed, .. } = stretch
   if confirmed is not none or not start.is_usable() or not end.is_usable() { return none }
-  if start.kind == :actual and days.has(start.day) { return start.day }
-  if end.kind == :actual and days.has(end.day) { end.day } else { none }
+  if start.is_actual_row() and days.has(start.day) { return start.day }
+  if end.is_actual_row() and days.has(end.day) { end.day } else { none }
 }
 
 // Returns all that's billed between the actual readings of one date, on any of the meters.

@@ -21,7 +21,7 @@ pub data Stretch {
 pub fn Stretch.is_between_actuals(self) -> Bool { @start.is_actual() and @end.is_actual() }
 
 pub fn Stretch.is_between_copies(self) -> Bool {
-  @start.kind == :actual and @end.is_copy_of(@start)
+  @start.is_actual_row() and @end.is_copy_of(@start)
 }
 
 pub fn Stretch.least_use(self) -> Units {

@@ -27,6 +27,8 @@ pub type Line = Size
 pub const unrevised: Line = 0
 
 // A reading that a decision has changed names that decision, and doesn't keep its exported number.
+// `==` compares that too, so it's only for finding the very same reading again, such as a stretch's
+// own end. To compare one row with another, use a CopyKey or a ConfirmKey.
 pub data Reading { day: time.DayNumber, value: Units, kind: Kind, revised_on: Line = unrevised }
 
 pub fn Reading.date(self) -> time.Date { time.Date.from_day_number(@day) }
@@ -39,15 +41,32 @@ pub fn Reading.is_usable(self) -> Bool {
   @kind != :discarded
 }
 
+// Says whether it was read off the dials, as a closing or an opening reading is too.
 pub fn Reading.is_actual(self) -> Bool {
   claim result == (@kind != :estimated and @kind != :discarded)
 
   @kind is :actual | :closing | :opening
 }
 
-// An amended reading is a copy of another just as if the export had said so.
-pub fn Reading.is_copy_of(self, other: Reading) -> Bool {
-  @day == other.day and @value == other.value and @kind == other.kind
+// Says whether it's from a row of kind `actual`, and not from a replacement. Unlike a closing or an
+// opening reading, it can be listed with the wrong meter, or have copies on its own meter.
+pub fn Reading.is_actual_row(self) -> Bool { @kind == :actual }
+
+// What a reading's copies share. It leaves out the decision, since an amended reading repeats
+// another just as if the export had said so.
+pub data CopyKey { day: time.DayNumber, value: Units, kind: Kind }
+
+pub fn Reading.copy_key(self) -> CopyKey { CopyKey { day: @day, value: @value, kind: @kind } }
+
+pub fn Reading.is_copy_of(self, other: Reading) -> Bool { @copy_key() == other.copy_key() }
+
+// What the readings that one `confirm` names share. It differs from a CopyKey on purpose. It has no
+// kind, since a decision names closing and opening readings along with actual rows. It has the
+// decision, since a reading that's amended to equal another was exported with a different number.
+pub data ConfirmKey { day: time.DayNumber, value: Units, revised_on: Line }
+
+pub fn Reading.confirm_key(self) -> ConfirmKey {
+  ConfirmKey { day: @day, value: @value, revised_on: @revised_on }
 }
 
 pub fn is_in_date_order(readings: [Reading]) -> Bool {

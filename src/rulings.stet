@@ -1,7 +1,7 @@
 // Checks one supply's decisions against its export, and applies them to its readings.
 import ./confirmations { Total }
 import ./decisions { Change, Decision, Target, refusal }
-import ./meters { Confirmation, Kind, Line, Reading }
+import ./meters { ConfirmKey, Confirmation, Kind, Line, Reading }
 import ./rows { BadFile, Problem }
 
 pub data Revision { change: Change, line: Line }
@@ -11,13 +11,14 @@ pub data Rulings { revisions: Map<Target, Revision>, totals: Map<Target, Confirm
 
 fn target_of(reading: Reading) -> Target { Target { day: reading.day, number: reading.value } }
 
+spec fn revising(own: [Decision], target: Target) -> Decision? {
+  own.last_where(each => each.target == target and each.action is :revise(_))
+}
+
 // Returns a reading as the decision that amends, estimates or discards it says, if there is one.
 pub spec fn as_decided(own: [Decision], reading: Reading) -> Reading {
   if reading.kind == :estimated { return reading }
-  decision = own.last_where(
-    each => each.target == Target { day: reading.day, number: reading.value }
-      and each.action is :revise(_)
-  ) else return reading
+  decision = revising(own, Target { day: reading.day, number: reading.value }) else return reading
   (day, revised_on) = (reading.day, decision.line)
   match decision.action {
     :revise(:amend(value)) => Reading { day, value, kind: reading.kind, revised_on }
@@ -26,16 +27,21 @@ pub spec fn as_decided(own: [Decision], reading: Reading) -> Reading {
   }
 }
 
+// Returns the key that the readings with this target have, after any amendment.
+spec fn key_as_decided(own: [Decision], target: Target) -> ConfirmKey {
+  if revising(own, target) is some(decision) and decision.action is :revise(:amend(value)) {
+    ConfirmKey { day: target.day, value, revised_on: decision.line }
+  } else {
+    ConfirmKey { day: target.day, value: target.number, revised_on: meters.unrevised }
+  }
+}
+
 // Says whether some decision confirms this total, up to its reading as that's been revised.
 pub spec fn is_decided(own: [Decision], total: Total) -> Bool {
   any decision in own {
     decision.action == :confirm(total.confirmation.total)
       and decision.line == total.confirmation.line
-      and total.up_to == as_decided(own, Reading {
-        day: decision.target.day,
-        value: decision.target.number,
-        kind: :actual,
-      })
+      and total.up_to == key_as_decided(own, decision.target)
   }
 }
 
@@ -133,6 +139,10 @@ pub fn Rulings.new(own: [Decision], exported: [Reading]) -> Rulings {
     }
 
     invariant if problems.is_empty() {
+      every target: Target { rulings.key_for(target) == key_as_decided(own[..at], target) }
+    }
+
+    invariant if problems.is_empty() {
       every done in own[..at] { rulings.holds(done) }
     }
 
@@ -168,23 +178,37 @@ pub fn Rulings.revised(self, reading: Reading) -> Reading {
   }
 }
 
-fn Rulings.total_for(self, target: Target, confirmation: Confirmation) -> Total {
-  Total {
-    up_to: @revised(Reading { day: target.day, value: target.number, kind: :actual }),
-    confirmation,
+// Returns the key that finds a target's readings once they're revised. Of the revisions, only an
+// amendment can go with a confirmed total.
+fn Rulings.key_for(self, target: Target) -> ConfirmKey {
+  claim every reading: Reading {
+    if target_of(reading) == target
+        and reading.revised_on == meters.unrevised
+        and @revised(reading).is_actual() {
+      @revised(reading).confirm_key() == result
+    }
   }
+
+  if @revisions.get(target) is some(revision) and revision.change is :amend(value) {
+    return ConfirmKey { day: target.day, value, revised_on: revision.line }
+  }
+
+  ConfirmKey { day: target.day, value: target.number, revised_on: meters.unrevised }
 }
 
 pub fn Rulings.wanted_totals(self) -> List<Total> {
   claim every total: Total { result.has(total) == @wants(total) }
 
   var wanted = List<Total>()
-  for target, confirmation in @totals { wanted.push(@total_for(target, confirmation)) }
+  for target, confirmation in @totals {
+    wanted.push(Total { up_to: @key_for(target), confirmation })
+  }
+
   wanted
 }
 
 pub spec fn Rulings.wants(self, total: Total) -> Bool {
-  any target, confirmation in @totals { total == @total_for(target, confirmation) }
+  any target, confirmation in @totals { total == Total { up_to: @key_for(target), confirmation } }
 }
 
 // Rule 9: a revised reading comes out the same, whatever number was exported.
