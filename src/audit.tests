@@ -1,12 +1,9 @@
 // Checks the printed working as an analyst would, by doing its sums again and comparing them with
 // the rest of the row.
-import ./diaries { Days, Diary, Face, Step, TenthsPerDay, date_of, file_for, report_for }
+import ./diaries { Days, Diary, Face, Step, TenthsPerDay, date_of, file_for }
 import ./inquiries { Inquiry }
+import ./runs { number, report_for }
 import ./samples { file_of }
-
-fn number(word: Str) -> Int {
-  word.trim_suffix(",").to_int() else panic("expected a number")
-}
 
 data Sum { start: Int, end: Int, used: Int, turn: Int }
 

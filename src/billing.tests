@@ -1,10 +1,8 @@
-import ./meters { Meter, Reading, Supply }
-import ./samples { actual, closing, estimate, opening }
+import ./meters { Reading }
+import ./samples { actual, closing, estimate, opening, supply_of }
 
-// Each meter has three dials, and at most 10 is used in a day.
 fn billed_at(multiplier: Multiplier, histories: List<List<Reading>>) -> List<i128?> {
-  fitted = histories.map(readings => Meter { dials: 3, readings })
-  amounts(periods.periods_of(Supply { name: "A", daily_max: 10, meters: fitted }), multiplier)
+  amounts(periods.periods_of(supply_of(histories)), multiplier)
 }
 
 test "an actual period gets the nearest whole number, whatever was rounded before it" {

@@ -1,4 +1,4 @@
-import ./samples { settled }
+import ./runs { settled }
 
 test "a confirmed total is billed once, whatever the maximum or a misread suggests" {
   readings = [

@@ -1,11 +1,10 @@
-import ./decisions
-import ./diaries { Face, report_for }
-import ./samples { decisions_of, file_of, settled }
+import ./diaries { Face }
+import ./runs { report_for, settled }
+import ./samples { file_of }
 
 // The meter has four dials, and at most 20 is used in a day.
 fn results(lines: [Str], decided: [Str] = []) -> List<Text> {
-  all = decisions.read_decisions(decisions_of(decided))
-  report_for(file_of(["A,meter,,,,4,20"] + lines), all)
+  report_for(file_of(["A,meter,,,,4,20"] + lines), decided)
     .map(period => "{period[7]} {period[8]}".trim())
 }
 
@@ -154,7 +153,7 @@ test "use at an actual row of a repeated replacement's date is flagged, on eithe
     "short,actual,2026-01-31,100,,,",
     "short,actual,2026-03-01,150,,,",
   ]
-  expect settled(readings, []) == [
+  expect settled(readings) == [
     `below,2026-01-01,2026-01-31,9700,actual,9820,actual,,review,"9820 - 9700 = 120; meter replaced on 2026-01-31; rows of 2026-01-31 seem to be given twice, and show 9820 - 0000 = 9820; meter replaced on 2026-01-31; rows of 2026-01-31 seem to be given twice, and show 9820 - 0000 = 9820"`,
     `below,2026-01-31,2026-01-31,9820,actual,9820,actual,,review,"rows of 2026-01-31 seem to be given twice, and show 9820 - 9820 = 0"`,
     `below,2026-01-31,2026-03-01,9820,actual,150,actual,,review,"rows of 2026-01-31 seem to be given twice, and show 10000 - 9820 + 0150 = 330 (rollover)"`,
@@ -183,7 +182,7 @@ test "provisional use is flagged there too, but not at a repeated date with no r
     "unswapped,actual,2026-01-31,205,,,",
     "unswapped,actual,2026-03-01,400,,,",
   ]
-  expect settled(readings, []) == [
+  expect settled(readings) == [
     `run,2026-01-01,2026-01-31,9700,actual,9820,actual,,review,"9820 - 9700 = 120; meter replaced on 2026-01-31; rows of 2026-01-31 seem to be given twice, and show 9820 - 0000 = 9820"`,
     `run,2026-01-31,2026-01-31,9820,actual,9820,actual,,review,"rows of 2026-01-31 seem to be given twice, and show 9820 - 9820 = 0; meter replaced on 2026-01-31; rows of 2026-01-31 seem to be given twice, and show 9820 - 0000 = 9820"`,
     `run,2026-01-31,2026-03-01,9820,actual,150,estimated,,review,"rows of 2026-01-31 seem to be given twice, and show 10000 - 9820 + 0150 = 330 (rollover); no later actual reading"`,

@@ -1,4 +1,4 @@
-import ./samples { settled }
+import ./runs { settled }
 
 test "decisions are read as the readings are" {
   text = "\u{feff}\r\nValue, Decision ,Why,Reading,Date,Meter\r\n,,,,,\r\n007, AMEND ,typo,0070,1970-01-02,\" A, rear\"\r\n"

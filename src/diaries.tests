@@ -1,10 +1,6 @@
 // Generates what really happened at a supply, and the rows that an analyst would have of it.
-import csv
 import time
-import ./decisions { Decision, Record }
-import ./histories
 import ./meters { Kind }
-import ./report
 import ./samples { file_of, file_with_multipliers }
 
 // Small dials make rollovers and ambiguity common.
@@ -109,10 +105,4 @@ pub fn with_multiplier(text: Str, millionths: Int) -> Text {
   lines = text.lines()[1..]
     .map(line => if line.contains(",meter,") { "{line},{multiplier}" } else { "{line}," })
   file_with_multipliers(lines.map(line => line[..]))
-}
-
-// Returns the rows of the CSV report, without its header.
-pub fn report_for(text: Str, decided: [Decision] = []) -> List<List<Text>> {
-  statements = histories.read_supplies(text, decided).map(supply => report.statement_of(supply))
-  csv.rows(report.as_csv(statements, Record(decided)), ',')[1..]
 }

@@ -1,4 +1,4 @@
-import ./samples { settled }
+import ./runs { settled }
 
 test "use that a discard leaves uncovered is flagged, and a total that spans one is shared" {
   readings = [

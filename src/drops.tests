@@ -1,4 +1,4 @@
-import ./samples { settled }
+import ./runs { settled }
 
 test "a small drop isn't billed as nearly a full turn, and its neighbor stands" {
   readings = [
@@ -10,7 +10,7 @@ test "a small drop isn't billed as nearly a full turn, and its neighbor stands" 
     "year,actual,2028-02-01,4200,,,",
     "year,actual,2026-03-01,4400,,,",
   ]
-  expect settled(readings, []) == [
+  expect settled(readings) == [
     `vacant,2026-01-01,2026-07-01,4400,actual,4399,actual,,review,"several fit: 10000 - 4400 + 4399 = 9999 (rollover), or a reading or its date is wrong"`,
     "year,2026-01-01,2026-03-01,4000,actual,4400,actual,400,actual,4400 - 4000 = 400",
     `year,2026-03-01,2028-02-01,4400,actual,4200,actual,,review,"several fit: 10000 - 4400 + 4200 = 9800 (rollover), or a reading or its date is wrong"`,
@@ -30,7 +30,7 @@ test "a rollover is flagged from just over half a turn, across its estimates, an
     "rise,actual,2026-01-01,1000,,,",
     "rise,actual,2026-02-01,7000,,,",
   ]
-  expect settled(readings, []) == [
+  expect settled(readings) == [
     "half,2026-01-01,2026-02-01,6000,actual,1000,actual,5000,actual,10000 - 6000 + 1000 = 5000 (rollover)",
     `over,2026-01-01,2026-01-16,6000,actual,8500,estimated,,review,"several fit: 10000 - 6000 + 1001 = 5001 (rollover), or a reading or its date is wrong"`,
     `over,2026-01-16,2026-02-01,8500,estimated,1001,actual,,review,"several fit: 10000 - 6000 + 1001 = 5001 (rollover), or a reading or its date is wrong"`,
@@ -56,7 +56,7 @@ test "closing and opening readings count as actual, and the jump between them is
     "A,replaced,2026-07-01,4399,4398,,",
     "A,actual,2027-01-01,4397,,,",
   ]
-  expect settled(readings, []) == [
+  expect settled(readings) == [
     `A,2026-01-01,2027-01-01,4400,actual,4397,actual,,review,"several fit: 10000 - 4400 + 4399 = 9999 (rollover), or a reading or its date is wrong; meter replaced on 2026-07-01; several fit: 10000 - 4398 + 4397 = 9999 (rollover), or a reading or its date is wrong"`,
   ]
 }
@@ -72,7 +72,7 @@ test "a misread's flag comes first, and a large rollover still counts toward its
     "day,actual,2026-01-01,10,,,",
     "day,actual,2026-01-01,30,,,",
   ]
-  expect settled(readings, []) == [
+  expect settled(readings) == [
     `misread,2026-01-01,2026-07-01,4400,actual,4000,actual,,review,"several fit: 10000 - 4400 + 4000 = 9600 (rollover), or 4000 on 2026-07-01 is a misread"`,
     `misread,2026-07-01,2026-07-02,4000,actual,4500,actual,,review,"nothing fits: 4500 - 4000 = 500, but at most 60 is plausible in 1 day; look for a misread or an unrecorded replacement"`,
     `day,2026-01-01,2026-01-01,50,actual,10,actual,,review,"nothing fits: 100 - 50 + 10 = 60 (rollover), but in all, 2026-01-01 has more than the 70 that's plausible"`,

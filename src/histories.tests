@@ -1,4 +1,5 @@
-import ./samples { actual, closing, estimate, file_of, opening, settled }
+import ./runs { settled }
+import ./samples { actual, closing, estimate, file_of, opening }
 
 fn values_by_meter(lines: [Str]) -> List<List<Int>> {
   supplies = read_supplies(file_of(lines))
@@ -138,7 +139,7 @@ test "a replacement may begin or end a history, or be out of order on its date" 
     "order,actual,2026-01-31,9820,,,",
     "order,actual,2026-03-01,150,,,",
   ]
-  expect settled(readings, []) == [
+  expect settled(readings) == [
     "ends,2026-01-01,2026-02-01,5,opening,305,actual,300,actual,meter replaced on 2026-01-01; 00305 - 00005 = 300",
     "ends,2026-02-01,2026-03-01,305,actual,555,closing,250,actual,00555 - 00305 = 250; meter replaced on 2026-03-01",
     "order,2026-01-01,2026-01-31,9700,actual,9820,actual,120,actual,9820 - 9700 = 120",

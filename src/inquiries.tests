@@ -1,13 +1,10 @@
 // Generates an export with wrong readings and an analyst's decisions about it, and compares the
 // report with the model. What a decision does, and when it's refused, is written from README.md.
 import random { Rng }
-import ./decisions
-import ./diaries {
-  Diary, Row, Sighting, Step, date_of, file_with_rows, report_for, with_multiplier,
-}
+import ./diaries { Diary, Row, Sighting, Step, date_of, file_with_rows, with_multiplier }
 import ./period_model { expected_periods, noted_decisions, sightings_in_order }
 import ./rows { BadFile }
-import ./samples { decisions_of }
+import ./runs { report_for }
 
 pub type Verb = amend | estimate | discard | confirm
 
@@ -153,10 +150,9 @@ pub fn Inquiry.report(self, millionths: Int? = none) -> List<List<Text>> {
     "0,{date_of(finding.day)},{finding.face},{finding.verb.name},{value}"
   })
 
-  decided = decisions.read_decisions(decisions_of(lines.map(line => line[..])))
   var export = file_with_rows(@diary, @exported)
   if millionths is some(given) { export = with_multiplier(export, given) }
-  report_for(export, decided)
+  report_for(export, lines.map(line => line[..]))
 }
 
 test "every period and its notes match the model" (seed: u64) {

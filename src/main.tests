@@ -1,7 +1,8 @@
 // These tests run the real main on a simulated machine.
 import csv
 import server/scenarios { CommandResult, run_command, write_file }
-import ./diaries { Diary, file_for, report_for }
+import ./diaries { Diary, file_for }
+import ./runs { report_for }
 import ./samples { decisions_of, file_of, file_with_multipliers }
 
 const example: [u8] = embed "../examples/readings.csv"

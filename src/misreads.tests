@@ -1,17 +1,8 @@
-import ./decisions { Record }
-import ./diaries { Diary, Face, Step, file_with_rows, report_for }
-import ./histories
-import ./report
-import ./samples { file_of, settled }
-
-// Returns the lines of the CSV report, without its header.
-fn printed(lines: [Str]) -> List<Text> {
-  statements = histories.read_supplies(file_of(lines)).map(supply => report.statement_of(supply))
-  report.as_csv(statements, Record([])).lines()[1..].map(line => copy line)
-}
+import ./diaries { Diary, Face, Step, file_with_rows }
+import ./runs { report_for, settled }
 
 test "the use before a reading that's too high is flagged" {
-  expect printed([
+  expect settled([
     "high,meter,,,,5,60",
     "high,actual,2026-01-01,12000,,,",
     "high,actual,2026-02-01,12300,,,",
@@ -28,7 +19,7 @@ test "the use before a reading that's too high is flagged" {
 }
 
 test "the use after a reading that's too low is flagged, across its estimates" {
-  expect printed([
+  expect settled([
     "low,meter,,,,5,60",
     "low,actual,2026-01-01,12000,,,",
     "low,actual,2026-02-01,12300,,,",
@@ -47,7 +38,7 @@ test "the use after a reading that's too low is flagged, across its estimates" {
 }
 
 test "a new meter's reading that's listed before the replacement isn't billed as a rollover" {
-  expect printed([
+  expect settled([
     "early,meter,,,,4,20",
     "early,actual,2026-01-01,9700,,,",
     "early,actual,2026-01-31,3,,,",
@@ -63,7 +54,7 @@ test "a new meter's reading that's listed before the replacement isn't billed as
 }
 
 test "the use beside a leak or an unrecorded swap stands, as does provisional use" {
-  expect printed([
+  expect settled([
     "leak,meter,,,,4,20",
     "leak,actual,2026-01-01,1000,,,",
     "leak,actual,2026-02-01,1200,,,",
@@ -94,7 +85,7 @@ test "the use beside a leak or an unrecorded swap stands, as does provisional us
 }
 
 test "if both ends may be misreads the earlier is named, and the flag spreads no further" {
-  expect printed([
+  expect settled([
     "both,meter,,,,4,20",
     "both,actual,2026-01-01,100,,,",
     "both,actual,2026-02-01,250,,,",
@@ -113,7 +104,7 @@ test "if both ends may be misreads the earlier is named, and the flag spreads no
 }
 
 test "an opening reading counts as actual, and a date's flags keep their words" {
-  expect printed([
+  expect settled([
     "new,meter,,,,4,20",
     "new,actual,2026-01-01,4200,,,",
     "new,replaced,2026-01-20,4390,5,,",
@@ -148,7 +139,7 @@ test "a misread that's given again flags the same use, in the same words" {
     "low,actual,2026-03-01,11600,,,",
     "low,actual,2026-04-01,12900,,,",
   ]
-  expect settled(readings, []) == [
+  expect settled(readings) == [
     `high,2026-02-01,2026-03-01,12300,actual,13600,actual,,review,"several fit: 13600 - 12300 = 1300, or 13600 on 2026-03-01 is a misread"`,
     "high,2026-03-01,2026-03-01,13600,actual,13600,actual,0,actual,13600 - 13600 = 0",
     `high,2026-03-01,2026-04-01,13600,actual,12900,actual,,review,"nothing fits: 100000 - 13600 + 12900 = 99300 (rollover), but at most 1860 is plausible in 31 days; look for a misread or an unrecorded replacement"`,

@@ -1,7 +1,8 @@
 // Checks the whole way from a file's text to the CSV report against a model, which counts out on
 // the dials every amount that could have been used. It calls none of the code's arithmetic.
-import ./diaries { date_of, report_for }
+import ./diaries { date_of }
 import ./rows
+import ./runs { report_for }
 import ./samples { file_of }
 
 // Small dials make rollovers and ambiguity common.

@@ -1,9 +1,10 @@
 // Gives generated exports a multiplier, and compares the report with the model, and with the report
 // on the same export without one.
 import random
-import ./diaries { file_with_rows, report_for, with_multiplier }
+import ./diaries { file_with_rows, with_multiplier }
 import ./inquiries { Inquiry }
 import ./period_model { expected_periods }
+import ./runs { number, report_for }
 
 const million = 1_000_000
 
@@ -14,8 +15,6 @@ fn draw_multiplier(seed: u64) -> Int {
   drawn = step * (1 + rng.below(4 * million / step))
   if drawn == million { 40 * million } else { drawn }
 }
-
-fn number(cell: Str) -> Int { cell.to_int() else panic("expected a number") }
 
 fn written(millionths: Int) -> Text {
   var places = (millionths % million).zero_pad(6)

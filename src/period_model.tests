@@ -1,9 +1,8 @@
 // Checks every period's dates, readings, amount and status against a model that's written from
 // README.md and NOTES.md. It counts a unit at a time, and calls none of the code's arithmetic.
-import ./diaries {
-  Diary, Row, Sighting, Step, Visit, date_of, file_for, file_with_rows, report_for,
-}
+import ./diaries { Diary, Row, Sighting, Step, Visit, date_of, file_for, file_with_rows }
 import ./rows { BadFile }
+import ./runs { report_for }
 
 // Of its parts' statuses, a period has the one that comes last here.
 type Status = actual | estimated | corrected | provisional | review

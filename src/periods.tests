@@ -1,11 +1,7 @@
-import ./meters { Meter }
-import ./samples { actual, closing, estimate, opening }
+import ./samples { actual, closing, estimate, opening, supply_of }
 
-// Each meter has three dials, and at most 10 is used in a day.
 fn results(histories: List<List<Reading>>) -> List<(i128?, Status)> {
-  fitted = histories.map(readings => Meter { dials: 3, readings })
-  supply = Supply { name: "A", daily_max: 10, meters: fitted }
-  periods_of(supply).map(period => (period.used(), period.status()))
+  periods_of(supply_of(histories)).map(period => (period.used(), period.status()))
 }
 
 test "each status" {

@@ -1,5 +1,6 @@
-import ./diaries { Diary, file_for, report_for }
+import ./diaries { Diary, file_for }
 import ./histories
+import ./runs { report_for }
 
 fn face_of(value: Str, kind: Str) -> Text { "{value}{if kind == "estimated" { "e" } else { "" }}" }
 

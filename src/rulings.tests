@@ -1,4 +1,4 @@
-import ./samples { settled }
+import ./runs { settled }
 
 test "amended and estimated readings are billed as if exported so, and noted" {
   readings = [

@@ -1,10 +1,6 @@
-// Short ways to write readings and decisions in tests.
+// Short ways to write readings, supplies and files in tests.
 import time
-import ./decisions { Record }
-import ./histories
-import ./meters { Reading, Units }
-import ./report
-import ./rows { BadFile }
+import ./meters { Meter, Reading, Supply, Units }
 
 pub fn actual(day: time.DayNumber, value: Units) -> Reading {
   Reading { day, value, kind: :actual }
@@ -22,6 +18,15 @@ pub fn opening(day: time.DayNumber, value: Units) -> Reading {
   Reading { day, value, kind: :opening }
 }
 
+// Each meter has three dials, and at most 10 is used in a day.
+pub fn supply_of(histories: [List<Reading>]) -> Supply {
+  Supply {
+    name: "A",
+    daily_max: 10,
+    meters: histories.map(readings => Meter { dials: 3, readings }),
+  }
+}
+
 pub fn file_of(lines: [Str]) -> Text {
   "meter,kind,date,reading,opening,dials,max_daily\n" + lines.join("\n")
 }
@@ -32,16 +37,4 @@ pub fn file_with_multipliers(lines: [Str]) -> Text {
 
 pub fn decisions_of(lines: [Str]) -> Text {
   "meter,date,reading,decision,value\n" + lines.join("\n")
-}
-
-// Returns the lines of the CSV report without its header, or else the reasons for refusing the run.
-pub fn settled(readings: [Str], decided: [Str]) -> List<Text> {
-  {
-    all = decisions.read_decisions(decisions_of(decided))
-    supplies = histories.read_supplies(file_of(readings), all)
-    printed = report.as_csv(supplies.map(supply => report.statement_of(supply)), Record(all))
-    printed.lines()[1..].map(line => copy line)
-  } catch BadFile(file) {
-    file.problems.map(problem => problem.words())
-  }
 }

@@ -1,10 +1,8 @@
-import ./meters { Meter, Supply }
-import ./samples { actual, closing, estimate, opening, settled }
+import ./runs { settled }
+import ./samples { actual, closing, estimate, opening, supply_of }
 
-// Each meter has three dials, and at most 10 is used in a day.
 fn workings_of(histories: List<List<Reading>>) -> List<Text> {
-  fitted = histories.map(readings => Meter { dials: 3, readings })
-  supply = Supply { name: "A", daily_max: 10, meters: fitted }
+  supply = supply_of(histories)
   periods.periods_of(supply).map(period => describe(supply, period, period.used(), Record([])))
 }
 
@@ -90,7 +88,7 @@ test "a drop between two estimates blames neither, but an actual reading shows t
     "read,estimated,2026-01-01,600,,,",
     "read,actual,2026-02-01,500,,,",
   ]
-  expect settled(readings, []) == [
+  expect settled(readings) == [
     `guessed,2026-01-01,2026-02-01,600,estimated,500,estimated,,review,"nothing fits: 1000 - 600 + 500 = 900 (rollover), but at most 155 is plausible in 31 days; look for a misread or an unrecorded replacement; no earlier actual reading; no later actual reading"`,
     `read,2026-01-01,2026-02-01,600,estimated,500,actual,,review,"estimate 600 ran too high, by an unknown amount; no earlier actual reading"`,
   ]
@@ -107,7 +105,7 @@ test "an estimate that's below the start, or among readings of one date, is corr
     "day,estimated,2026-01-01,900,,,",
     "day,actual,2026-01-01,110,,,",
   ]
-  expect settled(readings, []) == [
+  expect settled(readings) == [
     "low,2026-01-01,2026-02-01,5020,actual,4990,estimated,62,corrected,estimate 4990 ran 92 too low; 62 is the share for 31 of 59 days of 5138 - 5020 = 118",
     "low,2026-02-01,2026-03-01,4990,estimated,5138,actual,56,corrected,estimate 4990 ran 92 too low; 56 is the share for 28 of 59 days of 5138 - 5020 = 118",
     "day,2026-01-01,2026-01-01,100,actual,900,estimated,10,corrected,estimate 0900 ran 790 too high; 10 is the share for 0 of 0 days of 0110 - 0100 = 10",
