@@ -2,7 +2,7 @@
 // the rest of the row.
 import ./diaries { Days, Diary, Face, Step, TenthsPerDay, date_of, file_for }
 import ./inquiries { Inquiry }
-import ./runs { number, report_for }
+import ./runs { Printed, number, report_for }
 import ./samples { file_of }
 
 data Sum { start: Int, end: Int, used: Int, turn: Int }
@@ -105,9 +105,9 @@ fn audit(how: Str, tenths: Int) -> Audit {
   found
 }
 
-fn check_sums(periods: [List<Text>], tenths: Int) {
+fn check_sums(periods: [Printed], tenths: Int) {
   for period in periods {
-    [_, _, _, _, _, _, _, used, status, how] = period else panic("a row has ten cells")
+    Printed { used, status, how, .. } = period
     found = audit(how, tenths)
     expect used == if found.is_doubted { "" } else { "{found.amounts.sum()}" }
     expect found.is_doubted or found.rests_on_estimate == (status == "provisional")
@@ -125,7 +125,7 @@ test "the working's sums are still right after decisions" (seed: u64) {
 
 test "a plain subtraction is of the period's own readings" (diary: Diary) {
   for period in report_for(file_for([diary])) {
-    [_, _, _, start, _, end, _, _, status, how] = period else panic("a row has ten cells")
+    Printed { start, end, status, how, .. } = period
     if status != "actual" and status != "estimated" { continue }
     clauses = how.split_text("; ").filter(clause => clause.contains(" = "))
     expect checked_sum(clauses[0].words().list()).start == number(start)
@@ -135,7 +135,7 @@ test "a plain subtraction is of the period's own readings" (diary: Diary) {
 
 test "a share blames an estimate only if there's an actual reading on both sides" (diary: Diary) {
   for period in report_for(file_for([diary])) {
-    clauses = period[9].split_text("; ").map(clause => copy clause)
+    clauses = period.clauses()
     for part in clauses.split_where(clause => clause.starts_with("meter replaced")) {
       at = part.find_where(clause => clause.contains("is the share")) else continue
       if part.any(clause => clause.ends_with("actual reading")) {
@@ -154,7 +154,7 @@ test "no working says that an estimate was off, unless its meter has an actual r
   steps = estimates.first_items(12)
     .map(((days, face)) => Step { wait: :days(days), used: 0, visit: :estimate(face) })
   for period in report_for(file_for([Diary { tenths, first_face: 0, steps }])) {
-    expect not period[9].contains(" ran ")
+    expect not period.how.contains(" ran ")
   }
 }
 
@@ -183,9 +183,9 @@ test "an estimate, less its printed error, is where its share leaves the dials" 
     "A,estimated,{date_of(days_before)},{estimate},,,",
     "A,actual,{date_of(days_before + days_after)},{last},,,",
   ])) else panic("three readings make two periods")
-  if before[8] != "corrected" { return }
+  if before.status != "corrected" { return }
 
-  error = printed_error(before[9], estimate)
-  expect (estimate - error).floor_mod(100) == (first + number(before[7])) % 100
-  expect printed_error(after[9], estimate) == error
+  error = printed_error(before.how, estimate)
+  expect (estimate - error).floor_mod(100) == (first + number(before.used)) % 100
+  expect printed_error(after.how, estimate) == error
 }

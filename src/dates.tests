@@ -5,7 +5,7 @@ import ./samples { file_of }
 // The meter has four dials, and at most 20 is used in a day.
 fn results(lines: [Str], decided: [Str] = []) -> List<Text> {
   report_for(file_of(["A,meter,,,,4,20"] + lines), decided)
-    .map(period => "{period[7]} {period[8]}".trim())
+    .map(period => "{period.used} {period.status}".trim())
 }
 
 test "a replacement that's given twice doesn't bill the jump between the meters" {
@@ -41,7 +41,7 @@ test "the working says which date's rows were given twice" {
   replacement = "A,replaced,2026-01-20,4390,5,,"
   [period] = report_for(file_of(["A,meter,,,,4,20", replacement, replacement]))
     else panic("only the meter between the two has a gap")
-  expect period[9].split_text("; ")
+  expect period.clauses()
     .has("rows of 2026-01-20 seem to be given twice, and show 4390 - 0005 = 4385")
 }
 
@@ -99,7 +99,7 @@ test "the working says which date used too much" {
     "A,actual,2026-01-01,110,,,",
     "A,actual,2026-01-01,121,,,",
   ]))
-  expect periods[0][9]
+  expect periods[0].how
     == "nothing fits: 0110 - 0100 = 10, but in all, 2026-01-01 has more than the 20 that's plausible"
 }
 
@@ -224,10 +224,10 @@ test "the flag names the earlier date that has an actual row, and comes before a
     "A,replaced,2026-08-01,5,0,,",
   ]
   periods = report_for(file_of(readings))
-  expect periods[0][9].ends_with(
+  expect periods[0].how.ends_with(
     "; rows of 2026-02-01 seem to be given twice, and show 9000 - 0000 = 9000"
   )
-  expect periods[each(2, 3)][9]
+  expect periods[each(2, 3)].how
     == "rows of 2026-02-01 seem to be given twice, and show 10000 - 0005 + 0004 = 9999 (rollover)"
 }
 
@@ -284,7 +284,7 @@ test "however a repeated replacement's date is listed, each amount is what was r
   lines.push("A,{kind},2026-01-21,{(opening + 25) % 100},,,")
   used_by.push(45)
   for at, period in report_for(file_of(lines.map(line => line[..]))) {
-    expect period[7] == "" or period[7] == "{used_by[at + 1] - used_by[at]}"
+    expect period.used == "" or period.used == "{used_by[at + 1] - used_by[at]}"
   }
 }
 

@@ -1,4 +1,5 @@
-import ./runs { settled }
+import ./runs { report_for, settled }
+import ./samples { file_of }
 
 test "use that a discard leaves uncovered is flagged, and a total that spans one is shared" {
   readings = [
@@ -55,8 +56,9 @@ test "a discarded reading keeps its place on a replacement's date" {
     "A,actual,2026-01-21,45,,,",
   ]
   opening = each(0, 5)
-  periods = settled(readings, ["A,2026-01-11,5,discard,", "A,2026-01-11,900,amend,{opening}"])
-  expect periods.map(period => period.split(',').list()[5..9].join(" "))
+  periods =
+    report_for(file_of(readings), ["A,2026-01-11,5,discard,", "A,2026-01-11,900,amend,{opening}"])
+  expect periods.map(period => "{period.end} {period.end_kind} {period.used} {period.status}")
     == ["5 discarded 50 corrected", "45 actual {45 - opening} corrected"]
 }
 

@@ -4,7 +4,7 @@ import random { Rng }
 import ./diaries { Diary, Row, Sighting, Step, date_of, file_with_rows, with_multiplier }
 import ./period_model { expected_periods, noted_decisions, sightings_in_order }
 import ./rows { BadFile }
-import ./runs { report_for }
+import ./runs { Printed, report_for }
 
 pub type Verb = amend | estimate | discard | confirm
 
@@ -144,7 +144,7 @@ pub fn Inquiry.new(seed: u64) -> Inquiry {
 }
 
 // Without `millionths`, the export has no column for a multiplier.
-pub fn Inquiry.report(self, millionths: Int? = none) -> List<List<Text>> {
+pub fn Inquiry.report(self, millionths: Int? = none) -> List<Printed> {
   lines = @findings.map(finding => {
     value = if finding.verb == :discard { "" } else { "{finding.value}" }
     "0,{date_of(finding.day)},{finding.face},{finding.verb.name},{value}"
@@ -158,13 +158,13 @@ pub fn Inquiry.report(self, millionths: Int? = none) -> List<List<Text>> {
 test "every period and its notes match the model" (seed: u64) {
   inquiry = Inquiry(seed)
   periods = inquiry.report()
-  expect periods.map(period => copy period[..9])
+  expect periods.map(period => period.without_working())
     == expected_periods(0, inquiry.diary.tenths, inquiry.decided)
 
   all_notes = inquiry.findings.map(finding => finding.note())
   for at, ids in noted_decisions(inquiry.diary.tenths, inquiry.decided) {
     notes = inquiry.findings.filter(finding => ids.has(finding.id)).map(finding => finding.note())
-    clauses = periods[at][9].split_text("; ").map(clause => copy clause)
+    clauses = periods[at].clauses()
     first = clauses.find_where(clause => all_notes.has(clause)) else clauses.size
     expect clauses[first..] == notes
   }
@@ -191,7 +191,7 @@ test "amendments and estimates only add notes to what such an export would print
   notes = inquiry.findings.map(finding => finding.note())
   var periods = inquiry.report()
   for edit period in periods {
-    period[9] = period[9].split_text("; ").filter(clause => not notes.has(clause)).join("; ")
+    period.how = period.clauses().filter(clause => not notes.has(clause)).join("; ")
   }
 
   expect periods == report_for(file_with_rows(inquiry.diary, inquiry.decided))
@@ -215,12 +215,16 @@ test "the exported number of a revised reading affects no amount or flag" (seed:
     }
   }
 
-  expect garbled.report().map(period => copy period[7..9])
-    == inquiry.report().map(period => copy period[7..9])
+  expect garbled.report().map(period => (period.used, period.status))
+    == inquiry.report().map(period => (period.used, period.status))
 }
 
-fn without_periods_between_copies(periods: [List<Text>]) -> List<List<Text>> {
-  periods.filter(period => period[1] != period[2] or period[3..5] != period[5..7])
+fn without_periods_between_copies(periods: [Printed]) -> List<Printed> {
+  periods.filter(
+    period => period.from != period.to
+      or period.start != period.end
+      or period.start_kind != period.end_kind
+  )
 }
 
 // This knows nothing of the rules either. A copy is no new evidence, whether the reading is right,

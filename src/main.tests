@@ -1,8 +1,7 @@
 // These tests run the real main on a simulated machine.
-import csv
 import server/scenarios { CommandResult, run_command, write_file }
 import ./diaries { Diary, file_for }
-import ./runs { report_for }
+import ./runs { periods_in, report_for }
 import ./samples { decisions_of, file_of, file_with_multipliers }
 
 const example: [u8] = embed "../examples/readings.csv"
@@ -81,8 +80,8 @@ test "it prints every period, and exits with 1 just when one has no amount" (
   periods = report_for(input)
   with_tool(() => {
     run = run_command("--csv -", input: input)
-    expect csv.rows(run.stdout, ',')[1..] == periods
-    expect run.exit_code == if periods.any(period => period[7].is_empty()) { 1 } else { 0 }
+    expect periods_in(run.stdout) == periods
+    expect run.exit_code == if periods.any(period => period.used.is_empty()) { 1 } else { 0 }
   })
 }
 

@@ -1,5 +1,6 @@
 import ./diaries { Diary, Face, Step, file_with_rows }
 import ./runs { report_for, settled }
+import ./samples { file_of }
 
 test "the use before a reading that's too high is flagged" {
   expect settled([
@@ -185,9 +186,8 @@ test "copies are found across an estimate or an amendment, but not across dates 
     "swapped,actual,2026-03-01,13600,,,",
     "swapped,actual,2026-04-01,12900,,,",
   ]
-  periods = settled(readings, ["amended,2026-03-01,31600,amend,13600"])
-  expect periods.map(period => copy period.split(',').list()[7])
-    == ["", "0", "0", "", "1300", "0", "", "1300", "0", ""]
+  periods = report_for(file_of(readings), ["amended,2026-03-01,31600,amend,13600"])
+  expect periods.map(period => period.used) == ["", "0", "0", "", "1300", "0", "", "1300", "0", ""]
 }
 
 // Returns a history of plausible use between two actual readings, with a date for each row.
@@ -212,8 +212,9 @@ test "a misread that leaves some use implausible never adds to the bill" (
       var rows = diary.rows()
       rows[at][side].face = wrong_face % sighting.faces
       periods = report_for(file_with_rows(diary, rows))
-      if not periods.any(period => period[9].contains("nothing fits")) { continue }
-      expect periods.sum(period => period[7].to_int() else 0) <= diary.steps.sum(step => step.used)
+      if not periods.any(period => period.how.contains("nothing fits")) { continue }
+      expect periods.sum(period => period.used.to_int() else 0)
+        <= diary.steps.sum(step => step.used)
     }
   }
 }

@@ -2,7 +2,7 @@
 // the dials every amount that could have been used. It calls none of the code's arithmetic.
 import ./diaries { date_of }
 import ./rows
-import ./runs { report_for }
+import ./runs { Printed, report_for }
 import ./samples { file_of }
 
 // Small dials make rollovers and ambiguity common.
@@ -107,10 +107,10 @@ fn case_of(tenths: TenthsPerDay, first: Face, visits: [(Wait, Visit)], last: Fac
   Case { lines, period_ends, totals }
 }
 
-fn totals_at_actual_readings(periods: [List<Text>]) -> List<(Text, Int?)> {
+fn totals_at_actual_readings(periods: [Printed]) -> List<(Text, Int?)> {
   var totals = List<(Text, Int?)>(), parts = List<Int?>()
   for period in periods {
-    [_, _, to, _, _, _, end_kind, used, _, _] = period else panic("a row has ten cells")
+    Printed { to, end_kind, used, .. } = period
     parts.push(used.to_int())
     if end_kind == "actual" {
       totals.push((to, add_up(parts)))
@@ -121,7 +121,7 @@ fn totals_at_actual_readings(periods: [List<Text>]) -> List<(Text, Int?)> {
   totals
 }
 
-fn report_on_lines(lines: [Text]) -> List<List<Text>> {
+fn report_on_lines(lines: [Text]) -> List<Printed> {
   report_for(file_of(lines.map(line => line[..])))
 }
 
@@ -133,9 +133,9 @@ test "totals and flags match the model, with the estimates and without them" (
 ) {
   case = case_of(tenths, first, visits, last)
   periods = report_on_lines(case.lines)
-  expect periods.map(period => period[2]) == case.period_ends
+  expect periods.map(period => period.to) == case.period_ends
   expect totals_at_actual_readings(periods) == case.totals
-  expect periods.all(period => period[7].is_empty() == (period[8] == "review"))
+  expect periods.all(period => period.used.is_empty() == (period.status == "review"))
 
   without_estimates = case.lines.filter(line => not line.contains("estimated"))
   expect totals_at_actual_readings(report_on_lines(without_estimates)) == case.totals
@@ -160,8 +160,9 @@ test "any history is reported, and its periods follow on from each other" (
 
   periods = report_on_lines(lines)
   for at in 1..periods.size {
-    expect periods[at][1] == periods[at - 1][2]
-    expect periods[at][3..5] == periods[at - 1][5..7]
+    expect periods[at].from == periods[at - 1].to
+    expect periods[at].start == periods[at - 1].end
+    expect periods[at].start_kind == periods[at - 1].end_kind
   }
 }
 
@@ -175,7 +176,7 @@ test "the largest readings, maximum and dates don't overflow" {
     "B,estimated,5000-01-01,{nines},,,",
     "B,actual,9999-12-31,3000000000000000,,,",
   ])
-  expect report_on_lines(lines).map(period => period[7])
+  expect report_on_lines(lines).map(period => period.used)
     == ["9999999999999999990", "1500000821372327", "1499999178627674"]
 }
 

@@ -4,7 +4,7 @@ import random
 import ./diaries { file_with_rows, with_multiplier }
 import ./inquiries { Inquiry }
 import ./period_model { expected_periods }
-import ./runs { number, report_for }
+import ./runs { Printed, number, report_for }
 
 const million = 1_000_000
 
@@ -24,7 +24,7 @@ fn written(millionths: Int) -> Text {
 
 test "every period matches the model" (seed: u64) {
   (inquiry, multiplier) = (Inquiry(seed), draw_multiplier(seed))
-  expect inquiry.report(multiplier).map(period => copy period[..9])
+  expect inquiry.report(multiplier).map(period => period.without_working())
     == expected_periods(0, inquiry.diary.tenths, inquiry.decided, multiplier)
 }
 
@@ -41,37 +41,37 @@ test "any other only scales each amount, and adds a step before the notes" (seed
   notes = inquiry.findings.map(finding => finding.note())
   for at, plain in before {
     scaled = after[at]
-    if plain[8] == "review" {
+    if plain.status == "review" {
       expect scaled == plain
       continue
     }
 
-    expect scaled[..7] == plain[..7] and scaled[8] == plain[8]
+    expect Printed { ..scaled, used: plain.used, how: plain.how } == plain
 
-    exact = number(plain[7]) * multiplier
-    excess = number(scaled[7]) * million - exact
+    exact = number(plain.used) * multiplier
+    excess = number(scaled.used) * million - exact
     expect excess.abs() < million
-    expect plain[8] != "actual" or -million < 2 * excess <= million
+    expect plain.status != "actual" or -million < 2 * excess <= million
 
-    var clauses = plain[9].split_text("; ").map(clause => copy clause)
-    rounding: Text = if exact % million == 0 { "" } else { ", billed as {scaled[7]}" }
+    var clauses = plain.clauses()
+    rounding: Text = if exact % million == 0 { "" } else { ", billed as {scaled.used}" }
     clauses.insert(
       clauses.find_where(clause => notes.has(clause)) else clauses.size,
-      "{plain[7]} x {written(multiplier)} = {written(exact)}{rounding}",
+      "{plain.used} x {written(multiplier)} = {written(exact)}{rounding}",
     )
-    expect scaled[9] == clauses.join("; ")
+    expect scaled.how == clauses.join("; ")
   }
 }
 
 // Returns what's billed from each actual row to the next, or none if some of it is flagged.
-fn totals_between_actuals(periods: [List<Text>]) -> List<Int?> {
+fn totals_between_actuals(periods: [Printed]) -> List<Int?> {
   var totals = List<Int?>()
   for last, period in periods {
-    if period[6] != "actual" { continue }
-    first = periods[..last + 1].find_last_where(other => other[4] == "actual") else continue
+    if period.end_kind != "actual" { continue }
+    first = periods[..last + 1].find_last_where(other => other.start_kind == "actual") else continue
     own = periods[first..last + 1]
-    is_flagged = own.any(other => other[8] == "review")
-    totals.push(if is_flagged { none } else { own.sum(other => number(other[7])) })
+    is_flagged = own.any(other => other.status == "review")
+    totals.push(if is_flagged { none } else { own.sum(other => number(other.used)) })
   }
 
   totals

@@ -2,7 +2,7 @@
 // README.md and NOTES.md. It counts a unit at a time, and calls none of the code's arithmetic.
 import ./diaries { Diary, Row, Sighting, Step, Visit, date_of, file_for, file_with_rows }
 import ./rows { BadFile }
-import ./runs { report_for }
+import ./runs { Printed, report_for }
 
 // Of its parts' statuses, a period has the one that comes last here.
 type Status = actual | estimated | corrected | provisional | review
@@ -258,8 +258,8 @@ pub fn expected_periods(
   tenths: Int,
   rows: [Row],
   millionths: Int = 1_000_000,
-) -> List<List<Text>> {
-  var periods = List<List<Text>>(), owed = 0
+) -> List<Printed> {
+  var periods = List<Printed>(), owed = 0
   for own in parts_by_period(tenths, rows) {
     (start, end) = (own[0].start, own[own.size - 1].end)
     status = own.map(each => each.status).max_by(each => Int(each)) else panic("it has a part")
@@ -274,24 +274,24 @@ pub fn expected_periods(
     }
 
     if end.is_read() or status == :review { owed = 0 }
-    periods.push([
-      "{name}",
-      date_of(start.day),
-      date_of(end.day),
-      "{start.face}",
-      start.kind.name,
-      "{end.face}",
-      end.kind.name,
-      if status == :review { "" } else { "{billed}" },
-      status.name,
-    ])
+    periods.push(Printed {
+      meter: "{name}",
+      from: date_of(start.day),
+      to: date_of(end.day),
+      start: "{start.face}",
+      start_kind: start.kind.name,
+      end: "{end.face}",
+      end_kind: end.kind.name,
+      used: if status == :review { "" } else { "{billed}" },
+      status: status.name,
+    })
   }
 
   periods
 }
 
 test "every period matches the model, for two supplies in one file" (first: Diary, second: Diary) {
-  expect report_for(file_for([first, second])).map(period => copy period[..9])
+  expect report_for(file_for([first, second])).map(period => period.without_working())
     == expected_periods(0, first.tenths, first.rows())
       + expected_periods(1, second.tenths, second.rows())
 }
@@ -302,7 +302,7 @@ test "every period matches the model when actual readings are wrong" (diary: Dia
   for at in 0..all.size {
     if all[at][0].kind != :estimated { continue }
     all[at][0].kind = :actual
-    expect report_for(file_with_rows(diary, all)).map(period => copy period[..9])
+    expect report_for(file_with_rows(diary, all)).map(period => period.without_working())
       == expected_periods(0, diary.tenths, all)
   }
 }
@@ -318,7 +318,7 @@ test "every order of four rows on one date matches the model" {
   for code in 0..choices.size.pow(4) {
     steps = List.filled_by(4, at => choices[code / choices.size.pow(at) % choices.size])
     diary = Diary { tenths: 990, first_face: 0, steps }
-    expect report_for(file_for([diary])).map(period => copy period[..9])
+    expect report_for(file_for([diary])).map(period => period.without_working())
       == expected_periods(0, diary.tenths, diary.rows())
   }
 }
@@ -337,7 +337,7 @@ fn most_billable(diary: Diary) -> Int {
   diary.steps.sum(step => step.used) + shortfall + overshoot
 }
 
-fn billed_for(text: Str) -> Int { report_for(text).sum(period => period[7].to_int() else 0) }
+fn billed_for(text: Str) -> Int { report_for(text).sum(period => period.used.to_int() else 0) }
 
 test "nobody is billed for more than they used, plus two estimates' errors" (diary: Diary) {
   expect billed_for(file_for([diary])) <= most_billable(diary)
@@ -386,5 +386,6 @@ test "a first estimate that fell short and a last one that overshot are both pro
     Step { wait: :days(3), used: 0, visit: :estimate(28) },
   ]
   periods = report_for(file_for([Diary { tenths: 127, first_face: 35, steps }]))
-  expect periods.map(period => "{period[7]} {period[8]}") == ["38 provisional", "28 provisional"]
+  expect periods.map(period => "{period.used} {period.status}")
+    == ["38 provisional", "28 provisional"]
 }

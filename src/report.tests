@@ -1,6 +1,6 @@
 import ./diaries { Diary, file_for }
 import ./histories
-import ./runs { report_for }
+import ./runs { Printed, report_for }
 
 fn face_of(value: Str, kind: Str) -> Text { "{value}{if kind == "estimated" { "e" } else { "" }}" }
 
@@ -17,16 +17,15 @@ test "the table says what the CSV does" (first: Diary, second: Diary) {
   expect lines.size == periods.size + 3
 
   for at, period in periods {
-    [name, from, to, start, start_kind, end, end_kind, used, status, how] =
-      period else panic("a row has ten cells")
+    Printed { meter, from, to, start, start_kind, end, end_kind, used, status, how } = period
     cells = lines[at + 1].words().list()
-    expect cells[..3].join(" ") == "{name} {from} {to}"
+    expect cells[..3].join(" ") == "{meter} {from} {to}"
     expect without_leading_zero(cells[3]) == face_of(start, start_kind)
     expect without_leading_zero(cells[4]) == face_of(end, end_kind)
     expect cells[5..].join(" ") == "{if used.is_empty() { "?" } else { used }} {status} {how}"
   }
 
-  flagged = periods.count(period => period[7].is_empty())
+  flagged = periods.count(period => period.used.is_empty())
   expect lines[lines.size - 1]
     == "{periods.size.with_noun("period", "periods")}, {flagged} flagged for review"
 }

@@ -1,4 +1,5 @@
-import ./runs { settled }
+import ./runs { report_for, settled }
+import ./samples { file_of }
 
 test "amended and estimated readings are billed as if exported so, and noted" {
   readings = [
@@ -108,7 +109,8 @@ test "only one amend and one confirm go together" {
     return
   }
 
-  expect settled(readings, [all[first], all[second]])[0].contains(",50,actual,")
+  period = report_for(file_of(readings), [all[first], all[second]])[0]
+  expect period.used == "50" and period.status == "actual"
   expect settled(readings, [all[first], all[second], all[each(0..4)]])[0]
     .starts_with("decisions line 4: {clash}")
 }

@@ -21,9 +21,34 @@ pub fn settled(readings: [Str], decided: [Str] = []) -> List<Text> {
   printed.lines()[1..].map(line => copy line)
 }
 
-// Returns the rows of the CSV report, without its header.
-pub fn report_for(text: Str, decided: [Str] = []) -> List<List<Text>> {
-  csv.rows(csv_for(text, decided), ',')[1..]
+// One row of the CSV report.
+pub data Printed {
+  meter: Text,
+  from: Text,
+  to: Text,
+  start: Text,
+  start_kind: Text,
+  end: Text,
+  end_kind: Text,
+  used: Text,
+  status: Text,
+  how: Text = "",
+}
+
+pub fn Printed.without_working(self) -> Printed { Printed { ..self, how: "" } }
+
+pub fn Printed.clauses(self) -> List<Text> { @how.split_text("; ").map(clause => copy clause) }
+
+pub fn periods_in(csv_report: Str) -> List<Printed> {
+  csv.rows(csv_report, ',')[1..].map(cells => {
+    [meter, from, to, start, start_kind, end, end_kind, used, status, how] =
+      cells else panic("a row has ten cells")
+    Printed { meter, from, to, start, start_kind, end, end_kind, used, status, how }
+  })
+}
+
+pub fn report_for(text: Str, decided: [Str] = []) -> List<Printed> {
+  periods_in(csv_for(text, decided))
 }
 
 // Reads a cell, or a word of a working, which a comma may follow.
