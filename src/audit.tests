@@ -1,7 +1,7 @@
 // Checks the printed working as an analyst would, by doing its sums again and comparing them with
 // the rest of the row.
-import ./diaries { Days, Diary, Face, Step, TenthsPerDay, date_of, file_for }
-import ./inquiries { Inquiry }
+import ./generated_decisions { DecidedHistory }
+import ./generated_histories { Days, Face, History, Step, TenthsPerDay, date_of, file_for }
 import ./runs { Printed, number, report_for }
 import ./samples { file_of }
 
@@ -114,17 +114,17 @@ fn check_sums(periods: [Printed], tenths: Int) {
   }
 }
 
-test "the working's sums are right, and come to the amount that's billed" (diary: Diary) {
-  check_sums(report_for(file_for([diary])), diary.tenths)
+test "the working's sums are right, and come to the amount that's billed" (history: History) {
+  check_sums(report_for(file_for([history])), history.tenths)
 }
 
 test "the working's sums are still right after decisions" (seed: u64) {
-  inquiry = Inquiry(seed)
-  check_sums(inquiry.report(), inquiry.diary.tenths)
+  case = DecidedHistory(seed)
+  check_sums(case.report(), case.history.tenths)
 }
 
-test "a plain subtraction is of the period's own readings" (diary: Diary) {
-  for period in report_for(file_for([diary])) {
+test "a plain subtraction is of the period's own readings" (history: History) {
+  for period in report_for(file_for([history])) {
     Printed { start, end, status, how, .. } = period
     if status != "actual" and status != "estimated" { continue }
     clauses = how.split_text("; ").filter(clause => clause.contains(" = "))
@@ -133,8 +133,10 @@ test "a plain subtraction is of the period's own readings" (diary: Diary) {
   }
 }
 
-test "a share blames an estimate only if there's an actual reading on both sides" (diary: Diary) {
-  for period in report_for(file_for([diary])) {
+test "a share blames an estimate only if there's an actual reading on both sides" (
+  history: History,
+) {
+  for period in report_for(file_for([history])) {
     clauses = period.clauses()
     for part in clauses.split_where(clause => clause.starts_with("meter replaced")) {
       at = part.find_where(clause => clause.contains("is the share")) else continue
@@ -153,7 +155,7 @@ test "no working says that an estimate was off, unless its meter has an actual r
 ) {
   steps = estimates.first_items(12)
     .map(((days, face)) => Step { wait: :days(days), used: 0, visit: :estimate(face) })
-  for period in report_for(file_for([Diary { tenths, first_face: 0, steps }])) {
+  for period in report_for(file_for([History { tenths, first_face: 0, steps }])) {
     expect not period.how.contains(" ran ")
   }
 }

@@ -1,5 +1,5 @@
-import ./diaries { Face }
-import ./runs { report_for, settled }
+import ./generated_histories { Face }
+import ./runs { report_for, report_on_lines, settled }
 import ./samples { file_of }
 
 // The meter has four dials, and at most 20 is used in a day.
@@ -283,7 +283,7 @@ test "however a repeated replacement's date is listed, each amount is what was r
   kind = if ends_with_estimate { "estimated" } else { "actual" }
   lines.push("A,{kind},2026-01-21,{(opening + 25) % 100},,,")
   used_by.push(45)
-  for at, period in report_for(file_of(lines.map(line => line[..]))) {
+  for at, period in report_on_lines(lines) {
     expect period.used == "" or period.used == "{used_by[at + 1] - used_by[at]}"
   }
 }

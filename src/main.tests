@@ -1,6 +1,6 @@
 // These tests run the real main on a simulated machine.
 import server/scenarios { CommandResult, run_command, write_file }
-import ./diaries { Diary, file_for }
+import ./generated_histories { History, file_for }
 import ./runs { periods_in, report_for }
 import ./samples { decisions_of, file_of, file_with_multipliers }
 
@@ -73,8 +73,8 @@ test "in CSV, a flagged period has no amount, and a name is kept exactly" with s
 }
 
 test "it prints every period, and exits with 1 just when one has no amount" (
-  first: Diary,
-  second: Diary,
+  first: History,
+  second: History,
 ) with scenarios {
   input = file_for([first, second])
   periods = report_for(input)

@@ -1,4 +1,4 @@
-import ./diaries { Diary, Face, Step, file_with_rows }
+import ./generated_histories { Face, History, Step, file_with_rows }
 import ./runs { report_for, settled }
 import ./samples { file_of }
 
@@ -191,30 +191,30 @@ test "copies are found across an estimate or an amendment, but not across dates 
 }
 
 // Returns a history of plausible use between two actual readings, with a date for each row.
-fn made_ordinary(diary: Diary) -> Diary {
-  steps = diary.steps.first_items(10).map(step => {
+fn made_ordinary(history: History) -> History {
+  steps = history.steps.first_items(10).map(step => {
     days = if step.wait is :days(waited) { waited } else { 1 }
-    Step { ..step, wait: :days(days), used: min(step.used, diary.tenths * days / 10) }
+    Step { ..step, wait: :days(days), used: min(step.used, history.tenths * days / 10) }
   })
 
   read = Step { wait: :days(1), used: 0, visit: :read }
-  Diary { ..diary, steps: [read] + steps + [read] }
+  History { ..history, steps: [read] + steps + [read] }
 }
 
 // This knows nothing of the rule, only what went through the meters.
 test "a misread that leaves some use implausible never adds to the bill" (
-  any_diary: Diary,
+  any_history: History,
   wrong_face: Face,
 ) {
-  diary = made_ordinary(any_diary)
-  for at, row in diary.rows() {
+  history = made_ordinary(any_history)
+  for at, row in history.rows() {
     for side, sighting in row {
-      var rows = diary.rows()
+      var rows = history.rows()
       rows[at][side].face = wrong_face % sighting.faces
-      periods = report_for(file_with_rows(diary, rows))
+      periods = report_for(file_with_rows(history, rows))
       if not periods.any(period => period.how.contains("nothing fits")) { continue }
       expect periods.sum(period => period.used.to_int() else 0)
-        <= diary.steps.sum(step => step.used)
+        <= history.steps.sum(step => step.used)
     }
   }
 }

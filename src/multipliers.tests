@@ -1,9 +1,9 @@
-// Gives generated exports a multiplier, and compares the report with the model, and with the report
-// on the same export without one.
+// Gives generated exports a multiplier, and compares the report with the model of periods, and with
+// the report on the same export without one.
 import random
-import ./diaries { file_with_rows, with_multiplier }
-import ./inquiries { Inquiry }
-import ./period_model { expected_periods }
+import ./generated_decisions { DecidedHistory }
+import ./generated_histories { file_with_rows, with_multiplier }
+import ./model_of_periods { expected_periods }
 import ./runs { Printed, number, report_for }
 
 const million = 1_000_000
@@ -23,22 +23,22 @@ fn written(millionths: Int) -> Text {
 }
 
 test "every period matches the model" (seed: u64) {
-  (inquiry, multiplier) = (Inquiry(seed), draw_multiplier(seed))
-  expect inquiry.report(multiplier).map(period => period.without_working())
-    == expected_periods(0, inquiry.diary.tenths, inquiry.decided, multiplier)
+  (case, multiplier) = (DecidedHistory(seed), draw_multiplier(seed))
+  expect case.report(multiplier).map(period => period.without_working())
+    == expected_periods(0, case.history.tenths, case.decided, multiplier)
 }
 
 test "a multiplier of 1 changes nothing" (seed: u64) {
-  inquiry = Inquiry(seed)
-  expect inquiry.report(million) == inquiry.report()
+  case = DecidedHistory(seed)
+  expect case.report(million) == case.report()
 }
 
 test "any other only scales each amount, and adds a step before the notes" (seed: u64) {
-  (inquiry, multiplier) = (Inquiry(seed), draw_multiplier(seed))
-  (before, after) = (inquiry.report(), inquiry.report(multiplier))
+  (case, multiplier) = (DecidedHistory(seed), draw_multiplier(seed))
+  (before, after) = (case.report(), case.report(multiplier))
   expect after.size == before.size
 
-  notes = inquiry.findings.map(finding => finding.note())
+  notes = case.findings.map(finding => finding.note())
   for at, plain in before {
     scaled = after[at]
     if plain.status == "review" {
@@ -79,10 +79,10 @@ fn totals_between_actuals(periods: [Printed]) -> List<Int?> {
 
 // This knows nothing of how amounts are rounded, and only compares two runs.
 test "estimates don't change what's billed between actual readings" (seed: u64) {
-  Inquiry { diary, exported, .. } = Inquiry(seed)
+  DecidedHistory { history, exported, .. } = DecidedHistory(seed)
   without_estimates = exported.filter(row => row[0].kind != :estimated)
   totals = [exported, without_estimates].map(rows => {
-    export = with_multiplier(file_with_rows(diary, rows), draw_multiplier(seed))
+    export = with_multiplier(file_with_rows(history, rows), draw_multiplier(seed))
     totals_between_actuals(report_for(export))
   })
 

@@ -1,4 +1,4 @@
-import ./diaries { Diary, file_for }
+import ./generated_histories { History, file_for }
 import ./histories
 import ./runs { Printed, report_for }
 
@@ -8,8 +8,8 @@ fn without_leading_zero(face: Str) -> Str {
   if face.size > 1 and face[0] == '0' and face[1].is_digit() { face[1..] } else { face }
 }
 
-// The model checks the CSV, so this carries that over to the table.
-test "the table says what the CSV does" (first: Diary, second: Diary) {
+// The models check the CSV, so this carries that over to the table.
+test "the table says what the CSV does" (first: History, second: History) {
   text = file_for([first, second])
   periods = report_for(text)
   shown = as_table(histories.read_supplies(text).map(supply => statement_of(supply)), Record([]))

@@ -51,6 +51,10 @@ pub fn report_for(text: Str, decided: [Str] = []) -> List<Printed> {
   periods_in(csv_for(text, decided))
 }
 
+pub fn report_on_lines(lines: [Text]) -> List<Printed> {
+  report_for(file_of(lines.map(line => line[..])))
+}
+
 // Reads a cell, or a word of a working, which a comma may follow.
 pub fn number(word: Str) -> Int {
   word.trim_suffix(",").to_int() else panic("expected a number")

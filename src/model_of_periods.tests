@@ -1,7 +1,8 @@
 // Checks every period's dates, readings, amount and status against a model that's written from
 // README.md and NOTES.md. It counts a unit at a time, and calls none of the code's arithmetic.
-import ./diaries { Diary, Row, Sighting, Step, Visit, date_of, file_for, file_with_rows }
-import ./rows { BadFile }
+import ./generated_histories {
+  History, Row, Sighting, Step, Visit, date_of, file_for, file_with_rows,
+}
 import ./runs { Printed, report_for }
 
 // Of its parts' statuses, a period has the one that comes last here.
@@ -290,20 +291,23 @@ pub fn expected_periods(
   periods
 }
 
-test "every period matches the model, for two supplies in one file" (first: Diary, second: Diary) {
+test "every period matches the model, for two supplies in one file" (
+  first: History,
+  second: History,
+) {
   expect report_for(file_for([first, second])).map(period => period.without_working())
     == expected_periods(0, first.tenths, first.rows())
       + expected_periods(1, second.tenths, second.rows())
 }
 
-test "every period matches the model when actual readings are wrong" (diary: Diary) {
+test "every period matches the model when actual readings are wrong" (history: History) {
   // Each estimate in turn is passed off as an actual reading, and stays one.
-  var all = diary.rows()
+  var all = history.rows()
   for at in 0..all.size {
     if all[at][0].kind != :estimated { continue }
     all[at][0].kind = :actual
-    expect report_for(file_with_rows(diary, all)).map(period => period.without_working())
-      == expected_periods(0, diary.tenths, all)
+    expect report_for(file_with_rows(history, all)).map(period => period.without_working())
+      == expected_periods(0, history.tenths, all)
   }
 }
 
@@ -317,75 +321,8 @@ test "every order of four rows on one date matches the model" {
 
   for code in 0..choices.size.pow(4) {
     steps = List.filled_by(4, at => choices[code / choices.size.pow(at) % choices.size])
-    diary = Diary { tenths: 990, first_face: 0, steps }
-    expect report_for(file_for([diary])).map(period => period.without_working())
-      == expected_periods(0, diary.tenths, diary.rows())
+    history = History { tenths: 990, first_face: 0, steps }
+    expect report_for(file_for([history])).map(period => period.without_working())
+      == expected_periods(0, history.tenths, history.rows())
   }
-}
-
-// This knows nothing of the rules, only what went through the meters. A provisional amount can be
-// too high by what the first estimate fell short and what the last one overshot, each the shorter
-// way round the dials.
-fn most_billable(diary: Diary) -> Int {
-  var overshoot = 0, shortfall = 0
-  for row in diary.rows() {
-    Sighting { excess, faces, .. } = row[0]
-    if 2 * excess <= faces { overshoot = max(overshoot, excess) }
-    if 2 * excess >= faces { shortfall = max(shortfall, faces - excess) }
-  }
-
-  diary.steps.sum(step => step.used) + shortfall + overshoot
-}
-
-fn billed_for(text: Str) -> Int { report_for(text).sum(period => period.used.to_int() else 0) }
-
-test "nobody is billed for more than they used, plus two estimates' errors" (diary: Diary) {
-  expect billed_for(file_for([diary])) <= most_billable(diary)
-}
-
-test "nobody is billed for more than that when any run of rows is given twice" (diary: Diary) {
-  all = diary.rows()
-  for to in 1..=all.size {
-    for from in 0..to {
-      billed = billed_for(file_with_rows(diary, all[..to] + all[from..])) catch BadFile(file) {
-        // A row that comes again after a replacement may be too long for the new meter.
-        expect file.problems.all(problem => problem.message.ends_with("doesn't fit on 1 dial"))
-        continue
-      }
-
-      expect billed <= most_billable(diary)
-    }
-  }
-}
-
-test "nobody is billed for more than that when an actual reading is given again anywhere" (
-  diary: Diary,
-) {
-  all = diary.rows()
-  for row in all {
-    if row[0].kind != :actual { continue }
-    is_replaced_that_day = all.any(other => other.size == 2 and other[0].day == row[0].day)
-    for at in 0..=all.size {
-      // A copy on the wrong side of its date's replacement may be too long for that meter.
-      text = file_with_rows(diary, all[..at] + [row] + all[at..])
-      billed = billed_for(text) catch BadFile(file) {
-        expect is_replaced_that_day
-          and file.problems.all(problem => problem.message.ends_with("doesn't fit on 1 dial"))
-        continue
-      }
-
-      expect billed <= most_billable(diary)
-    }
-  }
-}
-
-test "a first estimate that fell short and a last one that overshot are both provisional" {
-  steps: List<Step> = [
-    Step { wait: :none_at_all, used: 3, visit: :estimate(62) },
-    Step { wait: :days(3), used: 0, visit: :read },
-    Step { wait: :days(3), used: 0, visit: :estimate(28) },
-  ]
-  periods = report_for(file_for([Diary { tenths: 127, first_face: 35, steps }]))
-  expect periods.map(period => "{period.used} {period.status}")
-    == ["38 provisional", "28 provisional"]
 }

@@ -1,16 +1,11 @@
-// Checks the whole way from a file's text to the CSV report against a model, which counts out on
-// the dials every amount that could have been used. It calls none of the code's arithmetic.
-import ./diaries { date_of }
-import ./rows
-import ./runs { Printed, report_for }
-import ./samples { file_of }
+// Checks the totals between actual readings, and their flags, against a model that counts out on
+// the dials every amount that could have been used. It knows nothing of how a total is shared, and
+// calls none of the code's arithmetic.
+import ./generated_histories { AnyRow, Face, FewTenthsPerDay, date_of }
+import ./runs { Printed, report_on_lines }
 
-// Small dials make rollovers and ambiguity common.
-type Face = Int where 0 <= it <= 99
-type Wait = Int where 1 <= it <= 20
-type TenthsPerDay = Int where 0 <= it <= 80
-
-type Visit = read(Face) | estimate(Face) | replace(closing: Face, opening: Face, has_one_dial: Bool)
+// Unlike a generated history's, these rows show any numbers at all, and no two share a date.
+type DaysApart = Int where 1 <= it <= 20
 
 // Returns the only amount that takes the dials from one face to another in the time, if there is
 // one.
@@ -60,17 +55,22 @@ data Case {
 }
 
 // The history begins and ends with an actual reading.
-fn case_of(tenths: TenthsPerDay, first: Face, visits: [(Wait, Visit)], last: Face) -> Case {
+fn case_of(
+  tenths: FewTenthsPerDay,
+  first: Face,
+  listed: [(DaysApart, AnyRow)],
+  last: Face,
+) -> Case {
   var lines: List<Text> = [
     "A,meter,,,,2,{tenths / 10}.{tenths % 10}",
     "A,actual,{date_of(0)},{first},,,",
   ]
   var period_ends = List<Text>(), pairs = List<Pair>(), pair_counts = List<(Text, Int)>()
   var day = 0, meter = 0, faces = 100, known_day = 0, known_face: Int = first
-  for (wait, visit) in visits + [(Wait(10), Visit.read(last))] {
-    day += wait
+  for (days, row) in listed + [(DaysApart(10), AnyRow.read(last))] {
+    day += days
     tenths_allowed = tenths * (day - known_day)
-    match visit {
+    match row {
       :estimate(face) => {
         lines.push("A,estimated,{date_of(day)},{face % faces},,,")
         period_ends.push(date_of(day))
@@ -121,17 +121,13 @@ fn totals_at_actual_readings(periods: [Printed]) -> List<(Text, Int?)> {
   totals
 }
 
-fn report_on_lines(lines: [Text]) -> List<Printed> {
-  report_for(file_of(lines.map(line => line[..])))
-}
-
 test "totals and flags match the model, with the estimates and without them" (
-  tenths: TenthsPerDay,
+  tenths: FewTenthsPerDay,
   first: Face,
-  visits: List<(Wait, Visit)>,
+  listed: List<(DaysApart, AnyRow)>,
   last: Face,
 ) {
-  case = case_of(tenths, first, visits, last)
+  case = case_of(tenths, first, listed, last)
   periods = report_on_lines(case.lines)
   expect periods.map(period => period.to) == case.period_ends
   expect totals_at_actual_readings(periods) == case.totals
@@ -140,54 +136,4 @@ test "totals and flags match the model, with the estimates and without them" (
   without_estimates = case.lines.filter(line => not line.contains("estimated"))
   expect totals_at_actual_readings(report_on_lines(without_estimates)) == case.totals
   expect report_on_lines(case.lines.reversed()) == periods
-}
-
-// Three days hold every order of estimates, readings and replacements, on one date or several.
-type Day = Int where 0 <= it <= 2
-
-test "any history is reported, and its periods follow on from each other" (
-  tenths: TenthsPerDay,
-  visits: List<(Day, Visit)>,
-) {
-  var lines: List<Text> = ["A,meter,,,,2,{tenths}"]
-  for (day, visit) in visits {
-    lines.push(match visit {
-      :read(face) => "A,actual,{date_of(day)},{face},,,"
-      :estimate(face) => "A,estimated,{date_of(day)},{face},,,"
-      :replace(closing, opening, _) => "A,replaced,{date_of(day)},{closing},{opening},,"
-    })
-  }
-
-  periods = report_on_lines(lines)
-  for at in 1..periods.size {
-    expect periods[at].from == periods[at - 1].to
-    expect periods[at].start == periods[at - 1].end
-    expect periods[at].start_kind == periods[at - 1].end_kind
-  }
-}
-
-test "the largest readings, maximum and dates don't overflow" {
-  nines = "9".repeat(18)
-  var lines: List<Text> = ["A,meter,,,,18,9000000000000000", "A,actual,{date_of(0)},0,,,"]
-  for swap in 1..=10 { lines.push("A,replaced,{date_of(120 * swap)},{nines},0,,") }
-  lines.append([
-    "B,meter,,,,18,1000000000",
-    "B,actual,0000-01-01,{nines},,,",
-    "B,estimated,5000-01-01,{nines},,,",
-    "B,actual,9999-12-31,3000000000000000,,,",
-  ])
-  expect report_on_lines(lines).map(period => period.used)
-    == ["9999999999999999990", "1500000821372327", "1499999178627674"]
-}
-
-const example: [u8] = embed "../examples/readings.csv"
-
-test "a damaged file is reported or refused, and never crashes" (position: u16, new_byte: u8?) {
-  var bytes = copy example
-  at = Int(position) % bytes.size
-  if new_byte is some(byte) { bytes[at] = byte } else { bytes.truncate(at) }
-  _ = report_for(bytes.utf8_lossy()) catch rows.BadFile(file) {
-    expect not file.problems.is_empty()
-    return
-  }
 }

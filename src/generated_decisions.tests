@@ -1,8 +1,11 @@
 // Generates an export with wrong readings and an analyst's decisions about it, and compares the
-// report with the model. What a decision does, and when it's refused, is written from README.md.
+// report with the model of periods. What a decision does, and when it's refused, is written from
+// README.md and NOTES.md.
 import random { Rng }
-import ./diaries { Diary, Row, Sighting, Step, date_of, file_with_rows, with_multiplier }
-import ./period_model { expected_periods, noted_decisions, sightings_in_order }
+import ./generated_histories {
+  History, Row, Sighting, Step, date_of, file_with_rows, with_multiplier,
+}
+import ./model_of_periods { expected_periods, noted_decisions, sightings_in_order }
 import ./rows { BadFile }
 import ./runs { Printed, report_for }
 
@@ -26,16 +29,16 @@ pub fn Finding.note(self) -> Text {
 
 // `decided` is `exported` with the findings applied. Each of `refused` would refuse the run if it
 // came after the findings that are paired with it.
-pub data Inquiry {
-  diary: Diary,
+pub data DecidedHistory {
+  history: History,
   exported: List<Row>,
   decided: List<Row>,
   findings: List<Finding> = [],
   refused: List<(List<Finding>, Finding)> = [],
 }
 
-// Generated diaries are mostly too short for decisions to meet each other, so this draws its own.
-fn long_diary(edit rng: Rng) -> Diary {
+// Generated histories are mostly too short for decisions to meet each other, so this draws its own.
+fn long_history(edit rng: Rng) -> History {
   most = if rng.below(3) == 0 { 2 } else { 31 }
   steps = List.filled_by(1 + rng.below(12), _ => Step {
     wait: if rng.below(3) == 0 { :none_at_all } else { :days(1 + rng.below(12)) },
@@ -48,14 +51,14 @@ fn long_diary(edit rng: Rng) -> Diary {
     },
   })
 
-  Diary { tenths: rng.below(120), first_face: rng.below(100), steps }
+  History { tenths: rng.below(120), first_face: rng.below(100), steps }
 }
 
-fn Inquiry.named_by(self, finding: Finding) -> List<Sighting> {
+fn DecidedHistory.named_by(self, finding: Finding) -> List<Sighting> {
   @exported.flat_map(row => row.filter(sighting => finding.names(sighting)))
 }
 
-fn Inquiry.with_finding(self, finding: Finding) -> List<Row> {
+fn DecidedHistory.with_finding(self, finding: Finding) -> List<Row> {
   var all = copy @decided
   for at, row in @exported {
     for side, sighting in row {
@@ -81,14 +84,14 @@ fn Inquiry.with_finding(self, finding: Finding) -> List<Row> {
 }
 
 // Returns the two sightings that a total would lie between, if it can be confirmed there.
-fn Inquiry.span_of(self, finding: Finding) -> (Sighting, Sighting)? {
+fn DecidedHistory.span_of(self, finding: Finding) -> (Sighting, Sighting)? {
   all = sightings_in_order(@with_finding(finding))
   at = try all.find_where(each => each.confirmation == (finding.id, finding.value))
   previous = try all[..at].last_where(each => each.is_read())
   if all[at].kind == :opening or previous.day == all[at].day { none } else { (previous, all[at]) }
 }
 
-fn Inquiry.allows(self, finding: Finding) -> Bool {
+fn DecidedHistory.allows(self, finding: Finding) -> Bool {
   named = @named_by(finding)
   (is_closing, is_opening) =
     (named.any(each => each.kind == :closing), named.any(each => each.kind == :opening))
@@ -104,7 +107,7 @@ fn Inquiry.allows(self, finding: Finding) -> Bool {
       and (start.face + finding.value) % end.faces == end.face
 }
 
-fn Inquiry.propose(edit self, verb: Verb, edit rng: Rng) {
+fn DecidedHistory.propose(edit self, verb: Verb, edit rng: Rng) {
   all = @exported.flat_map(row => row)
   Sighting { day, face, .. } = all[rng.below(all.size)]
   var finding = Finding { id: @findings.size, day, face, verb, value: 0 }
@@ -124,10 +127,10 @@ fn Inquiry.propose(edit self, verb: Verb, edit rng: Rng) {
   }
 }
 
-pub fn Inquiry.new(seed: u64) -> Inquiry {
+pub fn DecidedHistory.new(seed: u64) -> DecidedHistory {
   var rng = random.new(seed), exported = List<Row>()
-  diary = long_diary(edit rng)
-  for row in diary.rows() {
+  history = long_history(edit rng)
+  for row in history.rows() {
     exported.push(row)
     if rng.below(6) == 0 {
       exported[exported.size - 1][0].face = rng.below(row[0].faces)
@@ -136,34 +139,34 @@ pub fn Inquiry.new(seed: u64) -> Inquiry {
     if rng.below(6) == 0 and row.size == 1 { exported.push(row) }
   }
 
-  var inquiry = Inquiry { diary, exported, decided: exported }
-  for _ in 0..rng.below(5) { inquiry.propose(Verb.all[min(rng.below(4), 2)], edit rng) }
-  for _ in 0..rng.below(5) { inquiry.propose(:confirm, edit rng) }
-  rng.shuffle(edit inquiry.findings)
-  inquiry
+  var case = DecidedHistory { history, exported, decided: exported }
+  for _ in 0..rng.below(5) { case.propose(Verb.all[min(rng.below(4), 2)], edit rng) }
+  for _ in 0..rng.below(5) { case.propose(:confirm, edit rng) }
+  rng.shuffle(edit case.findings)
+  case
 }
 
 // Without `millionths`, the export has no column for a multiplier.
-pub fn Inquiry.report(self, millionths: Int? = none) -> List<Printed> {
+pub fn DecidedHistory.report(self, millionths: Int? = none) -> List<Printed> {
   lines = @findings.map(finding => {
     value = if finding.verb == :discard { "" } else { "{finding.value}" }
     "0,{date_of(finding.day)},{finding.face},{finding.verb.name},{value}"
   })
 
-  var export = file_with_rows(@diary, @exported)
+  var export = file_with_rows(@history, @exported)
   if millionths is some(given) { export = with_multiplier(export, given) }
   report_for(export, lines.map(line => line[..]))
 }
 
 test "every period and its notes match the model" (seed: u64) {
-  inquiry = Inquiry(seed)
-  periods = inquiry.report()
+  case = DecidedHistory(seed)
+  periods = case.report()
   expect periods.map(period => period.without_working())
-    == expected_periods(0, inquiry.diary.tenths, inquiry.decided)
+    == expected_periods(0, case.history.tenths, case.decided)
 
-  all_notes = inquiry.findings.map(finding => finding.note())
-  for at, ids in noted_decisions(inquiry.diary.tenths, inquiry.decided) {
-    notes = inquiry.findings.filter(finding => ids.has(finding.id)).map(finding => finding.note())
+  all_notes = case.findings.map(finding => finding.note())
+  for at, ids in noted_decisions(case.history.tenths, case.decided) {
+    notes = case.findings.filter(finding => ids.has(finding.id)).map(finding => finding.note())
     clauses = periods[at].clauses()
     first = clauses.find_where(clause => all_notes.has(clause)) else clauses.size
     expect clauses[first..] == notes
@@ -171,10 +174,10 @@ test "every period and its notes match the model" (seed: u64) {
 }
 
 test "each decision that the model refuses is reported on its own line" (seed: u64) {
-  inquiry = Inquiry(seed)
-  for (before, finding) in inquiry.refused {
+  case = DecidedHistory(seed)
+  for (before, finding) in case.refused {
     var lines = List<Text>()
-    _ = Inquiry { ..inquiry, findings: before + [finding] }.report() catch BadFile(file) {
+    _ = DecidedHistory { ..case, findings: before + [finding] }.report() catch BadFile(file) {
       lines = file.problems.map(problem => "{problem.source.name} {problem.line}")
     }
 
@@ -183,25 +186,25 @@ test "each decision that the model refuses is reported on its own line" (seed: u
 }
 
 test "amendments and estimates only add notes to what such an export would print" (seed: u64) {
-  var inquiry = Inquiry(seed)
-  inquiry.findings.retain(finding => finding.verb is :amend | :estimate)
-  inquiry.decided = inquiry.exported
-  for finding in copy inquiry.findings { inquiry.decided = inquiry.with_finding(finding) }
+  var case = DecidedHistory(seed)
+  case.findings.retain(finding => finding.verb is :amend | :estimate)
+  case.decided = case.exported
+  for finding in copy case.findings { case.decided = case.with_finding(finding) }
 
-  notes = inquiry.findings.map(finding => finding.note())
-  var periods = inquiry.report()
+  notes = case.findings.map(finding => finding.note())
+  var periods = case.report()
   for edit period in periods {
     period.how = period.clauses().filter(clause => not notes.has(clause)).join("; ")
   }
 
-  expect periods == report_for(file_with_rows(inquiry.diary, inquiry.decided))
+  expect periods == report_for(file_with_rows(case.history, case.decided))
 }
 
 // This knows nothing of the rules, and only compares two runs.
 test "the exported number of a revised reading affects no amount or flag" (seed: u64) {
-  inquiry = Inquiry(seed)
-  var garbled = copy inquiry
-  for finding in inquiry.findings {
+  case = DecidedHistory(seed)
+  var garbled = copy case
+  for finding in case.findings {
     if finding.verb == :confirm { continue }
     face = 7777 + finding.id
     for edit row in garbled.exported {
@@ -216,7 +219,7 @@ test "the exported number of a revised reading affects no amount or flag" (seed:
   }
 
   expect garbled.report().map(period => (period.used, period.status))
-    == inquiry.report().map(period => (period.used, period.status))
+    == case.report().map(period => (period.used, period.status))
 }
 
 fn without_periods_between_copies(periods: [Printed]) -> List<Printed> {
@@ -230,11 +233,11 @@ fn without_periods_between_copies(periods: [Printed]) -> List<Printed> {
 // This knows nothing of the rules either. A copy is no new evidence, whether the reading is right,
 // wrong, amended or confirmed.
 test "giving an actual reading twice in a row changes no other period, nor its words" (seed: u64) {
-  inquiry = Inquiry(seed)
-  expected = without_periods_between_copies(inquiry.report())
-  for at, row in inquiry.exported {
-    if inquiry.decided[at][0].kind != :actual { continue }
-    var repeated = copy inquiry
+  case = DecidedHistory(seed)
+  expected = without_periods_between_copies(case.report())
+  for at, row in case.exported {
+    if case.decided[at][0].kind != :actual { continue }
+    var repeated = copy case
     repeated.exported.insert(at, row)
     expect without_periods_between_copies(repeated.report()) == expected
   }

@@ -19,7 +19,16 @@ pub type Visit =
 
 pub data Step { wait: Wait, used: Use, visit: Visit }
 pub type Steps = List<Step> where it.size <= 12
-pub data Diary { tenths: TenthsPerDay, first_face: Face, steps: Steps }
+pub data History { tenths: TenthsPerDay, first_face: Face, steps: Steps }
+
+// A row whose numbers needn't follow from any use, for tests that need no true history.
+pub type AnyRow =
+  | read(Face)
+  | estimate(Face)
+  | replace(closing: Face, opening: Face, has_one_dial: Bool)
+
+// A maximum that's low enough for such rows to have one explanation fairly often.
+pub type FewTenthsPerDay = Int where 0 <= it <= 80
 
 // `faces` is how many values the dials can show, and `excess` is how far ahead of them `face` is.
 pub data Sighting {
@@ -37,7 +46,7 @@ pub fn Sighting.is_read(self) -> Bool { @kind != :estimated and @kind != :discar
 // A reading is one sighting, and a replacement is two.
 pub type Row = List<Sighting>
 
-pub fn Diary.rows(self) -> List<Row> {
+pub fn History.rows(self) -> List<Row> {
   var rows = List<Row>(), day = 0, face: Int = @first_face, faces = 100
   for step in @steps {
     if step.wait is :days(days) { day += days }
@@ -76,17 +85,17 @@ fn line_of(name: Str, row: Row) -> Text {
   "{name},replaced,{date_of(first.day)},{closing.face},{opening.face},{dials},"
 }
 
-fn setup_line(name: Str, diary: Diary) -> Text {
-  "{name},meter,,,,2,{diary.tenths / 10}.{diary.tenths % 10}"
+fn setup_line(name: Str, history: History) -> Text {
+  "{name},meter,,,,2,{history.tenths / 10}.{history.tenths % 10}"
 }
 
 // The supplies are called 0, 1 and so on. Their rows are mixed together, with the latest date
 // first.
-pub fn file_for(diaries: [Diary]) -> Text {
+pub fn file_for(histories: [History]) -> Text {
   var dated = List<(Int, Text)>()
-  for name, diary in diaries {
-    dated.push((Int.min_value(), setup_line("{name}", diary)))
-    for row in diary.rows() { dated.push((-row[0].day, line_of("{name}", row))) }
+  for name, history in histories {
+    dated.push((Int.min_value(), setup_line("{name}", history)))
+    for row in history.rows() { dated.push((-row[0].day, line_of("{name}", row))) }
   }
 
   dated.sort_by(((order, _)) => order)
@@ -94,8 +103,8 @@ pub fn file_for(diaries: [Diary]) -> Text {
 }
 
 // Writes these rows of one supply, in the order that they're given.
-pub fn file_with_rows(diary: Diary, rows: [Row]) -> Text {
-  lines = [setup_line("0", diary)] + rows.map(row => line_of("0", row))
+pub fn file_with_rows(history: History, rows: [Row]) -> Text {
+  lines = [setup_line("0", history)] + rows.map(row => line_of("0", row))
   file_of(lines.map(line => line[..]))
 }
 
