@@ -1,7 +1,10 @@
 // Checks the printed working as an analyst would, by doing its sums again and comparing them with
 // the rest of the row.
+import random
 import ./generated_decisions { DecidedHistory }
-import ./generated_histories { Days, Face, History, Step, TenthsPerDay, date_of, file_for }
+import ./generated_histories {
+  Days, Face, History, Step, TenthsPerDay, date_of, file_for, long_history,
+}
 import ./runs { Printed, number, report_for }
 import ./samples { file_of }
 
@@ -135,8 +138,10 @@ test "a plain subtraction is of the period's own readings" (history: History) {
 
 test "a share blames an estimate only if there's an actual reading on both sides" (
   history: History,
+  seed: u64,
 ) {
-  for period in report_for(file_for([history])) {
+  var rng = random.new(seed)
+  for period in report_for(file_for([history, long_history(edit rng)])) {
     clauses = period.clauses()
     for part in clauses.split_where(clause => clause.starts_with("meter replaced")) {
       at = part.find_where(clause => clause.contains("is the share")) else continue

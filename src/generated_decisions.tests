@@ -3,7 +3,7 @@
 // README.md and NOTES.md.
 import random { Rng }
 import ./generated_histories {
-  History, Row, Sighting, Step, date_of, file_with_rows, with_multiplier,
+  History, Row, Sighting, date_of, file_with_rows, long_history, with_multiplier,
 }
 import ./model_of_periods { expected_periods, noted_decisions, sightings_in_order }
 import ./rows { BadFile }
@@ -35,23 +35,6 @@ pub data DecidedHistory {
   decided: List<Row>,
   findings: List<Finding> = [],
   refused: List<(List<Finding>, Finding)> = [],
-}
-
-// Generated histories are mostly too short for decisions to meet each other, so this draws its own.
-fn long_history(edit rng: Rng) -> History {
-  most = if rng.below(3) == 0 { 2 } else { 31 }
-  steps = List.filled_by(1 + rng.below(12), _ => Step {
-    wait: if rng.below(3) == 0 { :none_at_all } else { :days(1 + rng.below(12)) },
-    used: rng.below(most),
-    visit: match rng.below(7) {
-      0 => :replace(rng.below(3), rng.below(4) == 0)
-      1 => :estimate(rng.below(100))
-      2 => :estimate(rng.below(3))
-      else => :read
-    },
-  })
-
-  History { tenths: rng.below(120), first_face: rng.below(100), steps }
 }
 
 fn DecidedHistory.named_by(self, finding: Finding) -> List<Sighting> {

@@ -1,4 +1,5 @@
 // Generates what really happened at a supply, and the rows that an analyst would have of it.
+import random { Rng }
 import time
 import ./meters { Kind }
 import ./samples { file_of, file_with_multipliers }
@@ -20,6 +21,23 @@ pub type Visit =
 pub data Step { wait: Wait, used: Use, visit: Visit }
 pub type Steps = List<Step> where it.size <= 12
 pub data History { tenths: TenthsPerDay, first_face: Face, steps: Steps }
+
+// A test's own History is mostly too short for shares by days, or for decisions to meet each other.
+pub fn long_history(edit rng: Rng) -> History {
+  most = if rng.below(3) == 0 { 2 } else { 31 }
+  steps = List.filled_by(1 + rng.below(12), _ => Step {
+    wait: if rng.below(3) == 0 { :none_at_all } else { :days(1 + rng.below(12)) },
+    used: rng.below(most),
+    visit: match rng.below(7) {
+      0 => :replace(rng.below(3), rng.below(4) == 0)
+      1 => :estimate(rng.below(100))
+      2 => :estimate(rng.below(3))
+      else => :read
+    },
+  })
+
+  History { tenths: rng.below(120), first_face: rng.below(100), steps }
+}
 
 // A row whose numbers needn't follow from any use, for tests that need no true history.
 pub type AnyRow =
