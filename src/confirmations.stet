@@ -1,7 +1,6 @@
 // Finds the two readings that each confirmed total lies between, once the others are revised.
-import ./decisions { refusal }
 import ./meters { ConfirmKey, Confirmation, Meter, Reading, full_turn }
-import ./rows { BadFile, Problem }
+import ./refusals { BadFile, Problem }
 
 // A confirmed total, and the reading that it runs up to.
 pub data Total { up_to: ConfirmKey, confirmation: Confirmation }
@@ -64,7 +63,7 @@ fn with_totals(meter: Meter, wanted: Map<ConfirmKey, Confirmation>) -> Meter {
   for (start, end), confirmation in confirmed {
     if meters.brings_dials(confirmation.total, full_turn(meter.dials), start, end) { continue }
     problems.push(
-      refusal(
+      refusals.in_decisions(
         confirmation.line,
         "{confirmation.total} wouldn't bring the dials from {start.value} to {end.value}",
       )
@@ -130,7 +129,9 @@ pub fn confirm(history: [Meter], totals: [Total]) -> List<Meter> {
   left = totals.filter(total => not placed.has(total))
   if not left.is_empty() {
     reason = "the previous actual reading of that physical meter is missing or has the same date"
-    fail BadFile { problems: left.map(total => refusal(total.confirmation.line, reason)) }
+    fail BadFile {
+      problems: left.map(total => refusals.in_decisions(total.confirmation.line, reason)),
+    }
   }
 
   confirmed

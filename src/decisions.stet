@@ -1,7 +1,8 @@
 // Reads the analyst's decisions, each on its own.
 import time
 import ./meters { Line, Units }
-import ./rows { BadFile, Column, Problem }
+import ./refusals { BadFile }
+import ./rows { Column }
 import ./sheets
 
 // It names every actual, closing and opening reading with this date and number, as exported.
@@ -27,10 +28,6 @@ pub fn Record.at(self, line: Line) -> read Decision {
   @by_line.get(line) else panic("a history only names the lines of its decisions")
 }
 
-pub fn refusal(line: Int, reason: Str) -> Problem {
-  Problem { source: :decisions, line, message: reason }
-}
-
 const columns: List<Column> = [:meter, :date, :reading, :decision, :value]
 
 fn read_decision(reader: sheets.Reader) -> Decision {
@@ -40,7 +37,8 @@ fn read_decision(reader: sheets.Reader) -> Decision {
     "amend" => :revise(:amend(rows.read_units(reader, :value)))
     "estimate" => :revise(:estimate(rows.read_units(reader, :value)))
     "discard" if rows.cell(reader, :value).is_empty() => :revise(:discard)
-    "discard" => fail refusal(reader.line(), "value should be empty when decision is discard")
+    "discard" =>
+      fail refusals.in_decisions(reader.line(), "value should be empty when decision is discard")
     "confirm" => :confirm(rows.read_units(reader, :value))
     else => fail rows.bad_cell(reader, :decision)
   }
@@ -50,6 +48,8 @@ fn read_decision(reader: sheets.Reader) -> Decision {
 
 pub fn read_decisions(text: Str) -> List<Decision> {
   rows.read_table(text, columns, read_decision) catch BadFile(file) {
-    fail BadFile { problems: file.problems.map(problem => refusal(problem.line, problem.message)) }
+    fail BadFile {
+      problems: file.problems.map(problem => refusals.in_decisions(problem.line, problem.message)),
+    }
   }
 }

@@ -14,7 +14,7 @@ test "decisions are read as the readings are" {
 
 test "a bad header and broken CSV are reported as the decisions' own" {
   expect read_decisions("\nmeter,date,reading,decision") fails BadFile {
-    problems: [refusal(2, "the header lacks these columns: value")],
+    problems: [refusals.in_decisions(2, "the header lacks these columns: value")],
   }
 
   expect settled([], [`"A`]) == ["decisions line 2: a quote isn't closed"]

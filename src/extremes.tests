@@ -1,6 +1,6 @@
 // Gives the program arbitrary, huge and damaged files.
 import ./generated_histories { AnyRow, FewTenthsPerDay, date_of }
-import ./rows
+import ./refusals { BadFile }
 import ./runs { report_for, report_on_lines }
 
 // Three days hold every order of estimates, readings and replacements, on one date or several.
@@ -47,7 +47,7 @@ test "a damaged file is reported or refused, and never crashes" (position: u16, 
   var bytes = copy example
   at = Int(position) % bytes.size
   if new_byte is some(byte) { bytes[at] = byte } else { bytes.truncate(at) }
-  _ = report_for(bytes.utf8_lossy()) catch rows.BadFile(file) {
+  _ = report_for(bytes.utf8_lossy()) catch BadFile(file) {
     expect not file.problems.is_empty()
     return
   }

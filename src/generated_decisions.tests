@@ -6,7 +6,7 @@ import ./generated_histories {
   History, Row, Sighting, date_of, file_with_rows, long_history, with_multiplier,
 }
 import ./model_of_periods { expected_periods, noted_decisions, sightings_in_order }
-import ./rows { BadFile }
+import ./refusals { BadFile }
 import ./runs { Printed, report_for }
 
 pub type Verb = amend | estimate | discard | confirm

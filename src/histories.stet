@@ -3,7 +3,8 @@ import time
 import ./confirmations
 import ./decisions { Decision }
 import ./meters { Dials, Meter, Reading, Supply, Units, full_turn }
-import ./rows { BadFile, Event, Problem, Replacement, Row, Setup }
+import ./refusals { BadFile, Problem }
+import ./rows { Event, Replacement, Row, Setup }
 import ./rulings { Rulings }
 
 data Entry { line: Int, event: Event }
@@ -95,10 +96,10 @@ fn fitted(reading: Reading, dials: Dials, line: Int) -> Reading {
   if reading.value >= full_turn(dials) {
     message = "{reading.value} doesn't fit on {dials.with_noun("dial", "dials")}"
     if reading.revised_on != meters.unrevised {
-      fail decisions.refusal(reading.revised_on, message)
+      fail refusals.in_decisions(reading.revised_on, message)
     }
 
-    fail Problem { line, message }
+    fail refusals.in_readings(line, message)
   }
 
   reading
@@ -222,17 +223,17 @@ fn supply_from(own_rows: [Row], own_decisions: [Decision]) -> Supply {
   for row in own_rows {
     match row.content {
       :setup(_) if found is not none => {
-        fail Problem { line: row.line, message: "\"{name}\" already has a row of kind meter" }
+        fail refusals.in_readings(row.line, "\"{name}\" already has a row of kind meter")
       }
       :setup(setup) => found = setup
       :event(event) => entries.push(Entry { line: row.line, event })
     }
   }
 
-  setup = found else fail Problem {
-    line: own_rows[0].line,
-    message: "\"{name}\" needs a row of kind meter, with its dials and max_daily",
-  }
+  setup = found else fail refusals.in_readings(
+    own_rows[0].line,
+    "\"{name}\" needs a row of kind meter, with its dials and max_daily",
+  )
 
   history = decided_meters_in(entries, setup.dials, own_decisions)
   Supply { name, daily_max: setup.daily_max, multiplier: setup.multiplier, meters: history }
@@ -288,7 +289,7 @@ fn supplies_from(take file: List<Row>, decided: [Decision]) -> List<Supply> {
 
   for decision in decided {
     if groups.has(decision.meter) { continue }
-    problems.push(decisions.refusal(decision.line, "\"{decision.meter}\" has no readings"))
+    problems.push(refusals.in_decisions(decision.line, "\"{decision.meter}\" has no readings"))
   }
 
   if not problems.is_empty() {

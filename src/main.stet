@@ -4,8 +4,8 @@ import system
 import ./decisions { Decision, Record }
 import ./histories
 import ./meters { Supply }
+import ./refusals { BadFile }
 import ./report
-import ./rows
 
 const exit_flagged: u8 = 1
 const exit_bad_input: u8 = 2
@@ -53,7 +53,7 @@ fn main() -> u8 {
   (supplies, record) = read_files(options) catch e {
     match e {
       Unreadable(file) => _ = complain(exit_bad_input, file.message)
-      rows.BadFile(file) => for problem in file.problems {
+      BadFile(file) => for problem in file.problems {
         _ = complain(exit_bad_input, problem.words())
       }
     }

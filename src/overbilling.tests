@@ -1,6 +1,6 @@
 // Compares the bill for a generated history with what was really used.
 import ./generated_histories { History, Sighting, Step, file_for, file_with_rows }
-import ./rows { BadFile }
+import ./refusals { BadFile }
 import ./runs { report_for }
 
 // This knows nothing of the rules, only what went through the meters. A provisional amount can be

@@ -2,6 +2,7 @@
 import csv
 import time
 import ./meters { DailyMax, DailyUse, Dials, Factor, Multiplier, Reading, Units }
+import ./refusals { BadFile, Problem }
 import ./sheets
 
 // `dials` is none if the new meter has as many as the old one.
@@ -12,19 +13,6 @@ pub type Event = read(Reading) | replaced(Replacement)
 pub data Setup { dials: Dials, daily_max: DailyMax, multiplier: Multiplier }
 pub type Content = setup(Setup) | event(Event)
 pub data Row { line: Int, meter: Text, content: Content }
-
-pub table Source | label: Str {
-  readings       | "line"
-  decisions      | "decisions line"
-}
-
-pub data Problem { source: Source = :readings, line: Int, message: Text }
-
-pub fn Problem.words(self) -> Text { "{@source.label} {@line}: {@message}" }
-
-// A file can't be used. There's at least one problem, and each file's are in the order of its
-// lines.
-pub data BadFile { problems: List<Problem> } where problems.size >= 1
 
 pub table Column | is_required: Bool | expected: Str {
   meter          | true              | "a name"
@@ -70,7 +58,11 @@ pub fn cell(reader: sheets.Reader, column: Column) -> Str {
 pub fn bad_cell(reader: sheets.Reader, column: Column) -> Problem {
   text = cell(reader, column)
   found = if text.is_empty() { "it's empty" } else { "it's \"{text}\"" }
-  Problem { line: reader.line(), message: "{column.name} should be {column.expected}, but {found}" }
+  Problem {
+    source: :readings,
+    line: reader.line(),
+    message: "{column.name} should be {column.expected}, but {found}",
+  }
 }
 
 fn parse_units(text: Str) -> Units? { Units.of(try text.parse_digits(10)) }
@@ -126,6 +118,7 @@ fn read_row(reader: sheets.Reader) -> Row {
   for column in columns {
     if not belongs_in(column, kind) and not cell(reader, column).is_empty() {
       fail Problem {
+        source: :readings,
         line: reader.line(),
         message: "{column.name} should be empty when kind is {kind.name}",
       }
@@ -153,7 +146,11 @@ fn read_header(text: Str, wanted: [Column]) -> sheets.Reader {
     names = missing.map(column => column.name).join(", ")
     fail BadFile {
       problems: [
-        Problem { line: reader.line(), message: "the header lacks these columns: {names}" },
+        Problem {
+          source: :readings,
+          line: reader.line(),
+          message: "the header lacks these columns: {names}",
+        },
       ],
     }
   }
@@ -174,7 +171,7 @@ pub fn read_table<T: Owned>(
       rows.push(read_one(reader)) catch Problem(problem) { problems.push(problem) }
     }
   } catch csv.ParseError(e) {
-    problems.push(Problem { line: e.line, message: "{e.kind.message()}" })
+    problems.push(Problem { source: :readings, line: e.line, message: "{e.kind.message()}" })
   }
 
   if not problems.is_empty() { fail BadFile { problems } }

@@ -1,8 +1,8 @@
 // Checks one supply's decisions against its export, and applies them to its readings.
 import ./confirmations { Total }
-import ./decisions { Change, Decision, Target, refusal }
+import ./decisions { Change, Decision, Target }
 import ./meters { ConfirmKey, Confirmation, Kind, Line, Reading }
-import ./rows { BadFile, Problem }
+import ./refusals { BadFile, Problem }
 
 pub data Revision { change: Change, line: Line }
 
@@ -73,19 +73,22 @@ fn kinds_by_target(own: [Decision], exported: [Reading]) -> Map<Target, List<Kin
 fn check_target(decision: Decision, kinds: [Kind]) {
   named = decision.target.words()
   if kinds.all(kind => kind == :estimated) {
-    fail refusal(
+    fail refusals.in_decisions(
       decision.line,
       "\"{decision.meter}\" has no actual, closing or opening reading of {named}",
     )
   }
 
   if kinds.has(:closing) and kinds.has(:opening) {
-    fail refusal(decision.line, "{named} is both a closing and an opening reading")
+    fail refusals.in_decisions(decision.line, "{named} is both a closing and an opening reading")
   }
 
   if decision.action is :revise(:estimate(_) | :discard)
       and (kinds.has(:closing) or kinds.has(:opening)) {
-    fail refusal(decision.line, "a closing or opening reading can't be discarded or estimated")
+    fail refusals.in_decisions(
+      decision.line,
+      "a closing or opening reading can't be discarded or estimated",
+    )
   }
 }
 
@@ -103,7 +106,7 @@ fn Rulings.clash(self, decision: Decision) -> Line? {
 fn Rulings.add(edit self, decision: Decision) {
   Decision { line, target, action, meter: _ } = decision
   if @clash(decision) is some(earlier) {
-    fail refusal(line, "{target.words()} already has a decision, on line {earlier}")
+    fail refusals.in_decisions(line, "{target.words()} already has a decision, on line {earlier}")
   }
 
   match action {

@@ -3,7 +3,7 @@ import csv
 import ./decisions { Record }
 import ./histories
 import ./report
-import ./rows { BadFile }
+import ./refusals { BadFile }
 import ./samples { decisions_of, file_of }
 
 fn csv_for(text: Str, decided: [Str]) -> Text {
