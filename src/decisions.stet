@@ -1,9 +1,8 @@
 // Reads the analyst's decisions, each on its own.
 import time
+import ./cells
 import ./meters { Line, Units }
-import ./refusals { BadFile }
-import ./rows { Column }
-import ./sheets
+import ./sheets { Reader }
 
 // It names every actual, closing and opening reading with this date and number, as exported.
 pub data Target { day: time.DayNumber, number: Units }
@@ -28,28 +27,34 @@ pub fn Record.at(self, line: Line) -> read Decision {
   @by_line.get(line) else panic("a history only names the lines of its decisions")
 }
 
-const columns: List<Column> = [:meter, :date, :reading, :decision, :value]
+type Column = meter | date | reading | decision | value
 
-fn read_decision(reader: sheets.Reader) -> Decision {
-  meter = rows.read_name(reader)
-  target = Target { day: rows.read_day(reader), number: rows.read_units(reader, :reading) }
-  action: Action = match rows.cell(reader, :decision).lower_ascii() {
-    "amend" => :revise(:amend(rows.read_units(reader, :value)))
-    "estimate" => :revise(:estimate(rows.read_units(reader, :value)))
-    "discard" if rows.cell(reader, :value).is_empty() => :revise(:discard)
-    "discard" =>
-      fail refusals.in_decisions(reader.line(), "value should be empty when decision is discard")
-    "confirm" => :confirm(rows.read_units(reader, :value))
-    else => fail rows.bad_cell(reader, :decision)
+Column is sheets.Column {
+  fn heading(self) -> Str { @name }
+  fn is_required(self) -> Bool { true }
+}
+
+fn read_action(reader: Reader) -> Action {
+  match reader.cell(Column.decision).lower_ascii() {
+    "amend" => :revise(:amend(cells.read_units(reader, Column.value)))
+    "estimate" => :revise(:estimate(cells.read_units(reader, Column.value)))
+    "discard" if reader.cell(Column.value).is_empty() => :revise(:discard)
+    "discard" => fail reader.problem("value should be empty when decision is discard")
+    "confirm" => :confirm(cells.read_units(reader, Column.value))
+    else => fail reader.bad_cell(Column.decision, "amend, estimate, discard or confirm")
+  }
+}
+
+fn read_decision(reader: Reader) -> Decision {
+  meter = cells.read_name(reader, Column.meter)
+  target = Target {
+    day: cells.read_day(reader, Column.date),
+    number: cells.read_units(reader, Column.reading),
   }
 
-  Decision { line: reader.line(), meter, target, action }
+  Decision { line: reader.line(), meter, target, action: read_action(reader) }
 }
 
 pub fn read_decisions(text: Str) -> List<Decision> {
-  rows.read_table(text, columns, read_decision) catch BadFile(file) {
-    fail BadFile {
-      problems: file.problems.map(problem => refusals.in_decisions(problem.line, problem.message)),
-    }
-  }
+  sheets.read_all(text, :decisions, Column.all, read_decision)
 }

@@ -1,3 +1,4 @@
+import ./refusals { BadFile }
 import ./runs { settled }
 
 test "decisions are read as the readings are" {
