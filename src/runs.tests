@@ -2,8 +2,9 @@
 import csv
 import ./decisions { Record }
 import ./histories
-import ./report
 import ./refusals { BadFile }
+import ./report
+import ./rows
 import ./samples { decisions_of, file_of }
 
 fn csv_for(text: Str, decided: [Str]) -> Text {
@@ -53,6 +54,15 @@ pub fn report_for(text: Str, decided: [Str] = []) -> List<Printed> {
 
 pub fn report_on_lines(lines: [Text]) -> List<Printed> {
   report_for(file_of(lines.map(line => line[..])))
+}
+
+// Returns the problems with a readings file's own header and rows.
+pub fn problems_in(text: Str) -> List<Text> {
+  _ = rows.read_rows(text) catch e {
+    return e.problems.map(problem => "{problem.line}: {problem.message}")
+  }
+
+  []
 }
 
 // Reads a cell, or a word of a working, which a comma may follow.
