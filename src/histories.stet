@@ -1,20 +1,11 @@
 // Gathers a file's rows into each supply's history of meters and readings.
-import time
 import ./confirmations
 import ./decisions { Decision }
-import ./meters { Dials, Meter, Reading, Supply, Units, full_turn }
+import ./meters { Dials, Meter, Reading, Supply, full_turn }
+import ./ordering { Entry }
 import ./refusals { BadFile, Problem }
 import ./rows { Event, Replacement, Row, Setup }
 import ./rulings { Rulings }
-
-data Entry { line: Int, event: Event }
-
-fn Entry.day(self) -> time.DayNumber {
-  match @event {
-    :read(reading) => reading.day
-    :replaced(replacement) => replacement.closing.day
-  }
-}
 
 spec fn readings_in(event: Event) -> [Reading] {
   match event {
@@ -50,48 +41,6 @@ spec fn is_confirmed_by(history: [Meter], own: [Decision]) -> Bool {
     }
 }
 
-fn Entry.is_replacement(self) -> Bool { @event is :replaced(_) }
-
-// Says whether this is a reading that equals `value`, and not `other`.
-fn Entry.shows_only(self, value: Units, other: Units) -> Bool {
-  @event is :read(reading) and reading.is_usable() and reading.value == value and value != other
-}
-
-// A reading on the day of a replacement could be of either meter. It moves to the old meter if it
-// matches only the closing reading, and to the new one if it matches only the opening reading. Each
-// meter's readings keep the file's order, since swapping two of them would look like a rollover.
-fn in_order_on_one_day(entries: [Entry]) -> List<Entry> {
-  claim is_permutation(result, entries)
-
-  at = entries.find_where(entry => entry.is_replacement()) else return entries
-  :replaced(replacement) = entries[at].event else panic("it was found as a replacement")
-  (before, after) = (entries[..at], entries[at + 1..])
-  if after.any(entry => entry.is_replacement()) { return entries }
-
-  (closing, opening) = (replacement.closing.value, replacement.opening.value)
-  before.filter(entry => not entry.shows_only(opening, closing))
-    + after.filter(entry => entry.shows_only(closing, opening))
-    + [entries[at]]
-    + before.filter(entry => entry.shows_only(opening, closing))
-    + after.filter(entry => not entry.shows_only(closing, opening))
-}
-
-// The sort is stable, so the file's order decides what the dates and the values don't.
-fn in_order(entries: [Entry]) -> List<Entry> {
-  claim is_permutation(result, entries)
-
-  by_day = entries.sorted_by(entry => entry.day())
-  days = by_day.chunks_by(entry => entry.day())
-  var ordered = List<Entry>()
-  for at, day in days {
-    invariant is_permutation(ordered, days[..at].flat_map(each => each))
-
-    ordered.append(in_order_on_one_day(day))
-  }
-
-  ordered
-}
-
 fn fitted(reading: Reading, dials: Dials, line: Int) -> Reading {
   if reading.value >= full_turn(dials) {
     message = "{reading.value} doesn't fit on {dials.with_noun("dial", "dials")}"
@@ -122,7 +71,7 @@ fn meters_in(entries: [Entry], first_dials: Dials) -> List<Meter> {
   }
 
   var history = List<Meter>(), dials = first_dials, readings = List<Reading>()
-  ordered = in_order(entries)
+  ordered = ordering.in_order(entries)
   for at, entry in ordered {
     invariant every i in 1..history.size { meters.is_replaced_by(history[i - 1], history[i]) }
     invariant if history.last() is some(replaced) {
