@@ -1,159 +1,11 @@
-// Gathers a file's rows into each supply's history of meters and readings.
-import ./confirmations
+// Gathers a file's rows by name, into each supply's history of meters and readings.
+import ./decided_meters
 import ./decisions { Decision }
-import ./meters { Dials, Meter, Reading, Supply, full_turn }
+import ./meters { Reading, Supply }
 import ./ordering { Entry }
 import ./refusals { BadFile, Problem }
-import ./rows { Event, Replacement, Row, Setup }
-import ./rulings { Rulings }
-
-spec fn readings_in(event: Event) -> [Reading] {
-  match event {
-    :read(reading) => [reading]
-    :replaced(replacement) => [replacement.closing, replacement.opening]
-  }
-}
-
-// Returns how many times the rows give this reading for the supply called `name`, once its own
-// decisions have revised them.
-spec fn times_given(file: [Row], decided: [Decision], name: Text, reading: Reading) -> Int {
-  own = decided.filter(decision => decision.meter == name)
-  file.filter(row => row.meter == name).sum(row => times_in(row, own, reading))
-}
-
-spec fn times_in(row: Row, own: [Decision], reading: Reading) -> Int {
-  if row.content is :event(event) { times_decided(event, own, reading) } else { 0 }
-}
-
-spec fn times_decided(event: Event, own: [Decision], reading: Reading) -> Int {
-  readings_in(event).count(exported => rulings.as_decided(own, exported) == reading)
-}
-
-spec fn times_kept(history: [Meter], reading: Reading) -> Int {
-  history.sum(meter => meter.readings.count_of(reading))
-}
-
-// Says whether the meters have every total that's confirmed, and no other, ready to be billed.
-spec fn is_confirmed_by(history: [Meter], own: [Decision]) -> Bool {
-  (every meter in history { confirmations.are_in_place(meter.confirmed, meter.readings) })
-    and every total: confirmations.Total {
-      confirmations.has_total(history, total) == rulings.is_decided(own, total)
-    }
-}
-
-fn fitted(reading: Reading, dials: Dials, line: Int) -> Reading {
-  if reading.value >= full_turn(dials) {
-    message = "{reading.value} doesn't fit on {dials.with_noun("dial", "dials")}"
-    if reading.revised_on != meters.unrevised {
-      fail refusals.in_decisions(reading.revised_on, message)
-    }
-
-    fail refusals.in_readings(line, message)
-  }
-
-  reading
-}
-
-fn meters_in(entries: [Entry], first_dials: Dials) -> List<Meter> {
-  claim if succeeds {
-    every at in 1..result.size { meters.is_replaced_by(result[at - 1], result[at]) }
-  }
-
-  claim if succeeds {
-    every reading: Reading {
-      times_kept(result, reading)
-        == entries.sum(entry => readings_in(entry.event).count_of(reading))
-    }
-  }
-
-  claim if succeeds {
-    every meter in result { meter.confirmed.is_empty() }
-  }
-
-  var history = List<Meter>(), dials = first_dials, readings = List<Reading>()
-  ordered = ordering.in_order(entries)
-  for at, entry in ordered {
-    invariant every i in 1..history.size { meters.is_replaced_by(history[i - 1], history[i]) }
-    invariant if history.last() is some(replaced) {
-      replaced.readings.last() is some(last)
-        and readings.first() is some(first)
-        and last.kind == :closing
-        and first.kind == :opening
-        and last.day == first.day
-    }
-
-    invariant every reading: Reading {
-      times_kept(history, reading) + readings.count_of(reading)
-        == ordered[..at].sum(done => readings_in(done.event).count_of(reading))
-    }
-
-    match entry.event {
-      :read(reading) => readings.push(fitted(reading, dials, entry.line))
-      :replaced(replacement) => {
-        readings.push(fitted(replacement.closing, dials, entry.line))
-        history.push(Meter { dials, readings })
-        dials = replacement.dials else dials
-        readings = [fitted(replacement.opening, dials, entry.line)]
-      }
-    }
-  }
-
-  history.push(Meter { dials, readings })
-  history
-}
-
-fn exported_readings(entries: [Entry]) -> List<Reading> {
-  var readings = List<Reading>()
-  for entry in entries {
-    match entry.event {
-      :read(reading) => readings.push(reading)
-      :replaced(replacement) => readings.extend([replacement.closing, replacement.opening])
-    }
-  }
-
-  readings
-}
-
-fn revised(event: Event, ruled: Rulings) -> Event {
-  match event {
-    :read(reading) => :read(ruled.revised(reading))
-    :replaced(Replacement { closing, opening, dials }) => :replaced(Replacement {
-      closing: ruled.revised(closing),
-      opening: ruled.revised(opening),
-      dials,
-    })
-  }
-}
-
-fn decided_meters_in(
-  entries: [Entry],
-  first_dials: Dials,
-  own_decisions: [Decision],
-) -> List<Meter> {
-  claim if succeeds {
-    every reading: Reading {
-      times_kept(result, reading)
-        == entries.sum(entry => times_decided(entry.event, own_decisions, reading))
-    }
-  }
-
-  claim if succeeds { is_confirmed_by(result, own_decisions) }
-
-  // Most supplies have no decisions, and this is quicker.
-  if own_decisions.is_empty() {
-    prove every event: Event {
-      every reading: Reading {
-        times_decided(event, own_decisions, reading) == readings_in(event).count_of(reading)
-      }
-    }
-
-    return meters_in(entries, first_dials)
-  }
-
-  ruled = Rulings(own_decisions, exported_readings(entries))
-  as_decided = entries.map(entry => Entry { ..entry, event: revised(entry.event, ruled) })
-  confirmations.confirm(meters_in(as_decided, first_dials), ruled.wanted_totals())
-}
+import ./rows { Row, Setup }
+import ./tallies { is_confirmed_by, times_given, times_in, times_kept }
 
 // `own_rows` are all the rows that have one name, so there's at least one.
 fn supply_from(own_rows: [Row], own_decisions: [Decision]) -> Supply {
@@ -184,7 +36,7 @@ fn supply_from(own_rows: [Row], own_decisions: [Decision]) -> Supply {
     "\"{name}\" needs a row of kind meter, with its dials and max_daily",
   )
 
-  history = decided_meters_in(entries, setup.dials, own_decisions)
+  history = decided_meters.meters_in(entries, setup.dials, own_decisions)
   Supply { name, daily_max: setup.daily_max, multiplier: setup.multiplier, meters: history }
 }
 

@@ -1,3 +1,4 @@
+import ./meters { Meter }
 import ./samples { actual, closing, estimate, file_of, opening }
 
 test "rows may come in any order, and a replacement may change the dials" {

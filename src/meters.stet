@@ -35,6 +35,8 @@ pub fn Reading.date(self) -> time.Date { time.Date.from_day_number(@day) }
 
 pub fn Reading.is_estimate(self) -> Bool { @kind == :estimated }
 
+pub fn Reading.is_revised(self) -> Bool { @revised_on != unrevised }
+
 pub fn Reading.is_usable(self) -> Bool {
   claim result == (@is_actual() or @kind == :estimated)
 

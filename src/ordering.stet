@@ -1,6 +1,8 @@
 // Puts one supply's readings and replacements in the order that they happened. On a replacement's
 // date, that decides which physical meter a reading goes with.
 import time
+import ./meters { Reading }
+import ./refusals { Source }
 import ./rows { Event, Replacement }
 
 // A reading or a replacement, and its line in the readings file.
@@ -11,6 +13,11 @@ fn Entry.day(self) -> time.DayNumber {
     :read(reading) => reading.day
     :replaced(replacement) => replacement.closing.day
   }
+}
+
+// Returns the file and the line that gave one of this entry's readings its number.
+pub fn Entry.origin_of(self, reading: Reading) -> (Source, Int) {
+  if reading.is_revised() { (:decisions, reading.revised_on) } else { (:readings, @line) }
 }
 
 fn Entry.is_replacement(self) -> Bool { @event is :replaced(_) }

@@ -111,8 +111,8 @@ fn note(decision: Decision) -> Text {
 fn decisions_behind(period: Period) -> List<Line> {
   var lines = List<Line>()
   for gap in period.gaps {
-    if gap.start.revised_on != meters.unrevised { lines.push(gap.start.revised_on) }
-    if gap.end.revised_on != meters.unrevised { lines.push(gap.end.revised_on) }
+    if gap.start.is_revised() { lines.push(gap.start.revised_on) }
+    if gap.end.is_revised() { lines.push(gap.end.revised_on) }
     if gap.stretch.confirmed is some(confirmation) { lines.push(confirmation.line) }
   }
 
