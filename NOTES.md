@@ -4,7 +4,7 @@
 None.
 
 ## Rules that must always hold
-Use, totals and the daily maximum are in the dials' units. Confirmed use is exempt from rules 3, 8 and 13, and from rule 4's maximum.
+These take the rows as they're given, and README.md's limits say what wrong or misplaced ones can do. Use, totals and the daily maximum are in the dials' units. Confirmed use is exempt from rules 3, 8 and 13, and from rule 4's maximum.
 
 1. Nobody is billed for a turn of the dials because an estimate ran too high.
 2. The use between two actual readings adds up to the same total, whatever estimates lie between them. So does what's billed for it, after any multiplier. Nor do estimates decide whether it's flagged.
@@ -21,32 +21,39 @@ Use, totals and the daily maximum are in the dials' units. Confirmed use is exem
 13. No drop is billed as more than half a turn of the dials.
 
 ## Other rules
-- A rise is flagged too if it's over the maximum, or if there was time for a whole extra turn of the dials.
-- A flag covers every period between the two readings that are in doubt. A period with a replacement has no amount if either meter's part is flagged, even if the other part is confirmed. Its working still gives that part and its note.
-- Two actual readings contradict each other only if no amount is plausible between those two alone. A flag for several amounts, for a large rollover, or just for their date as a whole, doesn't put the use beside them in doubt.
-- A rollover that's flagged for being more than half a turn still counts toward its date's total.
-- If a history starts with an estimate that's above the first actual reading, that's flagged, since nothing shows where the meter really started.
-- A drop between two estimates blames neither. It gets the usual `nothing fits`, or `several fit` if a rollover is plausible.
-- An amount that rests on an estimate is flagged if it's more than half a turn of the dials, since a wrong estimate would look the same.
-- If the latest estimate doesn't fit the last actual reading, all the periods since that reading are flagged.
-- Whether provisional use is billed is left to billing. It's too high if the first estimate fell short or the last one overshot, even if that estimate follows an actual reading of its own date.
-- Shares by days are whole units. The running total is rounded down, so they always add up. A rounded share may be one unit over the maximum: at 0.5 a day, a total of 1 over two one-day periods is shared as 0 and 1.
-- Rounding after a multiplier starts afresh after a flagged period, as it does at an `actual` row.
-- A `multiplier` is read like `max_daily`, by its value. So `+2`, `.5`, `4e1` and `1.5000000` are accepted.
-- A date's own allowance of one day's maximum comes on top of the days between dates. At 20 a day, a meter that counts 620 from 1 January until it's replaced on 1 February, and a new one that counts 20 that day, are billed 640.
-- Readings on the same date make a period of no days. An outermost estimate may differ from an actual reading of its own date by one day's maximum, whatever else was used that day.
-- Rows that are given twice are kept. A reading that repeats the one before it adds a period that uses nothing, and the repeats that rule 7 names are flagged if they could add to the bill.
-- A date's rows count as given twice if an actual reading comes back after a different one, or if the same two different readings follow each other twice. A replacement's closing and opening readings are such a pair.
-- The flag for a repeated replacement's date takes the place of any other on that use, such as `nothing fits`, apart from `no usable reading`. Use that begins or ends at a closing or an opening reading of that date doesn't get it for that alone.
-- Rows of one date count in the file's order. But on a day with one replacement, a reading that equals just the closing or just the opening reading goes with that meter. Each meter's readings of that day still count in the file's order.
-- A history that begins or ends with a replacement has a period that begins or ends on that date.
-- A meter with too few readings for a period gets a line in the table, and none in the CSV.
-- A reading that's too long for its dials refuses the file, and so does a filled cell that the row's kind doesn't use. A file with no header is reported on line 1.
-- Meter names are compared exactly, apart from spaces around them. Headings and kinds may be in any case.
-- A decisions file needs all five columns, even if it only discards. Either file may be standard input, but not both.
-- Bad cells in the decisions are reported first, and then those in the readings. After that, a meter's decisions are checked against its export, then its readings against its dials, and then its confirmed totals, stopping at the first of these that fails.
-- A decision is accepted even if no period has its reading, and its note then appears nowhere. That's a meter's only reading, the closing reading of a replacement that begins a history, or the opening reading of one that ends it.
-- On a replacement's date, an amended or estimated reading goes with a meter by its new number. A discarded one stays where the file has it.
-- A flag that spans a discarded reading keeps its words, even if they blame an estimate.
-- A reading that's amended to equal an earlier one of its date isn't a copy of it for `confirm`, which has to name the earlier one.
-- Estimates inside a confirmed total stand only if the dials count less than a whole turn from each reading to the next.
+
+### The files
+- Headings, kinds and decisions may be in any case. Meter names are compared exactly, apart from spaces around them.
+- A row whose cells are all blank is skipped, however many it has, above or below the header, but counts toward line numbers. Any other row needs as many cells as the header. A file with no header is reported on line 1.
+- A reading that's too long for its dials refuses the file, and so does a filled cell that the row's kind doesn't use.
+- A reading or a decision's `value` has up to 18 digits, and `max_daily` has up to 3 decimal places. A `multiplier` is above 0 and up to 100000, with up to 6 decimal places, and holds through replacements. Those last two are read by their value, so `+2`, `.5`, `4e1` and `1.5000000` are accepted.
+- Either file may be standard input, but not both.
+- A refused run prints no periods. Bad cells in the decisions are reported first, as `decisions line N`, and then those in the readings. After that, a meter's decisions are checked against its export, then its readings against its dials, and then its confirmed totals, stopping at the first of these that fails.
+
+### Periods and amounts
+- A history that begins or ends with a replacement has a period that begins or ends on that date. A meter with too few readings for a period gets a line in the table, and none in the CSV.
+- Shares by days are whole units. The running total is rounded down, so they always add up, and a share may be one unit over the maximum. If both ends are on one date, the first period gets it all.
+- A share's working blames an estimate only between actual readings, with no discarded reading or confirmed extra turn. A provisional share with no discarded reading says `the estimates don't fit`.
+- Whether provisional use is billed is left to billing. It's too high if the first estimate fell short or the last one overshot.
+- After a multiplier, each period is billed what it adds to the rounded running total, which starts afresh at an `actual` row and after a flag. At 0.5, three periods that each use 5 are billed 3, 2 and 3. The working of a period with an amount shows that step, before any decisions' notes.
+
+### One date's rows
+- Rows of one date count in the file's order. But on a date with one replacement, a reading that equals just the closing or just the opening reading goes with that meter. An amended or estimated reading goes by its new number, and a discarded one stays where it's listed.
+- Readings on one date make a period of no days, which may use one day's maximum. That comes on top of the days between dates. An outermost estimate may differ that much from an actual reading of its own date, whatever else was used that day.
+- Rows that are given twice are kept, and a copy of the reading before it adds a period that uses nothing.
+- A date's rows seem to be given twice if an `actual` row comes back after a different reading, or if the same two different readings follow each other twice, as a replacement's do. All use among that date's actual readings is then flagged. If the date has a replacement, so is unconfirmed use that begins or ends at one of its `actual` rows.
+
+### Flags
+- A flag covers every period between the two readings that are in doubt, and either may be an outermost estimate. A period with a replacement has no amount if either meter's part is flagged, though its working still gives the other part and its notes.
+- A date's flag replaces any other but `no usable reading`, and the one for repeated rows comes first. A misread's flag, and then a large drop's, only go on use that has none yet, and that use still counts toward its date's total. If both ends qualify for a flag, it names the earlier.
+- Two actual readings contradict each other only if no amount is plausible between those two alone. No other flag puts the use beside it in doubt.
+- The flag for a large drop doesn't touch a rollover of exactly half a turn, or a rise.
+- A drop from a first estimate is always flagged. If it's to another estimate it blames neither, and says `nothing fits`, or `several fit` if a rollover is plausible.
+
+### Decisions
+- A decision names all of a meter's actual, closing and opening readings with that date and number, flagged or not. It's refused if it names none, or both a closing and an opening reading.
+- A reading takes one decision, or one `amend` and one `confirm`. A closing or opening reading can't be discarded or estimated. A new number has to fit the dials, but the exported one then needn't.
+- After `amend` or `estimate`, everything is worked out and shown as if the export had said so. But a reading that's amended to equal an earlier one of its date isn't its copy for `confirm`, which has to name the earlier one.
+- A discarded reading still divides periods, and has the kind `discarded` in the CSV. Totals and flags are decided without it, and a flag that spans it keeps its words, even if they blame an estimate.
+- `confirm` is applied last, up to its reading's first copy, and its total has to bring the dials to that reading. Extra turns join its sum, as in `300 - 100 + 2000 = 2200`. Estimates inside it stand only if the dials count less than a whole turn from each reading to the next.
+- Each period that has the named reading, or a part of the confirmed total, ends its working with the decision's note, once each and in the decisions' order. A decision is accepted even if no period has its reading, and its note then appears nowhere.

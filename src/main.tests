@@ -6,6 +6,9 @@ import ./samples { decisions_of, file_of, file_with_multipliers }
 
 const example: [u8] = embed "../examples/readings.csv"
 const example_report: [u8] = embed "../examples/report.txt"
+const example_decisions: [u8] = embed "../examples/decisions.csv"
+const example_settled: [u8] = embed "../examples/settled.txt"
+const readme: [u8] = embed "../README.md"
 
 fn with_tool(scene: fn()) { scenarios.run(main, autostart: false, scene) }
 
@@ -15,6 +18,22 @@ test "the example has a rollover, an overestimate, a replacement and a flag" wit
     expect run_command("readings.csv")
       == CommandResult { exit_code: 1, stdout: example_report.utf8_lossy() }
   })
+}
+
+test "the example's decision settles its flag" with scenarios {
+  with_tool(() => {
+    write_file("readings.csv", example)
+    write_file("decisions.csv", example_decisions)
+    expect run_command("--decisions decisions.csv readings.csv")
+      == CommandResult { stdout: example_settled.utf8_lossy() }
+  })
+}
+
+test "README.md shows the example's report, decision and settled period as they are" {
+  settled = example_settled.utf8_lossy().lines().filter(line => line.starts_with("odd")).join("\n")
+  expect not settled.is_empty()
+  shown = each(example_report.utf8_lossy(), example_decisions.utf8_lossy(), settled)
+  for line in shown.lines() { expect line.is_empty() or readme.contains("\n    {line}\n") }
 }
 
 test "it reads standard input, and exits with 0 if nothing is flagged" with scenarios {
