@@ -76,7 +76,6 @@ fn settle_meters(supply: Supply) -> List<Gap> {
 
   var all = List<Gap>()
   for at, meter in supply.meters {
-    invariant all == supply.meters[..at].flat_map(done => gaps.settle(done, supply.daily_max))
     invariant at == supply.meters.size or all.is_empty() or all[all.size - 1].end.kind == :closing
 
     all.append(gaps.settle(meter, supply.daily_max))

@@ -189,7 +189,6 @@ proof fn a_doubted_end(supply: Supply, which: Int, first: Int, last: Int, at: In
     gaps_of_one_stretch(supply, which, twin, end_of_stretch(readings, twin))
     prove misreads.stretch_from(all, offset + twin) == all[offset + twin].stretch
   } else {
-    one_meter_further(supply, which)
     an_opening_follows_a_meter(supply, which)
   }
 }

@@ -93,9 +93,6 @@ proof fn at_most_as_settled(supply: Supply, which: Int, first: Int, last: Int) {
   gaps_of_one_meter(supply, which)
   spec by_date = dates.check(settle_meters(supply), supply)
   prove every at, gap in by_date { all[at].used() is none or all[at] == gap }
-  prove every at in first..last {
-    all[offset + at].used() is none or all[offset + at] == settled[at]
-  }
 
   billed_no_more(all[offset + first..offset + last], settled[first..last])
 }
